@@ -1,0 +1,149 @@
+// The station's records: where each box is, what's in it, and how deep the snow lies.
+import json { Json }
+import ./berm { Crate, Depth, Drifts, Place, Stack }
+import ./parts { Part }
+import ./spare { Spare }
+
+pub const minutes_a_day = 24 * 60
+
+// The number of the box that stands for the workbench, where fetched parts warm up.
+pub const bench = 0
+
+pub data StockBox { label: Text, place: Place }
+
+// The line that's kept for one copy. It names a box and not a place, so it goes wherever its box
+// does. `warm_at` only matters while it's indoors.
+pub data Entry { serial: Int, part: Part, box: Size, seen_on: Int, coldest: Int, warm_at: Int = 0 }
+
+// `now` is the station's clock, in minutes since the winter began.
+pub type Records {
+  pub readonly now: Int,
+  pub readonly drifts: Drifts,
+  pub readonly boxes: List<StockBox>,
+  pub readonly entries: List<Entry>,
+}
+  claim @boxes.size > bench and @boxes[bench].place == :indoors
+  // Every copy is in a box, and is on record as having been at least as cold as that box's place.
+  claim every entry in @entries {
+    entry.box < @boxes.size and entry.coldest <= @boxes[entry.box].place.low()
+  }
+
+pub Records is Json
+
+pub fn Records.new(now: Int, take drifts: Drifts) -> Records {
+  Records { now, drifts, boxes: [StockBox { label: "Workbench", place: :indoors }], entries: [] }
+}
+
+pub fn Records.today(self) -> Int { @now.floor_div(minutes_a_day) }
+
+// Adds a box of new parts, and numbers them on from the last copy.
+pub fn Records.add_box(edit self, label: Str, place: Place, contents: [Part], days_unseen: Int) {
+  (box, seen_on) = (@boxes.size, @today() - days_unseen)
+  @boxes.push(StockBox { label, place })
+  for part in contents {
+    serial = (@entries.last()?.serial else 100) + 1
+    @entries.push(Entry { serial, part, box, seen_on, coldest: place.low() })
+  }
+}
+
+// Every copy, with its place, its warming and the age of its sighting worked out.
+pub fn Records.spares(self) -> List<Spare> {
+  claim result.size == @entries.size
+  claim every i, entry in @entries {
+    result[i].serial == entry.serial
+      and result[i].part == entry.part
+      and result[i].coldest == entry.coldest
+      and result[i].place == @boxes[entry.box].place
+  }
+
+  @entries.map(entry => {
+    place = @boxes[entry.box].place
+    Spare {
+      serial: entry.serial,
+      part: entry.part,
+      box: entry.box,
+      place,
+      coldest: entry.coldest,
+      days_unseen: @today() - entry.seen_on,
+      warm_minutes: if place == :indoors {
+        max(0, entry.warm_at - @now)
+      } else {
+        entry.part.warm_minutes(place)
+      },
+    }
+  })
+}
+
+// What a move does to a copy: it may get colder than ever before, or begin to warm up.
+fn Entry.carried(self, from: Place, to: Place, now: Int) -> Entry {
+  warm_at = if from == :indoors { @warm_at } else { now + @part.warm_minutes(from) }
+  Entry { ..self, coldest: min(@coldest, to.low()), warm_at }
+}
+
+pub fn Records.move_box(edit self, box: Size, to: Place) {
+  require bench < box < @boxes.size
+  claim @entries.size == old @entries.size
+
+  // All of the box's contents go with it, and nothing else moves.
+  claim every i, was in old @entries {
+    @entries[i].serial == was.serial
+      and @entries[i].part == was.part
+      and @entries[i].box == was.box
+      and @boxes[was.box].place == if was.box == box { to } else { (old @boxes)[was.box].place }
+  }
+
+  // Bringing a box in from the cold doesn't wipe out what it went through.
+  claim every i, was in old @entries {
+    @entries[i].coldest == if was.box == box { min(was.coldest, to.low()) } else { was.coldest }
+  }
+
+  (from, now) = (@boxes[box].place, @now)
+  @entries =
+    @entries.map(entry => if entry.box == box { entry.carried(from, to, now) } else { entry })
+  @boxes[box].place = to
+}
+
+// Takes a copy out of its box and puts it on the workbench.
+pub fn Records.bring_in(edit self, serial: Int) {
+  claim @boxes == old @boxes and @entries.size == old @entries.size
+  claim every i, was in old @entries {
+    if was.serial == serial {
+      @entries[i].box == bench and @entries[i].coldest == was.coldest
+    } else {
+      @entries[i] == was
+    }
+  }
+
+  @entries = @entries.map(entry => {
+    if entry.serial != serial { return entry }
+    carried = entry.carried(@boxes[entry.box].place, :indoors, @now)
+    Entry { ..carried, box: bench, seen_on: @today() }
+  })
+}
+
+pub fn Records.mark_seen(edit self, serial: Int) {
+  claim @entries.size == old @entries.size
+  claim every i, was in old @entries {
+    @entries[i] == Entry { ..was, seen_on: @entries[i].seen_on }
+  }
+
+  today = @today()
+  @entries = @entries.map(entry => if entry.serial == serial {
+    Entry { ..entry, seen_on: today }
+  } else {
+    entry
+  })
+}
+
+// Removes a copy that has been fitted, or that wasn't where the records said.
+pub fn Records.strike(edit self, serial: Int) {
+  claim @entries == (old @entries).filter(entry => entry.serial != serial)
+
+  @entries.retain(entry => entry.serial != serial)
+}
+
+pub fn Records.pass_time(edit self, minutes: Int) { @now += minutes }
+
+pub fn Records.set_drift(edit self, stack: Stack, depth: Depth) { @drifts.depths[stack] = depth }
+
+pub fn Records.dig_to(edit self, crate: Crate) { @drifts.dig_to(crate) }

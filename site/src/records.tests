@@ -1,0 +1,67 @@
+import json
+
+// Box 1 holds copies 101 and 102, and box 2 holds copy 103.
+fn two_boxes() -> Records {
+  var records = Records(10 * minutes_a_day, Drifts {})
+  records.add_box("Amplifiers", :crate(:a1), [:servo_20, :servo_30], days_unseen: 20)
+  records.add_box("Fuses", :crate(:a1), [:glass_fuse], days_unseen: 400)
+  records
+}
+
+fn verdicts(records: Records) -> List<Text> { records.spares().map(it => Text(it.verdict().name)) }
+
+fn warming(records: Records) -> List<Int> { records.spares().map(it => it.warm_minutes) }
+
+test "a box takes its contents along, and leaves its neighbor" {
+  var records = two_boxes()
+  records.move_box(1, :crate(:g1))
+  expect records.spares().map(it => it.place) == [:crate(:g1), :crate(:g1), :crate(:a1)]
+}
+
+test "a part may be stored at its rating, but no colder" {
+  var records = two_boxes()
+  expect verdicts(records) == ["dependable", "dependable", "unconfirmed"]
+
+  // It gets to -55 here, which is just the 30 A amplifier's rating.
+  records.move_box(1, :crate(:b2))
+  expect verdicts(records) == ["too_cold", "dependable", "unconfirmed"]
+}
+
+test "neither warming a part nor seeing it makes up for the cold" {
+  var records = two_boxes()
+  records.move_box(1, :crate(:a2))
+  records.move_box(1, :indoors)
+  records.bring_in(101)
+  records.pass_time(minutes_a_day)
+  records.mark_seen(102)
+  expect verdicts(records) == ["too_cold", "too_cold", "unconfirmed"]
+}
+
+test "a sighting ages by the station's clock" {
+  var records = two_boxes()
+  records.mark_seen(103)
+  for (days, sighting) in [(90, "fresh"), (1, "aging"), (274, "aging"), (1, "stale")] {
+    records.pass_time(days * minutes_a_day)
+    expect records.spares()[2].sighting().name == sighting
+  }
+}
+
+test "warming begins indoors, and a move within the station doesn't restart or skip it" {
+  var records = two_boxes()
+  records.pass_time(500)
+  expect warming(records) == [60, 72, 3]
+  records.move_box(1, :indoors)
+  records.pass_time(25)
+  records.bring_in(101)
+  records.move_box(1, :indoors)
+  expect warming(records) == [35, 47, 3]
+  records.pass_time(40)
+  expect warming(records) == [0, 7, 3]
+}
+
+test "saved records read back, unless they hide how cold a part has been" {
+  saved = json.encode(two_boxes())
+  expect json.try_decode<Records>(saved) == two_boxes()
+  expect json.try_decode<Records>(saved.replace(`"coldest":-20`, `"coldest":5`)) is none
+  expect json.try_decode<Records>(saved.replace(`"box":2`, `"box":3`)) is none
+}
