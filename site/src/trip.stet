@@ -1,0 +1,106 @@
+// One trip outside, to fetch some copies.
+import ./berm { Crate, Drifts }
+import ./spare { Spare }
+import ./work { Step, is_needed, steps_to_fetch }
+
+// Whether `crate` is off its stack when step number `at` begins.
+spec fn is_lifted_off(crate: Crate, steps: [Step], at: Int) -> Bool {
+  steps[..at].has(:lift(crate)) and not steps[..at].has(:put_back(crate))
+}
+
+// `spares` may include copies that are indoors, which add no steps.
+pub type Trip {
+  pub readonly spares: List<Spare>,
+  pub readonly steps: List<Step>,
+  pub readonly outside_minutes: Int,
+}
+  // A crate is only opened, or lifted, while everything on top of it is off the stack.
+  claim every at, step in @steps {
+    if step is :open(crate) | :lift(crate) {
+      every other: Crate {
+        if other.stack == crate.stack and other.level > crate.level {
+          is_lifted_off(other, @steps, at)
+        }
+      }
+    }
+  }
+  // Work that several copies share is done once, and counted once.
+  claim @steps.all_distinct(step => step)
+  claim @outside_minutes == @steps.sum(step => step.minutes())
+
+pub fn Trip.new(take spares: List<Spare>, drifts: Drifts) -> Trip {
+  claim result.spares == spares
+
+  // It has all the work that any of its copies needs, and no other.
+  claim every step: Step {
+    result.steps.has(step) == any spare in spares { is_needed(step, spare, drifts) }
+  }
+
+  var steps = List<Step>()
+  for at, spare in spares {
+    invariant steps.all_distinct(step => step)
+    invariant every step: Step {
+      steps.has(step) == any done in spares[..at] { is_needed(step, done, drifts) }
+    }
+
+    add_missing(edit steps, steps_to_fetch(spare, drifts))
+  }
+
+  put_in_order(edit steps)
+  Trip { spares, outside_minutes: steps.sum(step => step.minutes()), steps }
+}
+
+fn add_missing(edit steps: List<Step>, more: [Step]) {
+  proved require steps.all_distinct(step => step)
+  claim steps.all_distinct(step => step)
+  claim every step: Step { steps.has(step) == ((old steps).has(step) or more.has(step)) }
+
+  for at, added in more {
+    invariant steps.all_distinct(step => step)
+    invariant every step: Step {
+      steps.has(step) == ((old steps).has(step) or more[..at].has(step))
+    }
+
+    if not steps.has(added) { steps.push(added) }
+  }
+}
+
+fn put_in_order(edit steps: List<Step>) {
+  proved require steps.all_distinct(step => step)
+  claim steps.all_distinct(step => step)
+  claim every step: Step { steps.has(step) == (old steps).has(step) }
+  claim every later in 0..steps.size {
+    every earlier in 0..later { steps[earlier].turn() <= steps[later].turn() }
+  }
+
+  steps.sort_by(step => step.turn())
+}
+
+pub fn Trip.opened(self) -> List<Crate> {
+  @steps.filter_map(step => if step is :open(crate) { crate } else { none })
+}
+
+pub fn Trip.lifted(self) -> List<Crate> {
+  @steps.filter_map(step => if step is :lift(crate) { crate } else { none })
+}
+
+pub fn Trip.fetched(self) -> List<Spare> { @spares.filter(spare => spare.place != :indoors) }
+
+// How long after she sets out a copy can be fitted. One that's indoors warms while she's away.
+pub fn ready_minutes(spare: Spare, outside_minutes: Int) -> Int {
+  if spare.place == :indoors {
+    max(outside_minutes, spare.warm_minutes)
+  } else {
+    outside_minutes + spare.warm_minutes
+  }
+}
+
+// How long after she sets out all of the trip's copies can be fitted.
+pub fn Trip.ready_minutes(self) -> Int {
+  @spares.map(spare => ready_minutes(spare, @outside_minutes)).max() else 0
+}
+
+// How much less time outside this takes than a trip for each copy would.
+pub fn Trip.minutes_saved(self, drifts: Drifts) -> Int {
+  @spares.sum(spare => Trip([spare], drifts).outside_minutes) - @outside_minutes
+}
