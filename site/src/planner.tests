@@ -1,0 +1,151 @@
+import ./berm { Depth, Place, Stack }
+import ./parts { Part }
+import ./plan { Favor, Limit, Shortfall }
+import ./records { Records }
+import ./repair { Fault }
+import ./stock { opening_records }
+
+fn plans_for(records: Records, needs: [Need], terms: Terms) -> List<Plan> {
+  shortlist(needs, records.spares(), records.drifts, terms)
+}
+
+fn summary(records: Records, needs: [Need], terms: Terms) -> List<Text> {
+  plans_for(records, needs, terms).map(plan => {
+    crates = plan.trip.opened().map(crate => crate.label()).join("+")
+    "{plan.picks.size} from {crates} in {plan.trip.outside_minutes}"
+  })
+}
+
+// A fan and a hose are near the door in two crates, and together in one crate that's farther out.
+fn near_or_together() -> Records {
+  var records = Records(0, Drifts {})
+  records.add_box("Fan", :crate(:c2), [:fan], days_unseen: 0)
+  records.add_box("Hose", :crate(:a3), [:long_hose], days_unseen: 0)
+  records.add_box("Both", :crate(:f3), [:fan, :long_hose], days_unseen: 0)
+  records
+}
+
+const fan_and_hose: List<Need> = [Need { part: :fan }, Need { part: :long_hose }]
+
+test "parts that share a crate come first, unless she favors something else" {
+  (together, near) = ("2 from F3 in 28", "2 from A3+C2 in 24")
+  records = near_or_together()
+  expect summary(records, fan_and_hose, Terms {}) == [together, near, "1 from A3 in 13"]
+  expect summary(records, fan_and_hose, Terms { favor: :least_outside })[..2] == [near, together]
+  expect summary(records, fan_and_hose, Terms { favor: :ready_soonest })[..2] == [together, near]
+}
+
+test "a trip may take the whole limit, but not a minute more" {
+  records = near_or_together()
+  expect summary(records, fan_and_hose, Terms { limit_minutes: 28 })[0] == "2 from F3 in 28"
+  expect summary(records, fan_and_hose, Terms { limit_minutes: 27 })[0] == "2 from A3+C2 in 24"
+  expect summary(records, fan_and_hose, Terms { limit_minutes: 12 }).is_empty()
+}
+
+test "one copy doesn't meet two needs, and goes to the need that has no other" {
+  var records = Records(0, Drifts {})
+  records.add_box("Long", :crate(:a3), [:long_hose], days_unseen: 0)
+  records.add_box("Short", :crate(:c2), [:short_hose], days_unseen: 0)
+  best = plans_for(records, [Need { part: :short_hose }, Need { part: :long_hose }], Terms {})[0]
+  expect best.picks.map(pick => pick.spare.part) == [:short_hose, :long_hose]
+}
+
+test "staying in is offered only when everything is indoors" {
+  records = opening_records()
+  expect summary(records, [Need { part: :grease }], Terms {}) == ["1 from  in 0"]
+  expect summary(records, [Need { part: :grease }, Need { part: :fan }], Terms {
+    limit_minutes: 10,
+  }).is_empty()
+
+  expect summary(records, [], Terms {}).is_empty()
+}
+
+test "a plan says why it leaves a need short" {
+  records = opening_records()
+  nothing = Plan([], records.drifts)
+  clock = Need { part: :gps_clock }
+  cases: List<(List<Spare>, Limit, Shortfall)> = [
+    (records.spares(), 50, :another_trip),
+    (records.spares(), 24, :over_limit(25)),
+    (records.spares().filter(spare => spare.place == :indoors), 50, :only_too_cold),
+    ([], 50, :none_left),
+  ]
+
+  for (spares, limit_minutes, reason) in cases {
+    expect nothing.shortfall(clock, spares, records.drifts, Terms { limit_minutes }) == reason
+  }
+}
+
+// The slow model lists every plan there is, and measures each by its finished trip.
+fn every_plan(records: Records, needs: [Need], terms: Terms) -> List<Plan> {
+  spares = records.spares()
+  var ways: List<List<Pick>> = [[]]
+  for spare in spares {
+    takers = needs.filter(need => need.accepts(spare.part))
+    ways += ways.flat_map(way => takers.map(need => way + [Pick { need, spare }]))
+  }
+
+  ways.map(way => Plan(way, records.drifts)).filter(plan => plan.is_sound(needs, spares, terms))
+}
+
+fn merit(plan: Plan, favor: Favor) -> List<Int> {
+  (crates, outside, ready) =
+    (plan.trip.opened().size, plan.trip.outside_minutes, plan.trip.ready_minutes())
+  favored: List<Int> = match favor {
+    :shared_crates => [crates, outside, ready]
+    :least_outside => [outside, crates, ready]
+    :ready_soonest => [ready, crates, outside]
+  }
+
+  frozen = plan.picks.count(pick => pick.spare.coldest < pick.spare.part.rating)
+  [-plan.picks.size, frozen]
+    + favored
+    + [plan.picks.count(pick => pick.spare.part != pick.need.part)]
+}
+
+type FewParts = Int where 0 <= it <= 2
+type Few = Int where 1 <= it <= 2
+data Stocked { part: FewParts, place: Place, shares_box: Bool, days_unseen: u16, came_in: Bool }
+
+const few_parts: List<Part> = [:servo_20, :servo_30, :fan]
+
+fn stocked(rows: [Stocked], depths: [(Stack, Depth)]) -> Records {
+  var records = Records(0, Drifts { depths: Map.of(depths, row => row) })
+  for row in rows {
+    contents = List.filled(if row.shares_box { 2 } else { 1 }, few_parts[row.part])
+    records.add_box("Box", row.place, contents, row.days_unseen % 500)
+    if row.came_in and row.days_unseen % 3 == 0 {
+      records.move_box(records.boxes.size - 1, :indoors)
+    }
+  }
+
+  records
+}
+
+test "each plan on the shortlist is the best of all that are left" (
+  rows: [Stocked; 5],
+  depths: List<(Stack, Depth)>,
+  quantities: [Few; 3],
+  terms: Terms,
+) {
+  set_time_limit(120s)
+  records = stocked(rows, depths)
+  needs = List.filled_by(3, i => Need { part: few_parts[i], quantity: quantities[i] })
+  var left = every_plan(records, needs, terms)
+  plans = plans_for(records, needs, terms)
+  for plan in plans {
+    expect merit(plan, terms.favor) == left.map(other => merit(other, terms.favor)).min()
+    crates = plan.trip.opened()
+    left.retain(other => not crates.all(crate => other.trip.opened().has(crate)))
+  }
+
+  // The list only ends early if there's nothing left that beats staying in with pieces missing.
+  if plans.size < shortlist_size and left.min_by(other => merit(other, terms.favor)) is some(best) {
+    ties = left.filter(other => merit(other, terms.favor) == merit(best, terms.favor))
+    expect ties.any(other => other.stays_indoors() and other.missing(needs) > 0)
+  }
+}
+
+test "every example repair gets a trip from the opening stock" (fault: Fault, favor: Favor) {
+  expect not plans_for(opening_records(), fault.repair().needs, Terms { favor }).is_empty()
+}
