@@ -93,7 +93,7 @@ fn Search.next_best(edit self) -> List<Pick>? {
 fn Search.explore(edit self, haul: Haul, need: Size, from: Size, taken: Int) {
   if not @is_promising(haul) { return }
   if need == @needs.size {
-    @best = haul
+    @best = copy haul
     return
   }
 
@@ -105,7 +105,7 @@ fn Search.explore(edit self, haul: Haul, need: Size, from: Size, taken: Int) {
   }
 
   score = Score { ..haul.score, missing: haul.score.missing + wanted }
-  @explore(Haul { ..haul, score }, need + 1, from: 0, taken: 0)
+  @explore(Haul { ..copy haul, score }, need + 1, from: 0, taken: 0)
 }
 
 fn Search.is_promising(self, haul: Haul) -> Bool {

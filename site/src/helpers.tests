@@ -1,0 +1,17 @@
+// Steps that several of the page's tests take.
+import test_tabs { BrowserTab, open_tab }
+
+with test_tabs
+
+pub fn add_part(tab: BrowserTab, typed: Str) {
+  tab.type("Add a part", typed)
+  tab.press("enter")
+}
+
+// Opens the page with just these parts on the repair's list.
+pub fn open_with(parts: [Str]) -> BrowserTab {
+  tab = open_tab("/")
+  tab.click("Clear list")
+  for part in parts { add_part(tab, part) }
+  tab
+}

@@ -1,0 +1,60 @@
+// The page's state, which is saved in the browser. Other files change it by the functions here.
+import json { Json }
+import storage
+import extra/undo
+import ./parts { Part }
+import ./records { Records }
+import ./repair { Fault, Repair }
+import ./stock
+
+// All that Undo can take back.
+data Desk { records: Records, repair: Repair }
+Desk is Json
+
+// Undo would erase another tab's work, so the history is dropped when one saves.
+live desk = storage.slot("desk", opening_desk(), on.outside_change: @history.clear())
+var history = undo.History<Desk>.new(max_steps: 100)
+
+pub live records = @desk.value.records
+pub live repair = @desk.value.repair
+pub live spares = @records.spares()
+pub live can_undo = @history.can_undo()
+pub live can_redo = @history.can_redo()
+
+fn opening_desk() -> Desk {
+  Desk { records: stock.opening_records(), repair: Fault.drive_stalls.repair() }
+}
+
+// Makes a change as one step of the history.
+fn change(make_change: pure fn(edit Desk)) {
+  before = @desk.change(desk => {
+    was = copy desk
+    make_change(edit desk)
+    was
+  })
+
+  if before != @desk.value { @history.record(before) }
+}
+
+pub fn undo() {
+  var shown = copy @desk.value
+  if @history.undo(edit shown) { @desk.set(shown) }
+}
+
+pub fn redo() {
+  var shown = copy @desk.value
+  if @history.redo(edit shown) { @desk.set(shown) }
+}
+
+// This does nothing if the list is full, which the page says beside the search box.
+pub fn add_piece(part: Part) {
+  change(desk => desk.repair.add_one(part) catch _ {})
+}
+
+pub fn remove_piece(part: Part) { change(desk => desk.repair.remove_one(part)) }
+
+pub fn allow_alternative(part: Part, is_allowed: Bool) {
+  change(desk => desk.repair.allow_alternative(part, is_allowed))
+}
+
+pub fn begin_repair(repair: Repair) { change(desk => desk.repair = copy repair) }

@@ -1,0 +1,39 @@
+// How times, places and temperatures are written on the page.
+import ./berm { Place }
+import ./records { minutes_a_day }
+
+pub fn duration(minutes: Int) -> Text {
+  if minutes < 60 { return "{minutes} min" }
+  if minutes % 60 == 0 { "{minutes / 60} h" } else { "{minutes / 60} h {minutes % 60} min" }
+}
+
+pub fn clock(now: Int) -> Text {
+  minute = now.floor_mod(minutes_a_day)
+  "Day {now.floor_div(minutes_a_day)}, {(minute / 60).zero_pad(2)}:{(minute % 60).zero_pad(2)}"
+}
+
+pub fn days_ago(days: Int) -> Text {
+  if days == 0 { "today" } else { "{days.with_noun("day", "days")} ago" }
+}
+
+pub fn celsius(degrees: Int) -> Text {
+  if degrees < 0 { "−{-degrees} °C" } else { "{degrees} °C" }
+}
+
+pub fn place(place: Place) -> Text {
+  match place {
+    :indoors => "Indoors"
+    :crate(crate) => "Crate {crate.label()}"
+  }
+}
+
+// Joins names as a sentence does: "A", "A and B", or "A, B and C".
+pub fn series(names: [Text]) -> Text {
+  last = names.last() else return ""
+  if names.size == 1 { last } else { "{names[..names.size - 1].join(", ")} and {last}" }
+}
+
+expect [0, 59, 60, 156].map(duration) == ["0 min", "59 min", "1 h", "2 h 36 min"]
+expect clock(3 * minutes_a_day + 65) == "Day 3, 01:05"
+expect [0, 1, 2].map(days_ago) == ["today", "1 day ago", "2 days ago"]
+expect series(["A"]) == "A" and series(["A", "B", "C"]) == "A, B and C"
