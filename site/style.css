@@ -13,6 +13,12 @@
   --warming: #ff8a5c;
 }
 
+[data-effort="walking"] { --effort: var(--walking); }
+[data-effort="digging"] { --effort: var(--digging); }
+[data-effort="unstacking"] { --effort: var(--unstacking); }
+[data-effort="searching"] { --effort: var(--searching); }
+[data-effort="warming"] { --effort: var(--warming); }
+
 @media screen {
   body { background: #070d1a; }
   .app { --panel: #0f182b; --card: #14203a; --border: #24324f; }

@@ -1,6 +1,7 @@
 // The page's frame.
 import icons { Icon }
 import widgets/tooltips { Tooltips }
+import ./copies_panel { CopiesPanel }
 import ./repair_panel { RepairPanel }
 import ./station
 import ./words
@@ -48,5 +49,6 @@ view Toolbar() {
 view Planner() {
   <div class="planner">
     <aside><RepairPanel/></aside>
+    <div><CopiesPanel/></div>
   </div>
 }

@@ -1,7 +1,7 @@
 // One trip outside, to fetch some copies.
 import ./berm { Crate, Drifts }
 import ./spare { Spare }
-import ./work { Step, is_needed, steps_to_fetch }
+import ./work { Effort, Step, is_needed, steps_to_fetch }
 
 // Whether `crate` is off its stack when step number `at` begins.
 spec fn is_lifted_off(crate: Crate, steps: [Step], at: Int) -> Bool {
@@ -82,6 +82,14 @@ pub fn Trip.opened(self) -> List<Crate> {
 
 pub fn Trip.lifted(self) -> List<Crate> {
   @steps.filter_map(step => if step is :lift(crate) { crate } else { none })
+}
+
+pub fn Trip.dug_cm(self) -> Int {
+  @steps.sum(step => if step is :dig(_, centimeters) { centimeters } else { 0 })
+}
+
+pub fn Trip.minutes_of(self, effort: Effort) -> Int {
+  @steps.sum(step => if step.effort() == effort { step.minutes() } else { 0 })
 }
 
 pub fn Trip.fetched(self) -> List<Spare> { @spares.filter(spare => spare.place != :indoors) }

@@ -1,6 +1,7 @@
 // How times, places and temperatures are written on the page.
 import ./berm { Place }
 import ./records { minutes_a_day }
+import ./trip { Trip }
 
 pub fn duration(minutes: Int) -> Text {
   if minutes < 60 { return "{minutes} min" }
@@ -31,6 +32,19 @@ pub fn place(place: Place) -> Text {
 pub fn series(names: [Text]) -> Text {
   last = names.last() else return ""
   if names.size == 1 { last } else { "{names[..names.size - 1].join(", ")} and {last}" }
+}
+
+// What stands between her and a trip's crates, such as "Dig 40 cm, move B4 and B3".
+pub fn obstacles(trip: Trip) -> Text {
+  if trip.steps.is_empty() { return "No trip needed" }
+
+  crates = series(trip.lifted().map(crate => crate.label()))
+  match (trip.dug_cm(), crates.is_empty()) {
+    (0, true) => "Nothing in the way"
+    (0, false) => "Move {crates}"
+    (centimeters, true) => "Dig {centimeters} cm"
+    (centimeters, false) => "Dig {centimeters} cm, move {crates}"
+  }
 }
 
 expect [0, 59, 60, 156].map(duration) == ["0 min", "59 min", "1 h", "2 h 36 min"]

@@ -106,3 +106,20 @@ pub fn Step.turn(self) -> (Int, Int, Int, Int, Int) {
     :walk_back(stack) => (Stack.all.size, -Int(stack), 0, 0, 0)
   }
 }
+
+// The kinds of work that the page adds up and colors.
+pub table Effort | label: Str {
+  walking        | "Walk"
+  digging        | "Dig"
+  unstacking     | "Unstack"
+  searching      | "Search"
+}
+
+pub fn Step.effort(self) -> Effort {
+  match self {
+    :walk_out(_) | :walk_back(_) => :walking
+    :dig(_, _) => :digging
+    :lift(_) | :put_back(_) => :unstacking
+    :open(_) | :unpack(_, _) | :collect(_, _) => :searching
+  }
+}
