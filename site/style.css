@@ -21,7 +21,18 @@
 
 @media screen {
   body { background: #070d1a; }
-  .app { --panel: #0f182b; --card: #14203a; --border: #24324f; }
+
+  .app {
+    --panel: #0f182b;
+    --background: #0f182b;
+    --card: #14203a;
+    --popover: #14203a;
+    --secondary: #1e2c4a;
+    --muted: #1a2742;
+    --accent: #24345a;
+    --border: #24324f;
+    --muted-foreground: #9fadc6;
+  }
 }
 
 .app { max-width: 100rem; margin-inline: auto; padding: 0 1.25rem 3rem; background: none; }
@@ -50,6 +61,8 @@
 .panel > header { display: flex; flex-wrap: wrap; align-items: center; justify-content: space-between; gap: 0.4rem 1rem; }
 .panel h2 { margin: 0; font-size: 1.02rem; }
 .panel p { margin: 0; }
+
+.alternative { color: var(--primary-text); }
 
 @media (max-width: 60rem) {
   .app { padding-inline: 0.6rem; }

@@ -4,6 +4,8 @@ import widgets/tooltips { Tooltips }
 import ./copies_panel { CopiesPanel }
 import ./repair_panel { RepairPanel }
 import ./station
+import ./terms_panel { TermsPanel }
+import ./trips_panel { TripsPanel }
 import ./words
 
 view Page() {
@@ -48,7 +50,10 @@ view Toolbar() {
 
 view Planner() {
   <div class="planner">
-    <aside><RepairPanel/></aside>
-    <div><CopiesPanel/></div>
+    <aside><RepairPanel/><TermsPanel/></aside>
+    <div>
+      <TripsPanel/>
+      if not station.repair.needs.is_empty() { <CopiesPanel/> }
+    </div>
   </div>
 }

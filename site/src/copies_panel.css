@@ -19,7 +19,6 @@ ol { margin: 0; padding: 0; list-style: none; counter-reset: rank; }
 .copy.too-cold .effort, .copy.too-cold .time { opacity: 0.6; }
 
 .home { font-weight: 600; }
-.alternative { color: var(--primary-text); }
 .alternative::before { content: " · "; }
 .obstacles { margin-top: 0.3rem; }
 .time, .trust { text-align: end; }

@@ -39,6 +39,12 @@ pub fn shortlist(needs: [Need], spares: [Spare], drifts: Drifts, terms: Terms) -
   plans
 }
 
+// As much of the list as can be had indoors.
+pub fn without_going_out(needs: [Need], spares: [Spare], terms: Terms) -> Plan {
+  var search = Search(needs, spares.filter(spare => spare.place == :indoors), Drifts {}, terms)
+  Plan(search.next_best() else [], Drifts {})
+}
+
 // A step that has been given a number, which is quicker to look up than the step is.
 data Chore { number: Size, minutes: Int }
 

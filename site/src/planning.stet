@@ -1,0 +1,33 @@
+// Her terms for going outside, the shortlist that they give, and the plan that she's looking at.
+import storage
+import ./plan { Favor, Limit, Plan, Terms }
+import ./planner
+import ./station
+
+live saved_terms = storage.slot("terms", Terms {})
+var chosen: Plan? = none
+
+pub live terms = @saved_terms.value
+
+pub live plans =
+  planner.shortlist(station.repair.needs, station.spares, station.records.drifts, @terms)
+
+// Her choice stands for as long as it's on the shortlist.
+pub live selected: Plan? = if @chosen is some(plan) and @plans.has(plan) {
+  plan
+} else {
+  @plans.first()
+}
+
+pub fn select(plan: Plan) { @chosen = plan }
+
+pub fn set_limit(minutes: Limit) { @saved_terms.change(terms => terms.limit_minutes = minutes) }
+
+pub fn set_favor(favor: Favor) {
+  @saved_terms.change(terms => terms.favor = favor)
+  @chosen = none
+}
+
+pub fn allow_too_cold(is_allowed: Bool) {
+  @saved_terms.change(terms => terms.allows_too_cold = is_allowed)
+}

@@ -1,0 +1,49 @@
+.trips { display: grid; grid-template-columns: repeat(auto-fill, minmax(max(17.5rem, 30%), 1fr)); gap: 0.75rem; outline: none; }
+.empty, .no-trip { grid-column: 1 / -1; margin: 0; }
+
+.trip {
+  display: flex;
+  flex-direction: column;
+  gap: 0.45rem;
+  padding: 0.75rem 0.85rem;
+  border: 1px solid var(--border);
+  border-radius: 12px;
+  background: var(--panel);
+  cursor: pointer;
+  transition: border-color 0.15s, background 0.15s;
+}
+
+.trip:hover { border-color: var(--walking); }
+.trip.selected { border-color: var(--primary-text); background: var(--card); box-shadow: 0 0 0 1px var(--primary-text); cursor: default; }
+.trip header, .trip footer { display: flex; align-items: center; justify-content: space-between; gap: 0.5rem; }
+.trip footer { min-height: 2.2rem; margin-top: auto; }
+.trip h2 { margin: 0; font-size: 1.02rem; }
+.trip h2 button { padding: 0; background: none; font: inherit; }
+.trip p { margin: 0; color: var(--muted-foreground); }
+
+.pieces { white-space: nowrap; }
+.outside strong { color: var(--foreground); font-size: 1.35rem; line-height: 1; }
+.obstacles { font-size: 0.82rem; line-height: 1.35; }
+.ready { color: var(--warming); font-size: 0.9rem; }
+
+.haul { display: grid; gap: 0.4rem; margin: 0.15rem 0 0; font-size: 0.85rem; }
+.haul > div { display: grid; grid-template-columns: 1.9rem minmax(0, 1fr); gap: 0.15rem 0.5rem; }
+.haul dd { display: flex; grid-column: 2; align-items: center; justify-content: space-between; gap: 0.4rem; margin: 0; color: var(--foreground); line-height: 1.25; }
+
+.haul dt {
+  display: grid;
+  grid-row: 1 / span 1;
+  place-items: center;
+  margin: 0;
+  border-radius: 3px;
+  background: var(--searching);
+  color: #2b1c00;
+  font: 700 0.8rem var(--font-mono, monospace);
+}
+
+.haul dt.indoors { background: var(--warming); }
+
+.shortfalls { display: grid; gap: 0.25rem; margin: 0; padding: 0; list-style: none; font-size: 0.85rem; color: var(--muted-foreground); }
+.shortfalls:empty { display: none; }
+.shortfalls li { display: grid; grid-template-columns: 1.9rem 1fr; gap: 0.5rem; margin: 0; line-height: 1.3; }
+.shortfalls li > :global(svg) { justify-self: center; }

@@ -1,0 +1,127 @@
+// The shortlist of trips.
+import icons { Icon }
+import ./berm { Place }
+import ./marks { EffortBar, VerdictBadge }
+import ./plan { Pick, Plan, Shortfall }
+import ./planner
+import ./planning
+import ./repair { Need }
+import ./station
+import ./words
+
+pub view TripsPanel() {
+  <section class="trips" aria-label="Shortlisted trips" tabindex="-1">
+    if station.repair.needs.is_empty() {
+      <p class="empty">
+        "Add the parts that the repair needs, or start from a fault, to get a shortlist of trips."
+      </p>
+    } else if planning.plans.is_empty() {
+      <div class="panel no-trip">
+        <h2>"No trip fits"</h2>
+        <Shortfalls
+          plan={planner.without_going_out(station.repair.needs, station.spares, planning.terms)}
+        />
+      </div>
+    }
+    for i, plan in planning.plans key i { <TripCard plan={plan} number={i + 1}/> }
+  </section>
+}
+
+view TripCard(plan: Plan, number: Int) {
+  trip = plan.trip
+  limit = planning.terms.limit_minutes
+  saved = trip.minutes_saved(station.records.drifts)
+  is_selected = planning.selected == plan
+
+  <article class="trip" class.selected={is_selected} on.click={planning.select(plan)}>
+    <header>
+      <h2>
+        <button class="plain" aria-label="Trip {number}" aria-pressed={is_selected}>
+          {title(plan)}
+        </button>
+      </h2>
+      <span class="badge pieces" class.primary={plan.picks.size == station.repair.pieces()}>
+        "{plan.picks.size} of {station.repair.pieces()}"
+      </span>
+    </header>
+    if not plan.stays_indoors() {
+      <p class="outside">
+        <strong>"{trip.outside_minutes} min"</strong>
+        " outside, {limit - trip.outside_minutes} to spare"
+      </p>
+      <EffortBar trip={trip} scale={limit}/>
+      <p class="obstacles">
+        "{words.obstacles(trip)}."
+        if saved > 0 { " Sharing the work saves {words.duration(saved)}." }
+      </p>
+    }
+    <dl class="haul">
+      for crate in trip.opened() { <Haul place={:crate(crate)} picks={plan.picks}/> }
+      <Haul place={:indoors} picks={plan.picks}/>
+    </dl>
+    <Shortfalls plan={plan}/>
+    <footer>
+      <span class="ready">
+        if trip.ready_minutes() == 0 {
+          "Warm and ready"
+        } else {
+          "Warm in {words.duration(trip.ready_minutes())}"
+        }
+      </span>
+    </footer>
+  </article>
+}
+
+fn title(plan: Plan) -> Text {
+  crates = plan.trip.opened().map(crate => crate.label())
+  if crates.is_empty() { "Stay indoors" } else { "Open {words.series(crates)}" }
+}
+
+// The copies that come from one place.
+view Haul(place: Place, picks: [Pick]) {
+  here = picks.filter(pick => pick.spare.place == place)
+
+  if here.is_empty() { return }
+
+  <div>
+    <dt class.indoors={place == :indoors}>
+      if place is :crate(crate) { {crate.label()} } else { "In" }
+    </dt>
+    for pick in here key pick.spare.serial {
+      <dd>
+        <span class="part" class.alternative={pick.spare.part != pick.need.part}>
+          {pick.spare.part.label}
+        </span>
+        <VerdictBadge spare={pick.spare}/>
+      </dd>
+    }
+  </div>
+}
+
+view Shortfalls(plan: Plan) {
+  <ul class="shortfalls">
+    for need in station.repair.needs {
+      why = plan.shortfall(need, station.spares, station.records.drifts, planning.terms)
+        else continue
+      <li>
+        <Icon name={icons.circle_dashed}/>
+        <span>{explain(need, need.quantity - plan.spares_for(need).size, why)}</span>
+      </li>
+    }
+  </ul>
+}
+
+fn explain(need: Need, short: Int, why: Shortfall) -> Text {
+  reason = match why {
+    :none_left => "no more on record"
+    :only_too_cold => "all that's left was stored too cold"
+    :over_limit(minutes) => "takes at least {minutes} min outside"
+    :another_trip => "left for another trip"
+  }
+
+  if need.quantity == 1 {
+    "{need.part.label}: {reason}"
+  } else {
+    "{short} × {need.part.label}: {reason}"
+  }
+}

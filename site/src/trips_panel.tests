@@ -1,0 +1,81 @@
+import test_tabs { BrowserTab, css, open_tab }
+import ./helpers { open_with }
+
+with test_tabs
+
+fn titles(tab: BrowserTab) -> List<Text> { tab.texts(css(".trip h2")) }
+
+test "the first screen's best trip gets everything from one stack" {
+  tab = open_tab("/")
+  expect titles(tab) == ["Open B3 and B2", "Open A2 and C2", "Open B3 and C2"]
+  expect tab.texts(css(".trip .pieces")) == ["5 of 5", "4 of 5", "4 of 5"]
+
+  // That's 8 to walk, 5 to dig, 10 to unstack, 12 for two crates and two boxes, and 5 to search.
+  expect tab.texts(css(".selected .outside")) == ["40 min outside, 10 to spare"]
+
+  // One at a time, the five would take 30 + 30 + 19 + 19 + 19 minutes.
+  expect tab.texts(css(".selected .obstacles"))
+    == ["Dig 40 cm, move B4 and B3. Sharing the work saves 1 h 17 min."]
+  expect tab.texts(css(".selected .ready")) == ["Warm in 3 h 16 min"]  // The amplifier takes 156.
+  expect tab.texts(css(".selected dt")) == ["B3", "B2"]
+  expect tab.texts(css(".selected .part")) == [
+    "Drive belt, silicone",
+    "Fuse, 20 A ceramic",
+    "Fuse, 20 A ceramic",
+    "Servo amplifier, 30 A",
+    "Absolute encoder",
+  ]
+}
+
+test "a tighter limit drops the trips that don't fit, and says what's left behind" {
+  tab = open_tab("/")
+  tab.type("Minutes outside", "25")
+  expect tab.texts(css(".selected .outside")) == ["21 min outside, 4 to spare"]
+  expect tab.texts(css(".selected .shortfalls li")) == [
+    "Servo amplifier, 20 A: left for another trip",
+    "Absolute encoder: takes at least 30 min outside",
+  ]
+  tab.reload()
+  expect tab.value("Minutes outside") == "25"
+}
+
+test "when nothing fits, the page says why, and doesn't blame what's indoors" {
+  tab = open_with(["grease", "bearing", "bearing"])
+  tab.type("Minutes outside", "10")
+  expect tab.is_visible("No trip fits")
+  expect tab.texts(css(".shortfalls li")) == ["2 × Pinion bearing: takes at least 50 min outside"]
+}
+
+test "what she favors changes the order" {
+  tab = open_with(["DR-120", "DR-310", "DR-210"])
+  tab.type("Minutes outside", "60")
+  expect titles(tab)[0] == "Open F2"
+  tab.type("Favor", "Least time out")
+  expect titles(tab)[0] == "Open B3 and B2"
+  tab.type("Favor", "Ready soonest")
+  expect titles(tab)[0] == "Open B2 and C2"
+}
+
+test "a part that was stored too cold is a last resort, and is never called dependable" {
+  tab = open_with(["DR-120"])
+  tab.type("Minutes outside", "15")
+  expect titles(tab).is_empty()
+  tab.click("Risk parts stored too cold")
+  expect titles(tab) == ["Open A3"]
+  expect tab.texts(css(".trip .verdict")) == ["Stored too cold"]
+  tab.type("Minutes outside", "20")
+  expect titles(tab) == ["Open C2", "Open A3"]
+}
+
+test "her choice of trip lasts until it's off the shortlist" {
+  tab = open_tab("/")
+  tab.click("Trip 2")
+  tab.type("Minutes outside", "45")
+  expect tab.texts(css(".selected h2")) == ["Open A2 and C2"]
+  tab.type("Minutes outside", "25")
+  expect tab.texts(css(".selected h2")) == ["Open B3"]
+}
+
+test "an empty list says what to do" {
+  expect open_with([]).has_text(css(".trips"), "Add the parts that the repair needs")
+}
