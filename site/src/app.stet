@@ -5,6 +5,7 @@ import ./copies_panel { CopiesPanel }
 import ./repair_panel { RepairPanel }
 import ./station
 import ./terms_panel { TermsPanel }
+import ./theater { Theater }
 import ./trips_panel { TripsPanel }
 import ./words
 
@@ -52,6 +53,7 @@ view Planner() {
   <div class="planner">
     <aside><RepairPanel/><TermsPanel/></aside>
     <div>
+      <Theater/>
       <TripsPanel/>
       if not station.repair.needs.is_empty() { <CopiesPanel/> }
     </div>

@@ -1,0 +1,98 @@
+// The picture of the berm, with the selected trip's work marked on it.
+import ./berm { Crate, Drifts, Lining, Stack }
+import ./layout { crate_height, crate_width, door_x, ground, height_y, plateau, stack_x }
+import ./scenery { Backdrop, Paints, StationBuilding }
+import ./station
+import ./trip { Trip }
+import ./words
+
+pub view Panorama(trip: Trip) {
+  drifts = station.records.drifts
+  snow = layout.snow_path(drifts)
+
+  <div class="frame">
+    <svg
+      viewBox="0 0 {layout.picture_width} {layout.picture_height}"
+      role="group"
+      aria-label="The berm"
+    >
+      <Paints/>
+      <Backdrop/>
+      <StationBuilding/>
+      <path class="snow bank" d={snow} fill="url(#drift)"/>
+      <Route trip={trip}/>
+      for stack in Stack.all { <StackFoot stack={stack} depth={drifts.at(stack)}/> }
+      for stack in Stack.all { <Pit stack={stack} trip={trip} drifts={drifts}/> }
+      for crate in Crate.all { <CrateShape crate={crate} trip={trip}/> }
+      <path class="snow frost" d={snow}/>
+    </svg>
+  </div>
+}
+
+view Route(trip: Trip) {
+  farthest = trip.opened().last() else return
+
+  <path class="route" d="M{door_x + 8} {ground + 4}q8 8 30 8H{stack_x(farthest.stack)}"/>
+}
+
+view StackFoot(stack: Stack, depth: Int) {
+  <text class="depth" x={stack_x(stack)} y={ground + 36}>"{depth} cm of snow"</text>
+}
+
+// The outline of the snow that the trip digs out of one stack.
+view Pit(stack: Stack, trip: Trip, drifts: Drifts) {
+  lowest = trip.opened().last_where(crate => crate.stack == stack) else return
+  (top, bottom) = (height_y(drifts.at(stack)), height_y(lowest.lid_height_cm()))
+
+  if top < bottom {
+    <rect
+      class="pit"
+      x={stack_x(stack) - plateau}
+      y={top}
+      width={2 * plateau}
+      height={bottom - top}
+      rx="3"
+    />
+  }
+}
+
+view CrateShape(crate: Crate, trip: Trip) {
+  (x, y) = layout.crate_spot(crate)
+  half = crate_width / 2
+  copies = station.spares.count(
+    spare => spare.place == :crate(crate)
+      and station.repair.needs.any(need => need.accepts(spare.part))
+  )
+
+  <g
+    class="crate"
+    class.opened={trip.opened().has(crate)}
+    class.lifted={trip.lifted().has(crate)}
+    data-crate={crate.label()}
+    data-lining={crate.lining.name}
+    data-tip="{crate.label()}: {crate.lining.label}, down to {words.celsius(crate.lining.low)}"
+    style.translate="{x}px {y}px"
+  >
+    <rect class="body" x={-half} y="1" width={crate_width} height={crate_height - 2} rx="2.5"/>
+    <path
+      class="battens"
+      d="M{7 - half} 6V{crate_height - 2}M{half - 7} 6V{crate_height - 2}M{-half} 7H{half}"
+    />
+    <text class="stencil" y="27">{crate.label()}</text>
+    for i in 0..copies {
+      <circle class="copy-dot" cx={8 * i - 4 * (copies - 1)} cy="36" r="2.6"/>
+    }
+  </g>
+}
+
+pub view PanoramaKey() {
+  <ul class="key">
+    <li class="opened">"Open"</li>
+    <li class="lifted">"Lift off"</li>
+    <li class="dug">"Dig out"</li>
+    <li class="dot">"A matching copy"</li>
+    for lining in Lining.all {
+      <li data-lining={lining.name}>"{lining.label} {words.celsius(lining.low)}"</li>
+    }
+  </ul>
+}
