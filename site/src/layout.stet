@@ -20,6 +20,11 @@ pub fn crate_spot(crate: Crate) -> (Int, Int) {
   (stack_x(crate.stack), height_y(crate.lid_height_cm()))
 }
 
+// Where the lid is after `earlier` other crates have been set down in front of the stack.
+pub fn aside_spot(crate: Crate, earlier: Int) -> (Int, Int) {
+  (stack_x(crate.stack) + 20 + (crate_width + 6) * earlier, ground + 10)
+}
+
 // The outline of the snow along the whole berm, as an SVG path.
 pub fn snow_path(drifts: Drifts) -> Text {
   var x = door_x + 10, y = ground

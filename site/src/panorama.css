@@ -9,17 +9,22 @@ svg { display: block; width: 100%; min-width: 46rem; user-select: none; }
 .snow { transition: d 0.6s; }
 .bank { stroke: #eef6ff; stroke-width: 1.5; }
 .frost { fill: #dcebff; fill-opacity: 0.24; pointer-events: none; }
-.depth { fill: #d3e1f7; font-size: 13px; text-anchor: middle; }
+.depth { fill: #d3e1f7; font-size: 13px; text-anchor: middle; transition: opacity 0.3s; }
+svg:has(.aside) .depth { opacity: 0; }
 .route { fill: none; stroke: #fff; stroke-width: 3.5; stroke-dasharray: 0.1 9; stroke-linecap: round; }
 .pit { fill: #1a3663; stroke: #fff; stroke-width: 2; stroke-dasharray: 5 4; pointer-events: none; }
 
-.body { fill: var(--wood); stroke: #0b1226; stroke-width: 1.5; transition: fill 0.3s; }
+.crate { transition: translate 0.6s ease-in-out; }
+.body, .lid { fill: var(--wood); stroke: #0b1226; stroke-width: 1.5; transition: fill 0.3s, rotate 0.5s; }
+.lid { stroke-width: 1; transform-box: fill-box; transform-origin: right; }
+.ajar .lid { rotate: 50deg; }
 .battens { fill: none; stroke: #0004; stroke-width: 1.5; }
 .stencil { fill: #fff; font: 700 17px var(--font-mono, monospace); text-anchor: middle; }
 .copy-dot { fill: #8ff0ff; }
 
-.crate.lifted .body { fill: #7a5ce0; }
-.crate.opened .body { fill: var(--searching); filter: drop-shadow(0 0 9px #ffb020); }
+.crate.lifted { --wood: #7a5ce0; }
+.crate.opened { --wood: var(--searching); }
+.crate.opened .body { filter: drop-shadow(0 0 9px #ffb020); }
 .crate.opened.lifted .body { stroke: #7a5ce0; stroke-width: 4; }
 .crate.opened .stencil, .crate.opened .copy-dot { fill: #2b1c00; }
 

@@ -1,13 +1,15 @@
 // The picture of the berm, with the selected trip's work marked on it.
 import ./berm { Crate, Drifts, Lining, Stack }
 import ./layout { crate_height, crate_width, door_x, ground, height_y, plateau, stack_x }
+import ./scene { Scene }
 import ./scenery { Backdrop, Paints, StationBuilding }
 import ./station
+import ./technician { Technician }
 import ./trip { Trip }
 import ./words
 
-pub view Panorama(trip: Trip) {
-  drifts = station.records.drifts
+pub view Panorama(trip: Trip, scene: Scene) {
+  drifts = scene.drifts
   snow = layout.snow_path(drifts)
 
   <div class="frame">
@@ -23,8 +25,9 @@ pub view Panorama(trip: Trip) {
       <Route trip={trip}/>
       for stack in Stack.all { <StackFoot stack={stack} depth={drifts.at(stack)}/> }
       for stack in Stack.all { <Pit stack={stack} trip={trip} drifts={drifts}/> }
-      for crate in Crate.all { <CrateShape crate={crate} trip={trip}/> }
+      for crate in Crate.all { <CrateShape crate={crate} trip={trip} scene={scene}/> }
       <path class="snow frost" d={snow}/>
+      <Technician scene={scene}/>
     </svg>
   </div>
 }
@@ -56,8 +59,14 @@ view Pit(stack: Stack, trip: Trip, drifts: Drifts) {
   }
 }
 
-view CrateShape(crate: Crate, trip: Trip) {
-  (x, y) = layout.crate_spot(crate)
+view CrateShape(crate: Crate, trip: Trip, scene: Scene) {
+  aside = scene.set_aside.find(crate)
+  (x, y) = if aside is some(earlier) {
+    layout.aside_spot(crate, earlier)
+  } else {
+    layout.crate_spot(crate)
+  }
+
   half = crate_width / 2
   copies = station.spares.count(
     spare => spare.place == :crate(crate)
@@ -68,16 +77,16 @@ view CrateShape(crate: Crate, trip: Trip) {
     class="crate"
     class.opened={trip.opened().has(crate)}
     class.lifted={trip.lifted().has(crate)}
+    class.aside={aside is not none}
+    class.ajar={scene.open == crate}
     data-crate={crate.label()}
     data-lining={crate.lining.name}
     data-tip="{crate.label()}: {crate.lining.label}, down to {words.celsius(crate.lining.low)}"
     style.translate="{x}px {y}px"
   >
     <rect class="body" x={-half} y="1" width={crate_width} height={crate_height - 2} rx="2.5"/>
-    <path
-      class="battens"
-      d="M{7 - half} 6V{crate_height - 2}M{half - 7} 6V{crate_height - 2}M{-half} 7H{half}"
-    />
+    <path class="battens" d="M{7 - half} 6V{crate_height - 2}M{half - 7} 6V{crate_height - 2}"/>
+    <rect class="lid" x={-half} y="1" width={crate_width} height="6" rx="2"/>
     <text class="stencil" y="27">{crate.label()}</text>
     for i in 0..copies {
       <circle class="copy-dot" cx={8 * i - 4 * (copies - 1)} cy="36" r="2.6"/>

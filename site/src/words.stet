@@ -1,7 +1,8 @@
 // How times, places and temperatures are written on the page.
 import ./berm { Place }
-import ./records { minutes_a_day }
+import ./records { Records, minutes_a_day }
 import ./trip { Trip }
+import ./work { Step }
 
 pub fn duration(minutes: Int) -> Text {
   if minutes < 60 { return "{minutes} min" }
@@ -44,6 +45,19 @@ pub fn obstacles(trip: Trip) -> Text {
     (0, false) => "Move {crates}"
     (centimeters, true) => "Dig {centimeters} cm"
     (centimeters, false) => "Dig {centimeters} cm, move {crates}"
+  }
+}
+
+pub fn step(step: Step, records: Records) -> Text {
+  match step {
+    :walk_out(stack) => "Walk out to stack {stack.letter}"
+    :dig(crate, centimeters) => "Dig {centimeters} cm, down to the lid of {crate.label()}"
+    :open(crate) => "Open {crate.label()}"
+    :unpack(_, box) => "Unpack “{records.boxes[box].label}”"
+    :collect(_, spare) => "Find #{spare.serial}: {spare.part.label}"
+    :lift(crate) => "Lift off {crate.label()}"
+    :put_back(crate) => "Put back {crate.label()}"
+    :walk_back(_) => "Walk back to the station"
   }
 }
 

@@ -1,0 +1,56 @@
+import test_tabs { BrowserTab, css, open_tab, wait }
+import ./helpers { open_with }
+
+with test_tabs
+
+fn caption(tab: BrowserTab) -> Text { tab.texts(css(".caption"))[0] }
+
+// The trip walks for minutes 1 to 4, lifts B4 by 6, empties B3 by 15, lifts it by 18, digs until
+// 23, empties B2 by 31, restacks by 36, and is home at 40.
+test "dragging through the trip shows each minute's work" {
+  tab = open_tab("/")
+  cases: List<(Int, Text, List<Text>, List<Text>, Int)> = [
+    (4, "Walk out to stack B", [], [], 0),
+    (5, "Lift off B4", ["B4"], [], 0),
+    (13, "Find #125: Drive belt, silicone", ["B4"], ["B3"], 1),
+    (23, "Dig 40 cm, down to the lid of B2", ["B3", "B4"], [], 3),
+    (24, "Open B2", ["B3", "B4"], ["B2"], 3),
+    (34, "Put back B3", ["B4"], [], 5),
+    (40, "Walk back to the station", [], [], 5),
+  ]
+
+  for (minute, doing, aside, open, parcels) in cases {
+    tab.type("Minute of the trip", "{minute}")
+    expect caption(tab) == "Min {minute} · {doing}"
+    expect tab.texts(css(".crate.aside")) == aside and tab.texts(css(".crate.ajar")) == open
+    expect tab.count(css(".parcel")) == parcels
+  }
+}
+
+test "a rehearsal can be paused, ends by itself, and changes no records" {
+  tab = open_tab("/")
+  tab.click("Rehearse")
+  wait(9s)
+  tab.click("Pause")
+  wait(9s)
+  expect caption(tab).starts_with("Min 23 ")
+  expect tab.texts(css(".depth"))[1] == "160 cm of snow"
+  tab.click("Rehearse")
+  wait(9s)
+  expect caption(tab) == "Watch the trip, or drag through it"
+  expect tab.texts(css(".depth"))[1] == "200 cm of snow" and tab.is_disabled("Undo")
+}
+
+test "choosing another trip stops a rehearsal" {
+  tab = open_tab("/")
+  tab.click("Rehearse")
+  wait(15s)
+  tab.click("Trip 2")
+  wait(2s)
+  expect caption(tab) == "Watch the trip, or drag through it"
+}
+
+test "there's nothing to rehearse if she stays indoors" {
+  expect open_tab("/").is_visible("Rehearse")
+  expect not open_with(["grease"]).is_visible("Rehearse")
+}
