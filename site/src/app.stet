@@ -1,5 +1,6 @@
 // The page's frame.
 import icons { Icon }
+import widgets/toasts { ToastList }
 import widgets/tooltips { Tooltips }
 import ./copies_panel { CopiesPanel }
 import ./repair_panel { RepairPanel }
@@ -16,6 +17,7 @@ view Page() {
       <Toolbar/>
     </header>
     <main><Planner/></main>
+    <ToastList/>
     <Tooltips/>
   </div>
 }

@@ -2,10 +2,15 @@
 import json { Json }
 import storage
 import extra/undo
+import widgets/toasts
+import ./logbook
 import ./parts { Part }
+import ./plan { Plan }
 import ./records { Records }
 import ./repair { Fault, Repair }
 import ./stock
+import ./trip { Trip }
+import ./words
 
 // All that Undo can take back.
 data Desk { records: Records, repair: Repair }
@@ -25,15 +30,17 @@ fn opening_desk() -> Desk {
   Desk { records: stock.opening_records(), repair: Fault.drive_stalls.repair() }
 }
 
-// Makes a change as one step of the history.
-fn change(make_change: pure fn(edit Desk)) {
+// Makes a change as one step of the history. It returns whether that changed anything.
+fn change(make_change: pure fn(edit Desk)) -> ignorable Bool {
   before = @desk.change(desk => {
     was = copy desk
     make_change(edit desk)
     was
   })
 
-  if before != @desk.value { @history.record(before) }
+  if before == @desk.value { return false }
+  @history.record(before)
+  true
 }
 
 pub fn undo() {
@@ -58,3 +65,23 @@ pub fn allow_alternative(part: Part, is_allowed: Bool) {
 }
 
 pub fn begin_repair(repair: Repair) { change(desk => desk.repair = copy repair) }
+
+pub fn log_trip(trip: Trip, not_found: [Int]) {
+  if not change(desk => _ = logbook.log_trip(edit desk.records, trip, not_found)) { return }
+
+  found = trip.fetched().size - not_found.size
+  struck = if not_found.is_empty() { "" } else { ", and {not_found.size} struck from the records" }
+  toasts.show("Back inside, with {found.with_noun("piece", "pieces")} on the workbench{struck}.")
+}
+
+pub fn wait(minutes: Int) { change(desk => desk.records.pass_time(minutes)) }
+
+pub fn fit(plan: Plan) {
+  is_done = change(desk => {
+    if logbook.fit(edit desk.records, plan, desk.repair.needs) { desk.repair = Repair.empty() }
+  })
+
+  if is_done {
+    toasts.show("The telescope is back in service. {words.clock(@records.now)}.", kind: :success)
+  }
+}

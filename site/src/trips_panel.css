@@ -13,6 +13,7 @@
   transition: border-color 0.15s, background 0.15s;
 }
 
+.trip:only-of-type { grid-column: 1 / -1; max-width: 34rem; }
 .trip:hover { border-color: var(--walking); }
 .trip.selected { border-color: var(--primary-text); background: var(--card); box-shadow: 0 0 0 1px var(--primary-text); cursor: default; }
 .trip header, .trip footer { display: flex; align-items: center; justify-content: space-between; gap: 0.5rem; }
@@ -25,6 +26,9 @@
 .outside strong { color: var(--foreground); font-size: 1.35rem; line-height: 1; }
 .obstacles { font-size: 0.82rem; line-height: 1.35; }
 .ready { color: var(--warming); font-size: 0.9rem; }
+
+.finish { display: flex; gap: 0.4rem; }
+.warming { margin-inline-start: auto; color: var(--warming); white-space: nowrap; }
 
 .haul { display: grid; gap: 0.4rem; margin: 0.15rem 0 0; font-size: 0.85rem; }
 .haul > div { display: grid; grid-template-columns: 1.9rem minmax(0, 1fr); gap: 0.15rem 0.5rem; }

@@ -1,6 +1,8 @@
 // The shortlist of trips.
 import icons { Icon }
 import ./berm { Place }
+import ./checklist { Checklist }
+import ./logbook
 import ./marks { EffortBar, VerdictBadge }
 import ./plan { Pick, Plan, Shortfall }
 import ./planner
@@ -10,6 +12,9 @@ import ./station
 import ./words
 
 pub view TripsPanel() {
+  // The card keeps the plan that it was opened with, whatever happens to the shortlist meanwhile.
+  var under_way: Plan? = none
+
   <section class="trips" aria-label="Shortlisted trips" tabindex="-1">
     if station.repair.needs.is_empty() {
       <p class="empty">
@@ -23,11 +28,14 @@ pub view TripsPanel() {
         />
       </div>
     }
-    for i, plan in planning.plans key i { <TripCard plan={plan} number={i + 1}/> }
+    for i, plan in planning.plans key i {
+      <TripCard plan={plan} number={i + 1} on.head_out={@under_way = plan}/>
+    }
+    if @under_way is some(plan) { <Checklist plan={plan} on.close={@under_way = none}/> }
   </section>
 }
 
-view TripCard(plan: Plan, number: Int) {
+view TripCard(plan: Plan, number: Int, on.head_out) {
   trip = plan.trip
   limit = planning.terms.limit_minutes
   saved = trip.minutes_saved(station.records.drifts)
@@ -44,7 +52,11 @@ view TripCard(plan: Plan, number: Int) {
         "{plan.picks.size} of {station.repair.pieces()}"
       </span>
     </header>
-    if not plan.stays_indoors() {
+    if plan.stays_indoors() {
+      <p class="obstacles">
+        "It's all inside. A part stays sealed until it's warm, or frost would form in it."
+      </p>
+    } else {
       <p class="outside">
         <strong>"{trip.outside_minutes} min"</strong>
         " outside, {limit - trip.outside_minutes} to spare"
@@ -68,8 +80,45 @@ view TripCard(plan: Plan, number: Int) {
           "Warm in {words.duration(trip.ready_minutes())}"
         }
       </span>
+      if plan.stays_indoors() {
+        <Finish plan={plan}/>
+      } else {
+        <button
+          class="small"
+          class.primary={is_selected}
+          aria-label="Head out on trip {number}"
+          on.click={on.head_out()}
+        >
+          "Head out"
+        </button>
+      }
     </footer>
   </article>
+}
+
+// Both buttons are always drawn, so that a double click on one can't land on the other.
+view Finish(plan: Plan) {
+  warming = plan.trip.ready_minutes()
+  can_fit = logbook.can_fit(plan, station.repair.needs)
+
+  <div class="finish">
+    <button
+      class="small"
+      class.primary={not can_fit}
+      disabled={warming == 0}
+      on.click={station.wait(warming)}
+    >
+      "Wait"
+    </button>
+    <button
+      class="small"
+      class.primary={can_fit}
+      disabled={not can_fit}
+      on.click={station.fit(plan)}
+    >
+      "Fit the parts"
+    </button>
+  </div>
 }
 
 fn title(plan: Plan) -> Text {
@@ -92,6 +141,9 @@ view Haul(place: Place, picks: [Pick]) {
         <span class="part" class.alternative={pick.spare.part != pick.need.part}>
           {pick.spare.part.label}
         </span>
+        if place == :indoors and pick.spare.warm_minutes > 0 {
+          <span class="warming">{words.duration(pick.spare.warm_minutes)}</span>
+        }
         <VerdictBadge spare={pick.spare}/>
       </dd>
     }

@@ -1,0 +1,19 @@
+.checklist { width: min(38rem, 100%); max-width: calc(100vw - 1.5rem); }
+h2 { outline: none; }
+ol { margin: 0.75rem 0; padding: 0; list-style: none; }
+li { display: grid; grid-template-columns: 2.9rem minmax(0, 1fr) auto; gap: 0.6rem; margin: 0; padding: 0.15rem 0; break-inside: avoid; }
+li > :nth-child(2) { padding-inline-start: 0.7rem; border-inline-start: 3px solid var(--effort); }
+.starts, .takes { color: var(--muted-foreground); }
+p { font-size: 0.9rem; }
+
+.find { display: flex; flex-wrap: wrap; align-items: center; justify-content: space-between; gap: 0 0.5rem; }
+.find label { font-weight: 600; }
+.find label:not(:has(:checked)) .task { text-decoration: line-through; }
+.find small { flex-basis: 100%; }
+
+footer { display: flex; flex-wrap: wrap; justify-content: end; gap: 0.5rem; }
+footer > :first-child { margin-inline-end: auto; }
+
+@media print {
+  footer { display: none; }
+}

@@ -1,0 +1,84 @@
+import test_tabs { BrowserTab, css, open_tab }
+import ./helpers { open_with }
+
+with test_tabs
+
+fn clock(tab: BrowserTab) -> Text { tab.texts(css(".clock"))[0] }
+
+test "the card lists the steps in order, with the legs of a walk joined" {
+  tab = open_with(["DR-210"])
+  tab.click("Head out on trip 1")
+  expect tab.texts(css(".checklist .task")) == [
+    "Walk out to stack B",
+    "Lift off B4",
+    "Lift off B3",
+    "Dig 40 cm, down to the lid of B2",
+    "Open B2",
+    "Unpack “Drive electronics”",
+    "Find #122: Absolute encoder",
+    "Put back B3",
+    "Put back B4",
+    "Walk back to the station",
+  ]
+  expect tab.texts(css(".checklist .starts")).join(" ")
+    == "0:00 0:04 0:06 0:09 0:14 0:18 0:20 0:21 0:24 0:26"
+  expect tab.texts(css(".checklist .takes")).last() == "4 min"
+}
+
+test "a repair goes from the berm to the workbench to the telescope" {
+  tab = open_tab("/")
+  tab.click("Head out on trip 1")
+  expect tab.has_text(css(".checklist"), "It stands in for DR-120. Set its current limit to 20 A.")
+  tab.click("Log the trip")
+  expect tab.is_visible("Back inside, with 5 pieces on the workbench.")
+  expect clock(tab) == "Day 129, 09:40"
+  expect tab.texts(css(".depth"))[1] == "160 cm of snow"
+  expect tab.texts(css(".trip h2")) == ["Stay indoors"]
+  expect tab.texts(css(".trip .warming"))
+    == ["2 h 36 min", "1 h 18 min", "40 min", "8 min", "8 min"]
+  expect tab.is_disabled("Fit the parts")
+
+  tab.double_click("Wait")
+  expect clock(tab) == "Day 129, 12:16"
+  tab.click("Fit the parts")
+  expect tab.count(css(".need")) == 0
+
+  // The copies that were fitted are gone, so the same fault now takes another trip.
+  tab.click("Drive stalls")
+  expect tab.texts(css(".trip h2"))[0] == "Open A2 and C2"
+}
+
+test "a copy that wasn't there is struck off, and the next trip is for another" {
+  tab = open_tab("/")
+  tab.click("Head out on trip 1")
+  for serial in [122, 121, 121] { tab.click("Found #{serial}") }
+  tab.click("Log the trip")
+  expect tab.is_visible(
+    "Back inside, with 4 pieces on the workbench, and 1 struck from the records."
+  )
+  expect tab.texts(css(".selected dt")) == ["C1", "In"]
+  expect tab.texts(css(".selected .verdict"))[0] == "Unconfirmed"
+
+  tab.click("Undo")
+  expect clock(tab) == "Day 129, 09:00" and tab.texts(css(".selected dt")) == ["B3", "B2"]
+}
+
+test "a card that's put away logs nothing, and forgets its ticks" {
+  tab = open_tab("/")
+  tab.click("Head out on trip 1")
+  tab.click("Found #122")
+  tab.press("escape")
+  expect tab.is_disabled("Undo")
+  tab.click("Head out on trip 1")
+  expect tab.is_checked("Found #122")
+}
+
+test "a trip that's open in two tabs is logged once" {
+  (first, second) = (open_tab("/"), open_tab("/"))
+  first.click("Head out on trip 1")
+  second.click("Head out on trip 1")
+  first.click("Log the trip")
+  expect second.is_disabled("Log the trip")
+  expect second.has_text(css(".checklist"), "These copies have moved")
+  expect clock(second) == "Day 129, 09:40"
+}

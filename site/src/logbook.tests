@@ -1,0 +1,49 @@
+import ./berm { Drifts }
+import ./plan { Pick }
+
+// Copies 101 to 103 share a box in C1, under 50 cm of snow.
+fn one_box() -> Records {
+  var records = Records(0, Drifts {})
+  records.set_drift(:c, 130)
+  records.add_box("Fans", :crate(:c1), [:fan, :fan, :fan], days_unseen: 10)
+  records
+}
+
+fn trip_for_two(records: Records) -> Trip { Trip(records.spares()[..2], records.drifts) }
+
+fn plan_for_first(records: Records) -> Plan {
+  Plan([Pick { need: Need { part: :fan }, spare: records.spares()[0] }], records.drifts)
+}
+
+test "a logged trip moves the clock, the snow and just the copies that it was for" {
+  var records = one_box()
+  expect log_trip(edit records, trip_for_two(one_box()), not_found: [102])
+  expect records.now == 33  // That's 10 to walk, 7 to dig, 8 to unstack, and 8 to search.
+  expect records.drifts.at(:c) == 80
+  expect records.spares().map(it => (it.serial, it.place, it.days_unseen, it.warm_minutes))
+    == [(101, :indoors, 0, 59), (103, :crate(:c1), 10, 59)]
+}
+
+test "a trip can't be logged twice, or after its box has moved" {
+  trip = trip_for_two(one_box())
+  var logged = one_box(), moved = one_box()
+  expect log_trip(edit logged, trip, [])
+  expect not log_trip(edit logged, trip, [])
+  moved.move_box(1, :crate(:a1))
+  expect not log_trip(edit moved, trip, [101])
+}
+
+test "a part is fitted only once it's indoors and warm, and only with the rest of the list" {
+  var records = one_box()
+  needs = [Need { part: :fan }]
+  expect not fit(edit records, plan_for_first(one_box()), needs)
+  records.bring_in(101)
+  records.pass_time(58)
+  expect not can_fit(plan_for_first(records), needs)
+  records.pass_time(1)
+  warm = plan_for_first(records)
+  expect not fit(edit records, warm, [Need { part: :fan }, Need { part: :grease }])
+  expect fit(edit records, warm, needs)
+  expect records.entries.map(entry => entry.serial) == [102, 103]
+  expect not fit(edit records, warm, needs)
+}
