@@ -3,6 +3,7 @@ import icons { Icon }
 import widgets/toasts { ToastList }
 import widgets/tooltips { Tooltips }
 import ./copies_panel { CopiesPanel }
+import ./place_sheet { PlaceSheet }
 import ./repair_panel { RepairPanel }
 import ./station
 import ./terms_panel { TermsPanel }
@@ -17,6 +18,7 @@ view Page() {
       <Toolbar/>
     </header>
     <main><Planner/></main>
+    <PlaceSheet/>
     <ToastList/>
     <Tooltips/>
   </div>

@@ -75,7 +75,7 @@ pub fn Place.low(self) -> Int {
   }
 }
 
-pub type Depth = Int where 0 <= it <= deepest_drift_cm
+pub type Depth = Int where 0 <= it <= deepest_drift_cm, "must be from 0 to 350"
 
 // How high the snow stands against each stack, in centimeters.
 pub data Drifts { depths: Map<Stack, Depth> = Map() }

@@ -18,7 +18,7 @@ ol { margin: 0; padding: 0; list-style: none; counter-reset: rank; }
 .copy small { display: block; color: var(--muted-foreground); }
 .copy.too-cold .effort, .copy.too-cold .time { opacity: 0.6; }
 
-.home { font-weight: 600; }
+.home { color: inherit; font-weight: 600; text-decoration-color: var(--walking); }
 .alternative::before { content: " · "; }
 .obstacles { margin-top: 0.3rem; }
 .time, .trust { text-align: end; }

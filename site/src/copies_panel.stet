@@ -1,5 +1,6 @@
 // Every copy that could meet each need, with the quickest to get into service first.
 import ./marks { EffortBar, EffortKey, LastSeen, VerdictBadge }
+import ./place_sheet { look_in }
 import ./ranking { Ranked, rank_copies }
 import ./repair { Need }
 import ./station
@@ -36,7 +37,7 @@ view CopyRow(need: Need, row: Ranked, scale: Int) {
 
   <li class="copy" class.too-cold={row.is_too_cold()}>
     <div>
-      <span class="home">{words.place(spare.place)}</span>
+      <button class="link home" on.click={look_in(spare.place)}>{words.place(spare.place)}</button>
       <small>
         {station.records.boxes[spare.box].label}
         if spare.part != need.part { <span class="alternative">{spare.part.label}</span> }

@@ -9,7 +9,7 @@ pub const crate_width = 62
 pub const crate_height = 46
 
 // Each drift is level for this far on either side of its stack.
-pub const plateau = 40
+const plateau = 40
 
 pub fn stack_x(stack: Stack) -> Int { 240 + 120 * Int(stack) }
 

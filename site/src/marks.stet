@@ -7,14 +7,13 @@ import ./work { Effort }
 // This is the only place where the page says whether a copy is dependable.
 pub view VerdictBadge(spare: Spare) {
   verdict = spare.verdict()
-  (rating, coldest) = (words.celsius(spare.part.rating), words.celsius(spare.coldest))
 
   <span
     class="badge verdict"
     class.success={verdict == :dependable}
     class.warning={verdict == :unconfirmed}
     class.danger={verdict == :too_cold}
-    data-tip="Rated to {rating}, and stored down to {coldest}. Seen {words.days_ago(spare.days_unseen)}."
+    data-tip={words.cold_history(spare)}
   >
     {verdict.label}
   </span>

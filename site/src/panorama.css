@@ -14,6 +14,9 @@ svg:has(.aside) .depth { opacity: 0; }
 .route { fill: none; stroke: #fff; stroke-width: 3.5; stroke-dasharray: 0.1 9; stroke-linecap: round; }
 .pit { fill: #1a3663; stroke: #fff; stroke-width: 2; stroke-dasharray: 5 4; pointer-events: none; }
 
+[role="button"] { cursor: pointer; }
+[role="button"]:hover { filter: brightness(1.25); }
+
 .crate { transition: translate 0.6s ease-in-out; }
 .body, .lid { fill: var(--wood); stroke: #0b1226; stroke-width: 1.5; transition: fill 0.3s, rotate 0.5s; }
 .lid { stroke-width: 1; transform-box: fill-box; transform-origin: right; }

@@ -1,12 +1,15 @@
 // The picture of the berm, with the selected trip's work marked on it.
-import ./berm { Crate, Drifts, Lining, Stack }
-import ./layout { crate_height, crate_width, door_x, ground, height_y, plateau, stack_x }
+import ./berm { Crate, Drifts, Lining, Place, Stack }
+import ./layout { crate_height, crate_width, door_x, ground, height_y, stack_x }
+import ./place_sheet { look_in }
 import ./scene { Scene }
 import ./scenery { Backdrop, Paints, StationBuilding }
 import ./station
 import ./technician { Technician }
 import ./trip { Trip }
 import ./words
+
+const pit_width = 96
 
 pub view Panorama(trip: Trip, scene: Scene) {
   drifts = scene.drifts
@@ -20,7 +23,7 @@ pub view Panorama(trip: Trip, scene: Scene) {
     >
       <Paints/>
       <Backdrop/>
-      <StationBuilding/>
+      <Doorway place={:indoors} data-tip="Indoors"><StationBuilding/></Doorway>
       <path class="snow bank" d={snow} fill="url(#drift)"/>
       <Route trip={trip}/>
       for stack in Stack.all { <StackFoot stack={stack} depth={drifts.at(stack)}/> }
@@ -50,9 +53,9 @@ view Pit(stack: Stack, trip: Trip, drifts: Drifts) {
   if top < bottom {
     <rect
       class="pit"
-      x={stack_x(stack) - plateau}
+      x={stack_x(stack) - pit_width / 2}
       y={top}
-      width={2 * plateau}
+      width={pit_width}
       height={bottom - top}
       rx="3"
     />
@@ -73,13 +76,13 @@ view CrateShape(crate: Crate, trip: Trip, scene: Scene) {
       and station.repair.needs.any(need => need.accepts(spare.part))
   )
 
-  <g
+  <Doorway
+    place={:crate(crate)}
     class="crate"
     class.opened={trip.opened().has(crate)}
     class.lifted={trip.lifted().has(crate)}
     class.aside={aside is not none}
     class.ajar={scene.open == crate}
-    data-crate={crate.label()}
     data-lining={crate.lining.name}
     data-tip="{crate.label()}: {crate.lining.label}, down to {words.celsius(crate.lining.low)}"
     style.translate="{x}px {y}px"
@@ -91,6 +94,21 @@ view CrateShape(crate: Crate, trip: Trip, scene: Scene) {
     for i in 0..copies {
       <circle class="copy-dot" cx={8 * i - 4 * (copies - 1)} cy="36" r="2.6"/>
     }
+  </Doorway>
+}
+
+// A part of the picture that works as a button, and shows what's kept there.
+view Doorway(place: Place, children: view(), ...g) {
+  <g
+    role="button"
+    tabindex="0"
+    aria-label="Look {words.in_place(place)}"
+    on.click={look_in(place)}
+    on.keydown.enter.prevent={look_in(place)}
+    on.keydown.space.prevent={look_in(place)}
+    ...
+  >
+    children()
   </g>
 }
 

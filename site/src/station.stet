@@ -3,6 +3,7 @@ import json { Json }
 import storage
 import extra/undo
 import widgets/toasts
+import ./berm { Depth, Place, Stack }
 import ./logbook
 import ./parts { Part }
 import ./plan { Plan }
@@ -83,5 +84,37 @@ pub fn fit(plan: Plan) {
 
   if is_done {
     toasts.show("The telescope is back in service. {words.clock(@records.now)}.", kind: :success)
+  }
+}
+
+pub fn move_box(box: Size, to: Place) {
+  if not change(desk => desk.records.move_box(box, to)) { return }
+
+  pieces = @spares.count(spare => spare.box == box).with_noun("piece", "pieces")
+  offer_undo("“{@records.boxes[box].label}” is now {words.in_place(to)}, with {pieces}.")
+}
+
+pub fn mark_seen(serial: Int) { change(desk => desk.records.mark_seen(serial)) }
+
+pub fn strike(serial: Int) {
+  if change(desk => desk.records.strike(serial)) {
+    offer_undo("#{serial} was struck from the records.")
+  }
+}
+
+pub fn set_drift(stack: Stack, depth: Depth) {
+  change(desk => desk.records.set_drift(stack, depth))
+}
+
+// A sheet covers the page's own Undo button, so a change that's made there brings one along.
+action offer_undo(message: Text) {
+  restart if running
+
+  changed = copy @desk.value
+  if not await toasts.show_with_button(message, "Undo") { return }
+  if @desk.value == changed {
+    undo()
+  } else {
+    toasts.show("That wasn't undone, since more has changed.", kind: :warning)
   }
 }

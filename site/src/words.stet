@@ -1,6 +1,7 @@
 // How times, places and temperatures are written on the page.
 import ./berm { Place }
 import ./records { Records, minutes_a_day }
+import ./spare { Spare }
 import ./trip { Trip }
 import ./work { Step }
 
@@ -27,6 +28,14 @@ pub fn place(place: Place) -> Text {
     :indoors => "Indoors"
     :crate(crate) => "Crate {crate.label()}"
   }
+}
+
+pub fn in_place(place: Place) -> Text {
+  if place is :crate(crate) { "in crate {crate.label()}" } else { "indoors" }
+}
+
+pub fn cold_history(spare: Spare) -> Text {
+  "Rated to {celsius(spare.part.rating)}, stored down to {celsius(spare.coldest)}"
 }
 
 // Joins names as a sentence does: "A", "A and B", or "A, B and C".
