@@ -22,7 +22,7 @@
 @media screen {
   body { background: #070d1a; }
 
-  .app {
+  :root, .app {
     --panel: #0f182b;
     --background: #0f182b;
     --card: #14203a;

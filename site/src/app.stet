@@ -1,23 +1,49 @@
 // The page's frame.
 import icons { Icon }
+import widgets/tabs
 import widgets/toasts { ToastList }
 import widgets/tooltips { Tooltips }
+import ./about { About }
 import ./copies_panel { CopiesPanel }
 import ./place_sheet { PlaceSheet }
 import ./repair_panel { RepairPanel }
 import ./station
+import ./stock_table { StockTable }
 import ./terms_panel { TermsPanel }
 import ./theater { Theater }
 import ./trips_panel { TripsPanel }
 import ./words
 
+table Screen | label: Str {
+  plan       | "Plan a trip"
+  stock      | "All stock"
+}
+
 view Page() {
+  var screen = Screen.plan
+
   <div class="app dark">
     <header class="masthead">
       <h1><Icon name={icons.snowflake}/>"Spares in the Snow"</h1>
+      <tabs.Tabs
+        id="screens"
+        aria-label="Screens"
+        items={Screen.all}
+        selected={@screen}
+        on.select={@screen = value}
+      >
+        view label(tab) { {tab.label} }
+      </tabs.Tabs>
       <Toolbar/>
     </header>
-    <main><Planner/></main>
+    <main>
+      <tabs.Panel id="screens">
+        match @screen {
+          :plan => <Planner/>
+          :stock => <StockTable/>
+        }
+      </tabs.Panel>
+    </main>
     <PlaceSheet/>
     <ToastList/>
     <Tooltips/>
@@ -25,6 +51,8 @@ view Page() {
 }
 
 view Toolbar() {
+  var shows_about = false
+
   <div class="toolbar">
     <span
       class="clock"
@@ -50,6 +78,15 @@ view Toolbar() {
     >
       <Icon name={icons.redo_2}/>
     </button>
+    <button
+      class="ghost icon"
+      aria-label="How it works"
+      data-tip="How it works"
+      on.click={@shows_about = true}
+    >
+      <Icon name={icons.info}/>
+    </button>
+    if @shows_about { <About on.close={@shows_about = false}/> }
   </div>
 }
 

@@ -4,7 +4,6 @@ import ./trip { Trip }
 import ./words
 import ./work { Effort }
 
-// This is the only place where the page says whether a copy is dependable.
 pub view VerdictBadge(spare: Spare) {
   verdict = spare.verdict()
 

@@ -93,11 +93,6 @@ view BoxContents(box: Size) {
 }
 
 view SpareRow(spare: Spare) {
-  // The second half of a double click lands on the next copy, which has slid up into this row.
-  fn strike(click_count: Int) {
-    if click_count <= 1 { station.strike(spare.serial) }
-  }
-
   <li>
     <span class="part">{spare.part.label}</span>
     <VerdictBadge spare={spare}/>
@@ -122,7 +117,7 @@ view SpareRow(spare: Spare) {
         class="ghost icon small"
         aria-label="#{spare.serial} isn't there"
         data-tip="It isn't there"
-        on.click={strike(event.click_count)}
+        on.click={station.strike(spare.serial)}
       >
         <Icon name={icons.search_x}/>
       </button>

@@ -106,6 +106,10 @@ pub fn set_drift(stack: Stack, depth: Depth) {
   change(desk => desk.records.set_drift(stack, depth))
 }
 
+pub fn start_over() {
+  if change(desk => desk = opening_desk()) { offer_undo("The station is back as it began.") }
+}
+
 // A sheet covers the page's own Undo button, so a change that's made there brings one along.
 action offer_undo(message: Text) {
   restart if running

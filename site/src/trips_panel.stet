@@ -96,7 +96,7 @@ view TripCard(plan: Plan, number: Int, on.head_out) {
   </article>
 }
 
-// Both buttons are always drawn, so that a double click on one can't land on the other.
+// What's left to do once everything is indoors.
 view Finish(plan: Plan) {
   warming = plan.trip.ready_minutes()
   can_fit = logbook.can_fit(plan, station.repair.needs)

@@ -1,0 +1,52 @@
+// Explains the figures, and offers a fresh start.
+import widgets/dialog { Dialog }
+import ./parts { service_celsius }
+import ./spare { Sighting, aging_days, fresh_days }
+import ./station
+import ./words
+import ./work { dug_cm_a_minute, open_minutes, unpack_minutes }
+
+pub view About(on.close) {
+  fn start_over() {
+    station.start_over()
+    on.close()
+  }
+
+  <Dialog class="about" aria-label="How it works" on.close={on.close()}>
+    <h2 tabindex="-1" autofocus>"How it works"</h2>
+    <p>
+      "It's winter at the South Pole, and the telescope is broken. Its spares are in boxes, in crates, under the snow. "
+      "List what the repair needs and how long you can stay out, and pick a trip. "
+      "Click any crate, or the station, to see what's inside."
+    </p>
+    <dl>
+      <dt data-effort="walking">"Walk"</dt>
+      <dd>"Out to the farthest stack of the trip, and back."</dd>
+      <dt data-effort="digging">"Dig"</dt>
+      <dd>"Down to the lid of the lowest crate, at {dug_cm_a_minute} cm a minute."</dd>
+      <dt data-effort="unstacking">"Unstack"</dt>
+      <dd>"Every crate on top is lifted off first, and put back afterward."</dd>
+      <dt data-effort="searching">"Search"</dt>
+      <dd>
+        "It takes {open_minutes} min for a crate and {unpack_minutes} for a box. "
+        "A copy takes {Sighting.fresh.search_minutes} min if it was seen within {fresh_days} days, "
+        "{Sighting.aging.search_minutes} within {aging_days} days, and {Sighting.stale.search_minutes} after that."
+      </dd>
+      <dt data-effort="warming">"Warm"</dt>
+      <dd>
+        "Indoors and sealed, up to {words.celsius(service_celsius)}. Heavy parts from cold crates take longest."
+      </dd>
+    </dl>
+    <p>
+      "A trip counts shared work once. Trips that get more of the list come first, and then those with what you favor. "
+      "A copy is "
+      <strong>"dependable"</strong>
+      " only if it has never been stored below its rating, and has been seen within {aging_days} days."
+    </p>
+    <p class="muted">"The stock and the times are made up. Your changes stay in this browser."</p>
+    <footer>
+      <button class="ghost" on.click={start_over()}>"Reset the station"</button>
+      <button class="primary" on.click={on.close()}>"Close"</button>
+    </footer>
+  </Dialog>
+}

@@ -1,0 +1,78 @@
+// All of the stock, to search, sort and filter.
+import fields
+import extra/data_table { DataTable, column }
+import ./marks { VerdictBadge }
+import ./place_sheet { look_in }
+import ./spare { Spare }
+import ./station
+import ./words
+
+data Row {
+  serial: Int,
+  part: Text,
+  number: Text,
+  system: Text,
+  place: Text,
+  box: Text,
+  rating: Int,
+  coldest: Int,
+  days_unseen: Int,
+  verdict: Text,
+}
+
+Row is fields.Fields
+
+fn row_of(spare: Spare, box: Str) -> Row {
+  Row {
+    serial: spare.serial,
+    part: spare.part.label,
+    number: spare.part.number,
+    system: spare.part.system.label,
+    place: words.place(spare.place),
+    box,
+    rating: spare.part.rating,
+    coldest: spare.coldest,
+    days_unseen: spare.days_unseen,
+    verdict: spare.verdict().label,
+  }
+}
+
+pub view StockTable() {
+  live rows = station.spares.map(spare => row_of(spare, station.records.boxes[spare.box].label))
+  live columns = [
+    column("part", "Part", also_shows: ["number"]),
+    column("serial", "Copy"),
+    column("system", "System", filter: true, cell_class: "wide-only"),
+    column("place", "Place", filter: true),
+    column("box", "Box"),
+    column("rating", "Rated to", searchable: false),
+    column("coldest", "Stored to", searchable: false),
+    column("days_unseen", "Last seen", searchable: false),
+    column("verdict", "Verdict", filter: true),
+  ]
+  live table = data_table.table(@rows, row => "{row.serial}", @columns, default_sort: "part")
+
+  <section class="panel stock">
+    <DataTable table={@table} label="Stock" empty="There's nothing left in stock.">
+      view cell(row, field) {
+        spare = station.spares.first_where(spare => spare.serial == row.serial) else return
+        match field {
+          "part" => <span>{row.part}" "<small class="muted">{row.number}</small></span>
+          "serial" => "#{row.serial}"
+          "place" => <button
+            class="link"
+            aria-label="Look at #{row.serial} {words.in_place(spare.place)}"
+            on.click={look_in(spare.place)}
+          >
+            {row.place}
+          </button>
+          "rating" => "{words.celsius(row.rating)}"
+          "coldest" => "{words.celsius(row.coldest)}"
+          "days_unseen" => "{words.days_ago(row.days_unseen)}"
+          "verdict" => <VerdictBadge spare={spare}/>
+          else => "{@table.cell_text(row, field)}"
+        }
+      }
+    </DataTable>
+  </section>
+}
