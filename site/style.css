@@ -41,6 +41,8 @@
 .masthead h1 { display: flex; align-items: center; gap: 0.5rem; margin: 0; font-size: 1.25rem; }
 .masthead h1 svg { color: var(--primary-text); }
 
+.tagline { margin: 0; color: var(--muted-foreground); font-size: 0.9rem; font-style: italic; }
+
 .toolbar { display: flex; align-items: center; gap: 0.15rem; margin-inline-start: auto; }
 .clock { margin-inline-end: 0.75rem; color: var(--muted-foreground); font-variant-numeric: tabular-nums; }
 
@@ -64,7 +66,27 @@
 
 .alternative { color: var(--primary-text); }
 
+/* The list and the limit stay at hand while she reads down the ranking, if they fit the window. */
+@media (min-width: 60.01rem) {
+  .planner > aside { position: sticky; top: 0.5rem; max-height: calc(100dvh - 1rem); overflow-y: auto; scrollbar-width: thin; }
+}
+
+@media (max-width: 72rem) {
+  .tagline { display: none; }
+}
+
 @media (max-width: 60rem) {
   .app { padding-inline: 0.6rem; }
   .planner { grid-template-columns: minmax(0, 1fr); }
+}
+
+@media (max-width: 40rem) {
+  .masthead { column-gap: 0; }
+  .masthead h1 { flex-basis: 100%; }
+  .clock { margin-inline-end: 0.25rem; font-size: 0.8rem; }
+  .toolbar { gap: 0; }
+}
+
+@media (prefers-reduced-motion: reduce) {
+  .app * { transition: none; scroll-behavior: auto; }
 }

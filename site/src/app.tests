@@ -1,4 +1,4 @@
-import test_tabs { css, open_tab, role }
+import test_tabs { becomes_true, css, open_tab, wait }
 
 with test_tabs
 
@@ -34,4 +34,22 @@ test "resetting the station can be undone" {
   expect tab.texts(css(".clock")) == ["Day 129, 09:00"]
   tab.click(css(".toast button", text: "Undo"))
   expect tab.texts(css(".clock")) == ["Day 129, 09:40"]
+}
+
+test "every screen fits a phone" {
+  tab = open_tab("/")
+  tab.resize(360, 740)
+  for step in ["Cabin freezes", "Head out on trip 1", "Log the trip", "All stock"] {
+    tab.click(step)
+    expect not tab.overflows_horizontally(css("html"))
+  }
+}
+
+test "on a phone, the picture follows her to a far stack" {
+  tab = open_tab("/")
+  tab.resize(360, 740)
+  tab.click("Cabin freezes")
+  tab.type("Minute of the trip", "25")
+  wait(2s)
+  expect becomes_true(5s, () => 0.0 < tab.bounding_box("Look in crate E1").x < 300.0)
 }

@@ -13,6 +13,11 @@ const plateau = 40
 
 pub fn stack_x(stack: Stack) -> Int { 240 + 120 * Int(stack) }
 
+// Where she stands to work on a stack, or else at the door.
+pub fn standing_x(at: Stack?) -> Int {
+  if at is some(stack) { stack_x(stack) - 48 } else { door_x + 18 }
+}
+
 pub fn height_y(centimeters: Int) -> Int { ground - centimeters * crate_height / crate_height_cm }
 
 // The middle of the crate's lid, while it's on its stack.

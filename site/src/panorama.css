@@ -1,5 +1,5 @@
 /* On a phone the picture scrolls sideways, so that the crates stay large enough to read and tap. */
-.frame { overflow-x: auto; }
+.frame { overflow-x: auto; scroll-behavior: smooth; }
 svg { display: block; width: 100%; min-width: 46rem; user-select: none; }
 
 [data-lining="bare"] { --wood: #7d6244; }
@@ -11,6 +11,7 @@ svg { display: block; width: 100%; min-width: 46rem; user-select: none; }
 .frost { fill: #dcebff; fill-opacity: 0.24; pointer-events: none; }
 .depth { fill: #d3e1f7; font-size: 13px; text-anchor: middle; transition: opacity 0.3s; }
 svg:has(.aside) .depth { opacity: 0; }
+.hint { fill: #d3e1f7; font-size: 15px; font-style: italic; text-anchor: end; }
 .route { fill: none; stroke: #fff; stroke-width: 3.5; stroke-dasharray: 0.1 9; stroke-linecap: round; }
 .pit { fill: #1a3663; stroke: #fff; stroke-width: 2; stroke-dasharray: 5 4; pointer-events: none; }
 

@@ -1,4 +1,5 @@
 // The picture of the berm, with the selected trip's work marked on it.
+import page
 import ./berm { Crate, Drifts, Lining, Place, Stack }
 import ./layout { crate_height, crate_width, door_x, ground, height_y, stack_x }
 import ./place_sheet { look_in }
@@ -12,10 +13,20 @@ import ./words
 const pit_width = 96
 
 pub view Panorama(trip: Trip, scene: Scene) {
+  // On a narrow screen the picture scrolls, so this keeps her in view.
+  task follow_technician {
+    restart on scene.at
+
+    frame = page.rect("#berm") else return
+    picture = page.rect("#berm > svg") else return
+    x = F64(layout.standing_x(scene.at)) * picture.width / F64(layout.picture_width)
+    Window.scroll("berm", (x - frame.width / 3.0).to_int_clamped(0, layout.picture_width), 0)
+  }
+
   drifts = scene.drifts
   snow = layout.snow_path(drifts)
 
-  <div class="frame">
+  <div id="berm" class="frame">
     <svg
       viewBox="0 0 {layout.picture_width} {layout.picture_height}"
       role="group"
@@ -31,6 +42,9 @@ pub view Panorama(trip: Trip, scene: Scene) {
       for crate in Crate.all { <CrateShape crate={crate} trip={trip} scene={scene}/> }
       <path class="snow frost" d={snow}/>
       <Technician scene={scene}/>
+      <text class="hint" x={layout.picture_width - 14} y="24">
+        "Click a crate, or the station, to look inside"
+      </text>
     </svg>
   </div>
 }

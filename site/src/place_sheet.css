@@ -4,7 +4,6 @@ h2 { margin: 0; }
 h3 { display: flex; align-items: center; gap: 0.4rem; margin: 0; font-size: 1rem; }
 
 .facts { margin: 0.4rem 0 0.75rem; color: var(--muted-foreground); }
-.drift { grid-template-columns: 1fr 6rem; align-items: center; }
 
 .boxes { display: grid; gap: 0.75rem; margin-top: 1rem; outline: none; }
 .box { display: grid; gap: 0.5rem; padding: 0.75rem; border: 1px solid var(--border); border-radius: 10px; background: var(--panel); outline: none; }

@@ -53,7 +53,7 @@ view CrateFacts(crate: Crate) {
       ", with its lid clear of the snow."
     }
   </p>
-  <label class="drift">
+  <label>
     "Snow at stack {crate.stack.letter}, in cm"
     <input
       type="number"

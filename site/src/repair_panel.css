@@ -16,6 +16,7 @@
 .stepper .number { min-width: 1.1rem; text-align: center; }
 
 .faults { display: grid; grid-template-columns: 1fr 1fr; gap: 0.4rem; }
+.faults [aria-pressed="true"] { color: var(--primary-text); box-shadow: inset 0 0 0 1px var(--primary-text); }
 .faults small { grid-column: 1 / -1; }
 
 .part-option { display: flex; flex: 1; justify-content: space-between; gap: 1rem; }

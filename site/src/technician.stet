@@ -1,9 +1,9 @@
 // The technician, in a red parka, with a sled for what she finds.
-import ./layout { door_x, ground, stack_x }
+import ./layout { ground, standing_x }
 import ./scene { Scene }
 
 pub view Technician(scene: Scene) {
-  x = if scene.at is some(stack) { stack_x(stack) - 48 } else { door_x + 18 }
+  x = standing_x(scene.at)
 
   <g
     class="technician"

@@ -8,11 +8,11 @@ footer { display: grid; gap: 0.35rem; padding: 0.5rem 0.85rem; }
 /* The slider lies over the colored steps, with only its thumb showing. */
 .timeline { display: grid; flex: 1 1 11rem; align-items: center; }
 .timeline > * { grid-area: 1 / 1; }
-.steps { display: flex; height: 0.55rem; margin-inline: 4px; overflow: hidden; border-radius: 3px; }
+.steps { display: flex; height: 0.55rem; margin-inline: 8px; overflow: hidden; border-radius: 3px; }
 .steps span { flex-basis: 0; background: var(--effort); box-shadow: inset -1px 0 var(--panel); }
 
 input { width: 100%; height: 1.6rem; margin: 0; padding: 0; appearance: none; background: none; cursor: pointer; }
-input::-webkit-slider-runnable-track { height: 1.4rem; background: none; }
-input::-webkit-slider-thumb { width: 8px; height: 1.4rem; margin: 0; appearance: none; border: 0; border-radius: 3px; background: #fff; box-shadow: 0 0 0 2px var(--panel); }
-input::-moz-range-track { background: none; }
-input::-moz-range-thumb { width: 6px; height: 1.3rem; border: 0; border-radius: 3px; background: #fff; box-shadow: 0 0 0 2px var(--panel); }
+input::-webkit-slider-runnable-track { height: 16px; background: none; }
+input::-webkit-slider-thumb { margin: 0; appearance: none; width: 16px; height: 16px; border: 2px solid var(--panel); border-radius: 50%; background: #fff; box-shadow: none; }
+input::-moz-range-track, input::-moz-range-progress { background: none; }
+input::-moz-range-thumb { width: 12px; height: 12px; border: 2px solid var(--panel); border-radius: 50%; background: #fff; }
