@@ -12,7 +12,7 @@ pub const bench = 0
 pub data StockBox { label: Text, place: Place }
 
 // The line that's kept for one copy. It names a box and not a place, so it goes wherever its box
-// does. `warm_at` only matters while it's indoors.
+// does. It can't be warm before `warm_at`, because of the places that it has come from.
 pub data Entry { serial: Int, part: Part, box: Size, seen_on: Int, coldest: Int, warm_at: Int = 0 }
 
 // `now` is the station's clock, in minutes since the winter began.
@@ -65,18 +65,21 @@ pub fn Records.spares(self) -> List<Spare> {
       place,
       coldest: entry.coldest,
       days_unseen: @today() - entry.seen_on,
-      warm_minutes: if place == :indoors {
-        max(0, entry.warm_at - @now)
-      } else {
-        entry.part.warm_minutes(place)
-      },
+      warm_minutes: entry.warm_minutes(place, @now),
     }
   })
 }
 
+fn Entry.warm_minutes(self, place: Place, now: Int) -> Int {
+  max(@part.warm_minutes(place), @warm_at - now)
+}
+
 // What a move does to a copy: it may get colder than ever before, or begin to warm up.
 fn Entry.carried(self, from: Place, to: Place, now: Int) -> Entry {
-  warm_at = if from == :indoors { @warm_at } else { now + @part.warm_minutes(from) }
+  // Warming takes time, so no chain of moves can cut it short.
+  claim result.warm_minutes(to, now) >= @warm_minutes(from, now)
+
+  warm_at = now + @warm_minutes(from, now)
   Entry { ..self, coldest: min(@coldest, to.low()), warm_at }
 }
 

@@ -59,6 +59,12 @@ test "warming begins indoors, and a move within the station doesn't restart or s
   expect warming(records) == [0, 7, 3]
 }
 
+test "a stop in a warmer crate doesn't cut the warming short" {
+  var records = two_boxes()
+  for place in [Place.crate(:a2), :crate(:a1), :indoors] { records.move_box(1, place) }
+  expect warming(records)[..2] == [160, 192]
+}
+
 test "saved records read back, unless they hide how cold a part has been" {
   saved = json.encode(two_boxes())
   expect json.try_decode<Records>(saved) == two_boxes()
