@@ -1,5 +1,5 @@
 import test_tabs { BrowserTab, css, open_tab }
-import ./helpers { open_with }
+import ./helpers { move_box, open_with }
 
 with test_tabs
 
@@ -81,4 +81,17 @@ test "a trip that's open in two tabs is logged once" {
   expect second.is_disabled("Log the trip")
   expect second.has_text(css(".checklist"), "These copies have moved")
   expect clock(second) == "Day 129, 09:40"
+}
+
+test "an open card stops calling a copy dependable once another tab has frozen it" {
+  (first, second) = (open_tab("/"), open_tab("/"))
+  first.click("Head out on trip 1")
+  expect first.count(css(".checklist .verdict.success")) == 5
+  for (from, to) in [("B2", "Crate A2, −70 °C"), ("A2", "Crate B2, −55 °C")] {
+    second.click("Look in crate {from}")
+    move_box(second, "Drive electronics", to)
+    second.click("Close")
+  }
+
+  expect first.count(css(".checklist .verdict")) == 0 and first.is_disabled("Log the trip")
 }

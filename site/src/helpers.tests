@@ -8,6 +8,12 @@ pub fn add_part(tab: BrowserTab, typed: Str) {
   tab.press("enter")
 }
 
+pub fn move_box(tab: BrowserTab, box: Str, to: Str) {
+  tab.click("Move {box}")
+  tab.type("Move it to", to)
+  tab.click("Record the move")
+}
+
 // Opens the page with just these parts on the repair's list.
 pub fn open_with(parts: [Str]) -> BrowserTab {
   tab = open_tab("/")

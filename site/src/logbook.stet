@@ -5,11 +5,17 @@ import ./repair { Need }
 import ./spare { Spare }
 import ./trip { Trip }
 
-// Whether the records still have these copies where a plan found them. Another tab may have moved
-// one.
+// Whether the records still have these copies where a plan found them, and no colder for it.
+// Another tab may have moved one, or moved it into the cold and back.
 pub fn are_in_place(spares: [Spare], records: Records) -> Bool {
   current = records.spares()
-  spares.all(spare => current.any(now => now.serial == spare.serial and now.place == spare.place))
+  spares.all(
+    spare => current.any(
+      now => now.serial == spare.serial
+        and now.place == spare.place
+        and now.coldest == spare.coldest
+    )
+  )
 }
 
 // The copies that she found begin to warm as she comes in, and the others are struck off. The snow

@@ -1,15 +1,9 @@
 import test_tabs { BrowserTab, css, open_tab }
-import ./helpers { open_with }
+import ./helpers { move_box, open_with }
 
 with test_tabs
 
 fn parts_shown(tab: BrowserTab) -> List<Text> { tab.texts(css(".place .part")) }
-
-fn move(tab: BrowserTab, box: Str, to: Str) {
-  tab.click("Move {box}")
-  tab.type("Move it to", to)
-  tab.click("Record the move")
-}
 
 test "a crate shows what covers it and what's in it" {
   tab = open_tab("/")
@@ -26,7 +20,7 @@ test "a crate shows what covers it and what's in it" {
 test "moving a box moves all that's in it, and the trips follow" {
   tab = open_with(["DR-120", "DR-210"])
   tab.click("Look in crate B2")
-  move(tab, "Drive electronics", "Crate C2, −20 °C")
+  move_box(tab, "Drive electronics", "Crate C2, −20 °C")
   expect tab.is_visible("“Drive electronics” is now in crate C2, with 2 pieces.")
   expect parts_shown(tab) == ["Fiber transceiver", "Fiber patch cable"]
   tab.click("Close")
@@ -48,7 +42,7 @@ test "a move into the cold is warned of, and moving back doesn't mend it" {
   tab.click("Record the move")
   tab.click("Close")
   tab.click("Look in crate B2")
-  move(tab, "Cabin controls", "Indoors")
+  move_box(tab, "Cabin controls", "Indoors")
   tab.click("Close")
   tab.click("Look indoors")
   expect tab.texts(css(`[aria-label="Cabin controls"] .verdict`))
