@@ -53,3 +53,18 @@ test "on a phone, the picture follows her to a far stack" {
   wait(2s)
   expect becomes_true(5s, () => 0.0 < tab.bounding_box("Look in crate E1").x < 300.0)
 }
+
+test "records that can't be read give way to the opening stock" {
+  tab = open_tab("/")
+  tab.store(:local, "desk", `{"records":{"now":5,"drifts":{},"boxes":[],"entries":[]},"repair":{}}`)
+  tab.store(:local, "terms", `{"limit_minutes":0}`)
+  tab.reload()
+  expect tab.texts(css(".selected .outside")) == ["40 min outside, 10 to spare"]
+}
+
+test "clicking and typing at random breaks nothing" {
+  set_time_limit(120s)
+  tab = open_tab("/")
+  tab.run_random_steps(150)
+  expect tab.count(css(".masthead")) == 1
+}

@@ -111,7 +111,7 @@ pub fn Records.bring_in(edit self, serial: Int) {
   claim @boxes == old @boxes and @entries.size == old @entries.size
   claim every i, was in old @entries {
     if was.serial == serial {
-      @entries[i].box == bench and @entries[i].coldest == was.coldest
+      @entries[i] == Entry { ..was, box: bench, seen_on: @today(), warm_at: @entries[i].warm_at }
     } else {
       @entries[i] == was
     }
@@ -125,28 +125,38 @@ pub fn Records.bring_in(edit self, serial: Int) {
 }
 
 pub fn Records.mark_seen(edit self, serial: Int) {
-  claim @entries.size == old @entries.size
+  claim @boxes == old @boxes and @entries.size == old @entries.size
   claim every i, was in old @entries {
     @entries[i] == Entry { ..was, seen_on: @entries[i].seen_on }
   }
 
   today = @today()
-  @entries = @entries.map(entry => if entry.serial == serial {
-    Entry { ..entry, seen_on: today }
-  } else {
-    entry
-  })
+  for edit entry in @entries {
+    if entry.serial == serial { entry.seen_on = today }
+  }
 }
 
 // Removes a copy that has been fitted, or that wasn't where the records said.
 pub fn Records.strike(edit self, serial: Int) {
-  claim @entries == (old @entries).filter(entry => entry.serial != serial)
+  claim @boxes == old @boxes and @entries == (old @entries).filter(entry => entry.serial != serial)
 
   @entries.retain(entry => entry.serial != serial)
 }
 
-pub fn Records.pass_time(edit self, minutes: Int) { @now += minutes }
+pub fn Records.pass_time(edit self, minutes: Int) {
+  claim identical(self, Records { ..old self, now: old @now + minutes })
 
-pub fn Records.set_drift(edit self, stack: Stack, depth: Depth) { @drifts.depths[stack] = depth }
+  @now += minutes
+}
 
-pub fn Records.dig_to(edit self, crate: Crate) { @drifts.dig_to(crate) }
+pub fn Records.set_drift(edit self, stack: Stack, depth: Depth) {
+  claim identical(self, Records { ..old self, drifts: @drifts })
+
+  @drifts.depths[stack] = depth
+}
+
+pub fn Records.dig_to(edit self, crate: Crate) {
+  claim identical(self, Records { ..old self, drifts: @drifts })
+
+  @drifts.dig_to(crate)
+}

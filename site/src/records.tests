@@ -71,3 +71,36 @@ test "saved records read back, unless they hide how cold a part has been" {
   expect json.try_decode<Records>(saved.replace(`"coldest":-20`, `"coldest":5`)) is none
   expect json.try_decode<Records>(saved.replace(`"box":2`, `"box":3`)) is none
 }
+
+type Pick = Int where 0 <= it <= 2
+type Event = move(Bool, Place) | fetch(Pick) | see(Pick) | wait(u16)
+
+// The model keeps each copy's whole history of places, and not just the coldest.
+test "a copy is never dependable once it has been anywhere too cold" (events: List<Event>) {
+  var records = two_boxes(), boxes = [1, 1, 2]
+  var histories = List.filled_by(3, _ => List.filled(1, Place.crate(:a1)))
+  for event in events {
+    match event {
+      :move(is_first, place) => {
+        box = if is_first { 1 } else { 2 }
+        records.move_box(box, place)
+        for i in 0..3 {
+          if boxes[i] == box { histories[i].push(place) }
+        }
+      }
+      :fetch(i) => {
+        records.bring_in(101 + i)
+        boxes[i] = bench
+        histories[i].push(:indoors)
+      }
+      :see(i) => records.mark_seen(101 + i)
+      :wait(minutes) => records.pass_time(minutes)
+    }
+
+    for i, spare in records.spares() {
+      expect histories[i].last() == spare.place
+      expect (spare.verdict() == :too_cold)
+        == histories[i].any(place => place.low() < spare.part.rating)
+    }
+  }
+}

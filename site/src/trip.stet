@@ -24,6 +24,10 @@ pub type Trip {
       }
     }
   }
+  // Nothing is taken from a crate that hasn't been opened.
+  claim every at, step in @steps {
+    if step is :collect(crate, _) { @steps[..at].has(:open(crate)) }
+  }
   // Work that several copies share is done once, and counted once.
   claim @steps.all_distinct(step => step)
   claim @outside_minutes == @steps.sum(step => step.minutes())
