@@ -20,6 +20,7 @@ ol { margin: 0; padding: 0; list-style: none; counter-reset: rank; }
 
 .home { color: inherit; font-weight: 600; text-decoration-color: var(--walking); }
 .alternative::before { content: " · "; }
+.stand-in { color: var(--primary-text); }
 .obstacles { margin-top: 0.3rem; }
 .time, .trust { text-align: end; }
 

@@ -1,5 +1,6 @@
 // Every copy that could meet each need, with the quickest to get into service first.
 import ./marks { EffortBar, EffortKey, LastSeen, VerdictBadge }
+import ./parts { Part }
 import ./place_sheet { look_in }
 import ./ranking { Ranked, rank_copies }
 import ./repair { Need }
@@ -23,7 +24,12 @@ view Ranking(need: Need) {
   <section class="ranking" aria-label="Copies of {need.part.label}">
     <h3>
       {need.part.label} " "
-      <small class="muted">"{need.part.number}, rated to {words.celsius(need.part.rating)}"</small>
+      <small class="muted">
+        {rating(need.part)}
+        if need.takes_alternative and need.part.alternative() is some(other) {
+          <span class="stand-in">" or {rating(other.part)}"</span>
+        }
+      </small>
     </h3>
     if @rows.is_empty() { <p class="muted">"The records have no copy of this."</p> }
     <ol>
@@ -31,6 +37,8 @@ view Ranking(need: Need) {
     </ol>
   </section>
 }
+
+fn rating(part: Part) -> Text { "{part.number} (rated to {words.celsius(part.rating)})" }
 
 view CopyRow(need: Need, row: Ranked, scale: Int) {
   spare = row.spare
@@ -48,9 +56,7 @@ view CopyRow(need: Need, row: Ranked, scale: Int) {
       <small class="obstacles">{words.obstacles(row.trip)}</small>
     </div>
     <div class="time">
-      <strong>
-        if row.service_minutes() == 0 { "Ready" } else { {words.duration(row.service_minutes())} }
-      </strong>
+      <strong>{words.duration(row.service_minutes())}</strong>
       <small>
         "{row.trip.outside_minutes} min out, {words.duration(spare.warm_minutes)} to warm"
       </small>

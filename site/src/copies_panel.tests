@@ -39,6 +39,9 @@ test "a copy's bar is drawn to the scale of the slowest" {
 test "turning down an alternative takes its copies off the ranking" {
   tab = open_with(["DR-120"])
   expect tab.count(css(".copy .alternative")) == 3
+  expect tab.texts(css(".ranking h3 small"))
+    == ["DR-120 (rated to −40 °C) or DR-130 (rated to −55 °C)"]
   tab.click("or Servo amplifier, 30 A")
+  expect tab.texts(css(".ranking h3 small")) == ["DR-120 (rated to −40 °C)"]
   expect tab.texts(css(".copy .home")) == ["Crate C2", "Crate A3"]
 }

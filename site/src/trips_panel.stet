@@ -75,7 +75,7 @@ view TripCard(plan: Plan, number: Int, on.head_out) {
     <footer>
       <span class="ready">
         if trip.ready_minutes() == 0 {
-          "Warm and ready"
+          "Warm now"
         } else {
           "Warm in {words.duration(trip.ready_minutes())}"
         }
