@@ -67,7 +67,11 @@ type Search {
   best: Haul? = none,
 }
 
-fn Search.new(needs: [Need], spares: [Spare], drifts: Drifts, terms: Terms) -> Search {
+fn Search.new(listed: [Need], spares: [Spare], drifts: Drifts, terms: Terms) -> Search {
+  // The part that's slowest to warm decides when a plan is ready. Choosing it first lets the search
+  // give up early on plans that would be late.
+  needs = listed.sorted_by(need => -need.part.inertia)
+
   var numbers = Map<Step, Size>(), candidates = List<List<Candidate>>()
   for need in needs {
     var usable = List<Candidate>()

@@ -47,7 +47,8 @@ test "one copy doesn't meet two needs, and goes to the need that has no other" {
   records.add_box("Long", :crate(:a3), [:long_hose], days_unseen: 0)
   records.add_box("Short", :crate(:c2), [:short_hose], days_unseen: 0)
   best = plans_for(records, [Need { part: :short_hose }, Need { part: :long_hose }], Terms {})[0]
-  expect best.picks.map(pick => pick.spare.part) == [:short_hose, :long_hose]
+  expect best.picks.map(pick => (pick.need.part, pick.spare.part))
+    == [(:long_hose, :long_hose), (:short_hose, :short_hose)]
 }
 
 test "staying in is offered only when everything is indoors" {
@@ -148,4 +149,18 @@ test "each plan on the shortlist is the best of all that are left" (
 
 test "every example repair gets a trip from the opening stock" (fault: Fault, favor: Favor) {
   expect not plans_for(opening_records(), fault.repair().needs, Terms { favor }).is_empty()
+}
+
+// This is the search's hardest case, since the limit and the crates rule nothing out.
+test "a full list is planned even with all the stock in one crate" (favor: Favor) {
+  set_time_limit(120s)
+  var records = opening_records()
+  for box in 1..records.boxes.size { records.move_box(box, :crate(:a3)) }
+  parts: List<Part> = [
+    :servo_20, :rubber_belt, :encoder, :glass_fuse, :short_hose, :viton_seal, :board_c, :supply_600,
+    :thermostat, :transceiver,
+  ]
+  terms = Terms { limit_minutes: 120, favor, allows_too_cold: true }
+  expect plans_for(records, parts.map(part => Need { part }), terms).map(plan => plan.picks.size)
+    == [10]
 }
