@@ -1,5 +1,5 @@
 // Steps that several of the page's tests take.
-import test_tabs { BrowserTab, open_tab }
+import test_tabs { BrowserTab, css, open_tab }
 
 with test_tabs
 
@@ -20,4 +20,8 @@ pub fn open_with(parts: [Str]) -> BrowserTab {
   tab.click("Clear list")
   for part in parts { add_part(tab, part) }
   tab
+}
+
+pub fn style_of(tab: BrowserTab, selector: Str) -> Text {
+  tab.attribute(css(selector), "style") else ""
 }

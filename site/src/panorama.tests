@@ -29,3 +29,9 @@ test "with nothing to fetch, the picture shows only the berm and its snow" {
   expect tab.count(css(".crate")) == 19 and tab.count(css(".crate.opened, .route")) == 0
   expect tab.texts(css(".depth"))[..2] == ["60 cm of snow", "200 cm of snow"]
 }
+
+test "the snow is drawn as deep as the records say" {
+  tab = open_tab("/")
+  outline = tab.attribute(css(".bank"), "d") else ""
+  expect outline.contains(" 320 161 H400 ")  // Stack B has 200 cm, which is 115 above the ground.
+}

@@ -1,5 +1,5 @@
 import test_tabs { BrowserTab, css, open_tab, wait }
-import ./helpers { open_with }
+import ./helpers { open_with, style_of }
 
 with test_tabs
 
@@ -53,4 +53,19 @@ test "choosing another trip stops a rehearsal" {
 test "there's nothing to rehearse if she stays indoors" {
   expect open_tab("/").is_visible("Rehearse")
   expect not open_with(["grease"]).is_visible("Rehearse")
+}
+
+test "she stands by the stack that she's at, and ends at the door" {
+  tab = open_tab("/")
+  for (minute, x) in [(3, 192), (20, 312), (37, 192), (40, 150)] {
+    tab.type("Minute of the trip", "{minute}")
+    expect style_of(tab, ".technician").contains("{x}px")
+  }
+}
+
+test "each step of the timeline is as wide as it's long" {
+  tab = open_with(["DR-310"])  // The trip walks three legs to C2, which is on top.
+  for i, minutes in [3, 1, 1, 4, 2, 1, 1, 1, 3] {
+    expect style_of(tab, ".steps span:nth-child({i + 1})").contains("flex-grow: {minutes}")
+  }
 }

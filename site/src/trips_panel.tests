@@ -1,5 +1,5 @@
 import test_tabs { BrowserTab, css, open_tab }
-import ./helpers { open_with }
+import ./helpers { open_with, style_of }
 
 with test_tabs
 
@@ -78,4 +78,20 @@ test "her choice of trip lasts until it's off the shortlist" {
 
 test "an empty list says what to do" {
   expect open_with([]).has_text(css(".trips"), "Add the parts that the repair needs")
+}
+
+test "a trip's bar is drawn against the limit, and its alternatives are marked" {
+  tab = open_tab("/")
+  for (effort, width) in [("walking", 16), ("digging", 10), ("unstacking", 20), ("searching", 34)] {
+    expect style_of(tab, ".selected [data-effort={effort}]").contains("width: {width}%")
+  }
+
+  expect tab.texts(css(".selected .part:not(.alternative)")) == ["Absolute encoder"]
+}
+
+test "a need that's partly met says how many are left, and why" {
+  tab = open_with(["RO-500", "RO-500", "RO-500"])
+  tab.type("Minutes outside", "120")
+  expect tab.texts(css(".selected .shortfalls li"))
+    == ["1 × GPS clock module: all that's left was stored too cold"]
 }
