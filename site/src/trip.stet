@@ -59,12 +59,7 @@ fn add_missing(edit steps: List<Step>, more: [Step]) {
   claim steps.all_distinct(step => step)
   claim every step: Step { steps.has(step) == ((old steps).has(step) or more.has(step)) }
 
-  for at, added in more {
-    invariant steps.all_distinct(step => step)
-    invariant every step: Step {
-      steps.has(step) == ((old steps).has(step) or more[..at].has(step))
-    }
-
+  for added in more {
     if not steps.has(added) { steps.push(added) }
   }
 }
