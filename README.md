@@ -40,7 +40,9 @@ copies and none twice, and it has none that was stored too cold unless you allow
 
 - That the shortlist has the best trips. It's compared with a list of every possible plan, on small
   generated stocks.
-- The minutes that each step takes, the depth of each dig, and how long a part warms.
+- The minutes that each step takes, the depth of each dig, how long a part warms, and the time to
+  service that they add up to.
+- Which parts a need accepts, and the age of a sighting.
 - That the snow is dug before a crate is opened, and that each stack is rebuilt. A test acts out
   generated trips.
 - What logging a trip and fitting the parts do to the records.

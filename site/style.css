@@ -20,7 +20,7 @@
 [data-effort="warming"] { --effort: var(--warming); }
 
 @media screen {
-  body { background: #070d1a; }
+  html, body { background: #070d1a; }
 
   :root, .app {
     --panel: #0f182b;

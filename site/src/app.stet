@@ -34,7 +34,7 @@ view Page() {
       >
         view label(tab) { {tab.label} }
       </tabs.Tabs>
-      <p class="tagline">"The telescope is down. Which spares take the least digging?"</p>
+      <p class="tagline">"Which of the telescope's spares take the least digging?"</p>
       <Toolbar/>
     </header>
     <main>

@@ -41,7 +41,7 @@ test "a repair goes from the berm to the workbench to the telescope" {
   tab.double_click("Wait")
   expect clock(tab) == "Day 129, 12:16"
   tab.click("Fit the parts")
-  expect tab.count(css(".need")) == 0
+  expect tab.is_visible("The telescope is back in service.") and tab.count(css(".need")) == 0
 
   // The copies that were fitted are gone, so the same fault now takes another trip.
   tab.click("Drive stalls")

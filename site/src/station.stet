@@ -83,7 +83,7 @@ pub fn fit(plan: Plan) {
   })
 
   if is_done {
-    toasts.show("The telescope is back in service. {words.clock(@records.now)}.", kind: :success)
+    toasts.show("The telescope is back in service.", kind: :success)
   }
 }
 
