@@ -27,6 +27,11 @@ pub type Records {
   claim every entry in @entries {
     entry.box < @boxes.size and entry.coldest <= @boxes[entry.box].place.low()
   }
+  // Fetching, seeing and striking go by serial, so no two copies share one.
+  // allow(slow-guard): The station begins with 83 copies, and the page can't add any.
+  claim every later in 0..@entries.size {
+    every earlier in 0..later { @entries[earlier].serial != @entries[later].serial }
+  }
 
 pub Records is Json
 
@@ -36,12 +41,12 @@ pub fn Records.new(now: Int, take drifts: Drifts) -> Records {
 
 pub fn Records.today(self) -> Int { @now.floor_div(minutes_a_day) }
 
-// Adds a box of new parts, and numbers them on from the last copy.
+// Adds a box of new parts, and numbers them on from the highest serial.
 pub fn Records.add_box(edit self, label: Str, place: Place, contents: [Part], days_unseen: Int) {
   (box, seen_on) = (@boxes.size, @today() - days_unseen)
   @boxes.push(StockBox { label, place })
   for part in contents {
-    serial = (@entries.last()?.serial else 100) + 1
+    serial = (@entries.map(entry => entry.serial).max() else 100) + 1
     @entries.push(Entry { serial, part, box, seen_on, coldest: place.low() })
   }
 }
@@ -49,6 +54,7 @@ pub fn Records.add_box(edit self, label: Str, place: Place, contents: [Part], da
 // Every copy, with its place, its warming and the age of its sighting worked out.
 pub fn Records.spares(self) -> List<Spare> {
   claim result.size == @entries.size
+  claim result.all_distinct(spare => spare.serial)
   claim every i, entry in @entries {
     result[i].serial == entry.serial
       and result[i].part == entry.part

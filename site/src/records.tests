@@ -111,3 +111,15 @@ test "a copy is never dependable once it has been anywhere too cold" (events: Li
     }
   }
 }
+
+test "saved records are refused if two copies have the same serial" {
+  saved = json.encode(two_boxes())
+  expect json.try_decode<Records>(saved.replace(`"serial":103`, `"serial":101`)) is none
+}
+
+test "a new copy gets a serial of its own, whatever order the saved ones are in" {
+  saved = json.encode(two_boxes()).replace(`"serial":101`, `"serial":104`)
+  var records = json.decode<Records>(saved)
+  records.add_box("Fans", :indoors, [:fan], days_unseen: 0)
+  expect records.entries.map(entry => entry.serial) == [104, 102, 103, 105]
+}
