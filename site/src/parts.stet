@@ -69,6 +69,11 @@ pub fn Part.warm_minutes(self, from: Place) -> Int {
   claim (result == 0) == (from == :indoors)
   claim result >= 0
 
+  // It's the first whole minute at which the part is warm enough to unseal.
+  claim if from != :indoors {
+    10 * (result - 1) < (service_celsius - from.low()) * @inertia <= 10 * result
+  }
+
   (max(0, service_celsius - from.low()) * @inertia).ceil_div(10)
 }
 

@@ -32,17 +32,41 @@ pub type Records {
   claim every later in 0..@entries.size {
     every earlier in 0..later { @entries[earlier].serial != @entries[later].serial }
   }
+  // This goes for every change, including any that's added later.
+  claim every method except [add_box] { @remembers_cold(old self) }
 
 pub Records is Json
+
+// Every copy was on record before, as the same part, and its coldest figure hasn't risen since.
+pub spec fn Records.remembers_cold(self, before: Records) -> Bool {
+  every entry in @entries {
+    any was in before.entries {
+      was.serial == entry.serial and was.part == entry.part and entry.coldest <= was.coldest
+    }
+  }
+}
 
 pub fn Records.new(now: Int, take drifts: Drifts) -> Records {
   Records { now, drifts, boxes: [StockBox { label: "Workbench", place: :indoors }], entries: [] }
 }
 
-pub fn Records.today(self) -> Int { @now.floor_div(minutes_a_day) }
+pub fn Records.today(self) -> Int {
+  claim result * 1440 <= @now < (result + 1) * 1440
+
+  @now.floor_div(minutes_a_day)
+}
+
+// The warming that a copy has still to do indoors: all that its place calls for, or more if it
+// hasn't got over an earlier one.
+pub spec fn Records.warming_left(self, entry: Entry) -> Int {
+  max(entry.part.warm_minutes(@boxes[entry.box].place), entry.warm_at - @now)
+}
 
 // Adds a box of new parts, and numbers them on from the highest serial.
 pub fn Records.add_box(edit self, label: Str, place: Place, contents: [Part], days_unseen: Int) {
+  claim @entries.size == old @entries.size + contents.size
+  claim every i, was in old @entries { @entries[i] == was }
+
   (box, seen_on) = (@boxes.size, @today() - days_unseen)
   @boxes.push(StockBox { label, place })
   for part in contents {
@@ -58,8 +82,11 @@ pub fn Records.spares(self) -> List<Spare> {
   claim every i, entry in @entries {
     result[i].serial == entry.serial
       and result[i].part == entry.part
-      and result[i].coldest == entry.coldest
+      and result[i].box == entry.box
       and result[i].place == @boxes[entry.box].place
+      and result[i].coldest == entry.coldest
+      and result[i].days_unseen == @today() - entry.seen_on
+      and result[i].warm_minutes == @warming_left(entry)
   }
 
   @entries.map(entry => {
@@ -91,7 +118,13 @@ fn Entry.carried(self, from: Place, to: Place, now: Int) -> Entry {
 
 pub fn Records.move_box(edit self, box: Size, to: Place) {
   require bench < box < @boxes.size
-  claim @entries.size == old @entries.size
+  claim @entries.size == old @entries.size and @boxes.size == old @boxes.size
+
+  // It takes no time and shifts no snow. Just this box moves, even if it's empty.
+  claim @now == old @now and identical(@drifts, old @drifts)
+  claim every i, was in old @boxes {
+    @boxes[i] == if i == box { StockBox { ..was, place: to } } else { was }
+  }
 
   // All of the box's contents go with it, and nothing else moves.
   claim every i, was in old @entries {
@@ -106,18 +139,33 @@ pub fn Records.move_box(edit self, box: Size, to: Place) {
     @entries[i].coldest == if was.box == box { min(was.coldest, to.low()) } else { was.coldest }
   }
 
+  // A move isn't a sighting. What's in the box keeps the warming that it had still to do.
+  claim every i, was in old @entries {
+    @entries[i].seen_on == was.seen_on
+      and @entries[i].warm_at
+        == if was.box == box { @now + (old self).warming_left(was) } else { was.warm_at }
+  }
+
+  // So no move makes a copy ready any sooner.
+  claim every i, was in old @entries { @warming_left(@entries[i]) >= (old self).warming_left(was) }
+
   (from, now) = (@boxes[box].place, @now)
   @entries =
     @entries.map(entry => if entry.box == box { entry.carried(from, to, now) } else { entry })
   @boxes[box].place = to
 }
 
+pub spec fn Records.has_only_changed_entries(self, was: Records) -> Bool {
+  @now == was.now and identical(@drifts, was.drifts) and @boxes == was.boxes
+}
+
 // Takes a copy out of its box and puts it on the workbench.
 pub fn Records.bring_in(edit self, serial: Int) {
-  claim @boxes == old @boxes and @entries.size == old @entries.size
+  claim @has_only_changed_entries(old self) and @entries.size == old @entries.size
   claim every i, was in old @entries {
     if was.serial == serial {
       @entries[i] == Entry { ..was, box: bench, seen_on: @today(), warm_at: @entries[i].warm_at }
+        and @entries[i].warm_at == @now + (old self).warming_left(was)
     } else {
       @entries[i] == was
     }
@@ -131,9 +179,9 @@ pub fn Records.bring_in(edit self, serial: Int) {
 }
 
 pub fn Records.mark_seen(edit self, serial: Int) {
-  claim @boxes == old @boxes and @entries.size == old @entries.size
+  claim @has_only_changed_entries(old self) and @entries.size == old @entries.size
   claim every i, was in old @entries {
-    @entries[i] == Entry { ..was, seen_on: @entries[i].seen_on }
+    @entries[i] == if was.serial == serial { Entry { ..was, seen_on: @today() } } else { was }
   }
 
   today = @today()
@@ -144,7 +192,8 @@ pub fn Records.mark_seen(edit self, serial: Int) {
 
 // Removes a copy that has been fitted, or that wasn't where the records said.
 pub fn Records.strike(edit self, serial: Int) {
-  claim @boxes == old @boxes and @entries == (old @entries).filter(entry => entry.serial != serial)
+  claim @has_only_changed_entries(old self)
+  claim @entries == (old @entries).filter(entry => entry.serial != serial)
 
   @entries.retain(entry => entry.serial != serial)
 }
@@ -157,12 +206,23 @@ pub fn Records.pass_time(edit self, minutes: Int) {
 
 pub fn Records.set_drift(edit self, stack: Stack, depth: Depth) {
   claim identical(self, Records { ..old self, drifts: @drifts })
+  claim every other: Stack {
+    @drifts.at(other) == if other == stack { depth } else { (old @drifts).at(other) }
+  }
 
   @drifts.depths[stack] = depth
 }
 
 pub fn Records.dig_to(edit self, crate: Crate) {
   claim identical(self, Records { ..old self, drifts: @drifts })
+  claim every stack: Stack {
+    @drifts.at(stack)
+      == if stack == crate.stack {
+        min((old @drifts).at(stack), crate.lid_height_cm())
+      } else {
+        (old @drifts).at(stack)
+      }
+  }
 
   @drifts.dig_to(crate)
 }

@@ -28,9 +28,12 @@ pub data Spare {
   coldest: Int,
   days_unseen: Int,
   warm_minutes: Int,
-} where coldest <= place.low()
+} where coldest <= place.low() and warm_minutes >= 0
 
 pub fn Spare.sighting(self) -> Sighting {
+  claim (result == :fresh) == (@days_unseen <= 90)
+  claim (result == :stale) == (@days_unseen > 365)
+
   if @days_unseen <= fresh_days { return :fresh }
   if @days_unseen <= aging_days { :aging } else { :stale }
 }
