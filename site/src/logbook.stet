@@ -1,17 +1,33 @@
 // Carries what she has done into the records.
 import ./plan { Plan }
-import ./records { Records }
+import ./records { Entry, Records }
 import ./repair { Need }
 import ./spare { Spare }
 import ./trip { Trip }
 
+spec fn is_as_planned(spare: Spare, entry: Entry, records: Records) -> Bool {
+  entry.serial == spare.serial
+    and entry.part == spare.part
+    and entry.coldest == spare.coldest
+    and records.boxes[entry.box].place == spare.place
+}
+
+spec fn is_among(spares: [Spare], entry: Entry) -> Bool {
+  any spare in spares { spare.serial == entry.serial }
+}
+
 // Whether the records still have these copies where a plan found them, and no colder for it.
 // Another tab may have moved one, or moved it into the cold and back.
 pub fn are_in_place(spares: [Spare], records: Records) -> Bool {
+  claim result == every spare in spares {
+    any entry in records.entries { is_as_planned(spare, entry, records) }
+  }
+
   current = records.spares()
   spares.all(
     spare => current.any(
       now => now.serial == spare.serial
+        and now.part == spare.part
         and now.place == spare.place
         and now.coldest == spare.coldest
     )
@@ -37,14 +53,24 @@ pub fn log_trip(edit records: Records, trip: Trip, not_found: [Int]) -> Bool {
   true
 }
 
+// Whether the plan has a different copy for each piece on the list, and takes them all to be ready.
 pub fn can_fit(plan: Plan, needs: [Need]) -> Bool {
-  plan.missing(needs) == 0
-    and plan.picks.all(pick => pick.spare.place == :indoors and pick.spare.warm_minutes == 0)
+  needs.all(need => plan.picks.count(pick => pick.need == need) == need.quantity)
+    and plan.picks.all(pick => {
+      needs.has(pick.need)
+        and pick.need.accepts(pick.spare.part)
+        and plan.picks.count(other => other.spare.serial == pick.spare.serial) == 1
+        and is_ready(pick.spare)
+    })
 }
+
+fn is_ready(spare: Spare) -> Bool { spare.place == :indoors and spare.warm_minutes == 0 }
 
 // Strikes off the plan's copies. This returns false, and changes nothing, unless they're all ready.
 pub fn fit(edit records: Records, plan: Plan, needs: [Need]) -> Bool {
-  claim result or identical(records, old records)
+  spec before = old records
+  claim result or identical(records, before)
+  claim records.remembers_cold(before)
 
   // A part is never put into service while it's outdoors or still cold.
   claim if result {
@@ -53,7 +79,39 @@ pub fn fit(edit records: Records, plan: Plan, needs: [Need]) -> Bool {
     }
   }
 
+  // That goes by the records too, and not only by what the plan remembers of them.
+  claim result
+    == (can_fit(plan, needs) and every pick in plan.picks {
+      any entry in before.entries {
+        is_as_planned(pick.spare, entry, before) and entry.warm_at <= before.now
+      }
+    })
+
+  // Each need gets its quantity of parts that it accepts, and no copy counts twice.
+  claim if result {
+    every need in needs { plan.picks.count(pick => pick.need == need) == need.quantity }
+      and every pick in plan.picks {
+        needs.has(pick.need)
+          and pick.need.accepts(pick.spare.part)
+          and plan.picks.count(other => other.spare.serial == pick.spare.serial) == 1
+      }
+  }
+
+  // The copies that were fitted are gone from the records, and nothing else has changed.
+  claim records.has_only_changed_entries(before)
+  claim if result {
+    every entry: Entry {
+      records.entries.has(entry)
+        == (before.entries.has(entry) and not is_among(plan.trip.spares, entry))
+    }
+  }
+
   if not can_fit(plan, needs) or not are_in_place(plan.trip.spares, records) { return false }
+
+  // Since the plan was made, another tab may have taken one of its boxes outside and back.
+  cold = records.spares().filter(spare => not is_ready(spare))
+  if cold.any(spare => plan.picks.any(pick => pick.spare.serial == spare.serial)) { return false }
+
   for pick in plan.picks { records.strike(pick.spare.serial) }
   true
 }

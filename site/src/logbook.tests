@@ -47,3 +47,38 @@ test "a part is fitted only once it's indoors and warm, and only with the rest o
   expect records.entries.map(entry => entry.serial) == [102, 103]
   expect not fit(edit records, warm, needs)
 }
+
+fn one_fan_warm() -> Records {
+  var records = one_box()
+  records.move_box(1, :indoors)
+  records.pass_time(59)
+  records
+}
+
+test "a part isn't fitted if it has been out in the cold again since it was planned" {
+  var records = one_fan_warm()
+  (plan, needs) = (plan_for_first(records), [Need { part: :fan }])
+
+  // Another tab does this. The fan ends up where it was, and no colder than it has been before.
+  records.move_box(1, :crate(:c1))
+  records.move_box(1, :indoors)
+  expect not fit(edit records, plan, needs)
+  records.pass_time(58)
+  expect not fit(edit records, plan, needs)
+  records.pass_time(1)
+  expect fit(edit records, plan, needs)
+}
+
+test "a plan for another list of the same length doesn't finish a repair" {
+  var records = one_fan_warm()
+  expect not fit(edit records, plan_for_first(one_fan_warm()), [Need { part: :grease }])
+}
+
+test "one copy can't be fitted twice, or in place of another part" {
+  var records = one_fan_warm()
+  spare = records.spares()[0]
+  (two_fans, grease) = (Need { part: :fan, quantity: 2 }, Need { part: :grease })
+  twice = Plan(List.filled(2, Pick { need: two_fans, spare }), Drifts {})
+  expect not fit(edit records, twice, [two_fans])
+  expect not fit(edit records, Plan([Pick { need: grease, spare }], Drifts {}), [grease])
+}
