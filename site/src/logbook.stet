@@ -1,6 +1,7 @@
 // Carries what she has done into the records.
+import ./berm { Crate, Drifts, Stack }
 import ./plan { Plan }
-import ./records { Entry, Records }
+import ./records { Entry, Records, bench }
 import ./repair { Need }
 import ./spare { Spare }
 import ./trip { Trip }
@@ -34,15 +35,67 @@ pub fn are_in_place(spares: [Spare], records: Records) -> Bool {
   )
 }
 
+spec fn is_dug_to(crates: [Crate], before: Drifts, after: Drifts) -> Bool {
+  every crate in crates { after.at(crate.stack) <= crate.lid_height_cm() } and every stack: Stack {
+    after.at(stack) == before.at(stack)
+      or (after.at(stack) < before.at(stack) and any crate in crates {
+        crate.stack == stack and after.at(stack) == crate.lid_height_cm()
+      })
+  }
+}
+
+// Whether `entry` is `was` on the bench: seen today, as cold on record as before, and with all the
+// warming ahead of it that its crate calls for.
+spec fn is_brought_in(was: Entry, before: Records, entry: Entry, after: Records) -> Bool {
+  warm_at = after.now + was.part.warm_minutes(before.boxes[was.box].place)
+  entry == Entry { ..was, box: bench, seen_on: after.today(), warm_at: entry.warm_at }
+    and entry.warm_at == max(warm_at, was.warm_at)
+}
+
+spec fn is_logged(fetched: [Spare], not_found: [Int], before: Records, after: Records) -> Bool {
+  every was in before.entries {
+    (is_among(fetched, was) and not_found.has(was.serial))
+      != any entry in after.entries { entry.serial == was.serial }
+  }
+    and every entry in after.entries {
+      any was in before.entries {
+        if is_among(fetched, was) { is_brought_in(was, before, entry, after) } else { entry == was }
+      }
+    }
+}
+
 // The copies that she found begin to warm as she comes in, and the others are struck off. The snow
 // that she dug stays dug. This returns false, and changes nothing, if the trip is out of date.
 pub fn log_trip(edit records: Records, trip: Trip, not_found: [Int]) -> Bool {
-  claim result or identical(records, old records)
+  spec before = old records
+  claim result or identical(records, before)
+  claim records.remembers_cold(before)
+  claim result == every spare in trip.spares {
+    spare.place == :indoors or any entry in before.entries { is_as_planned(spare, entry, before) }
+  }
+
+  // The trip takes its time, and moves no box.
+  claim if result { records.now == before.now + trip.outside_minutes }
+  claim records.boxes == before.boxes
+
+  // The snow is down to the lowest lid that she opened, and no further.
+  claim if result { is_dug_to(trip.opened(), before.drifts, records.drifts) }
+
+  // What she didn't find is gone. What she found is on the bench, and the rest is as it was.
+  claim if result { is_logged(trip.fetched(), not_found, before, records) }
 
   if not are_in_place(trip.fetched(), records) { return false }
   records.pass_time(trip.outside_minutes)
-  for crate in trip.opened() { records.dig_to(crate) }
-  for spare in trip.fetched() {
+  (opened, fetched) = (trip.opened(), trip.fetched())
+  for at, crate in opened {
+    invariant is_dug_to(opened[..at], before.drifts, records.drifts)
+
+    records.dig_to(crate)
+  }
+
+  for at, spare in fetched {
+    invariant is_logged(fetched[..at], not_found, before, records)
+
     if not_found.has(spare.serial) {
       records.strike(spare.serial)
     } else {

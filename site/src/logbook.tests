@@ -82,3 +82,14 @@ test "one copy can't be fitted twice, or in place of another part" {
   expect not fit(edit records, twice, [two_fans])
   expect not fit(edit records, Plan([Pick { need: grease, spare }], Drifts {}), [grease])
 }
+
+test "a frozen copy is still marked after it's fetched, warmed and its neighbor is fitted" {
+  var records = Records(0, Drifts {})
+  records.add_box("Mixed", :crate(:a3), [:bearing, :fan], days_unseen: 400)
+  expect log_trip(edit records, Trip(records.spares(), records.drifts), not_found: [])
+  records.pass_time(144)
+  need = Need { part: :bearing }
+  expect fit(edit records, Plan([Pick { need, spare: records.spares()[0] }], Drifts {}), [need])
+  expect records.spares().map(it => (it.serial, it.place, it.coldest, it.verdict()))
+    == [(102, :indoors, -70, :too_cold)]
+}

@@ -76,6 +76,8 @@ fn put_in_order(edit steps: List<Step>) {
 }
 
 pub fn Trip.opened(self) -> List<Crate> {
+  claim every crate: Crate { result.has(crate) == @steps.has(:open(crate)) }
+
   @steps.filter_map(step => if step is :open(crate) { crate } else { none })
 }
 
@@ -91,7 +93,13 @@ pub fn Trip.minutes_of(self, effort: Effort) -> Int {
   @steps.sum(step => if step.effort() == effort { step.minutes() } else { 0 })
 }
 
-pub fn Trip.fetched(self) -> List<Spare> { @spares.filter(spare => spare.place != :indoors) }
+pub fn Trip.fetched(self) -> List<Spare> {
+  claim every spare: Spare {
+    result.has(spare) == (@spares.has(spare) and spare.place != :indoors)
+  }
+
+  @spares.filter(spare => spare.place != :indoors)
+}
 
 // How long after she sets out a copy can be fitted. One that's indoors warms while she's away.
 pub fn ready_minutes(spare: Spare, outside_minutes: Int) -> Int {
