@@ -85,9 +85,22 @@ pub fn Drifts.at(self, stack: Stack) -> Depth { @depths.get(stack) else 0 }
 // The snow to dig out between this crate's lid and the lid above it. For the top crate, that's all
 // the snow that covers it.
 pub fn Drifts.layer_over(self, crate: Crate) -> Int {
+  claim result >= 0
+
   over_lid = max(0, @at(crate.stack) - crate.lid_height_cm())
   is_top = not Crate.all.any(other => other.is_on_top_of(crate))
   if is_top { over_lid } else { min(over_lid, crate_height_cm) }
+}
+
+// The layers that are dug to reach a crate add up to just the snow that stands above its lid.
+pub proof fn layers_add_up(drifts: Drifts, home: Crate) {
+  claim Crate.all.sum(crate => {
+    if crate.stack == home.stack and crate.level >= home.level {
+      drifts.layer_over(crate)
+    } else {
+      0
+    }
+  }) == max(0, drifts.at(home.stack) - 80 * (home.level + 1))
 }
 
 // Digs the crate's stack down to its lid, if the snow is higher than that.

@@ -39,6 +39,8 @@ pub type Plan { pub readonly picks: List<Pick>, pub readonly trip: Trip }
   claim @trip.spares == @picks.map(pick => pick.spare)
 
 pub fn Plan.new(take picks: List<Pick>, drifts: Drifts) -> Plan {
+  claim result.picks == picks and result.trip.is_worked_out_for(drifts)
+
   Plan { trip: Trip(picks.map(pick => pick.spare), drifts), picks }
 }
 

@@ -9,9 +9,17 @@ pub data Ranked { spare: Spare, trip: Trip }
 
 // The minutes of walking, digging, unstacking, searching and warming, from the door to the
 // telescope.
-pub fn Ranked.service_minutes(self) -> Int { @trip.outside_minutes + @spare.warm_minutes }
+pub fn Ranked.service_minutes(self) -> Int {
+  claim result == @trip.steps.sum(step => step.minutes()) + @spare.warm_minutes
 
-pub fn Ranked.is_too_cold(self) -> Bool { @spare.verdict() == :too_cold }
+  @trip.outside_minutes + @spare.warm_minutes
+}
+
+pub fn Ranked.is_too_cold(self) -> Bool {
+  claim result == (@spare.coldest < @spare.part.rating)
+
+  @spare.verdict() == :too_cold
+}
 
 pub fn rank_copies(need: Need, spares: [Spare], drifts: Drifts) -> List<Ranked> {
   // It lists just the copies that the need accepts, each with a trip of its own.
@@ -20,6 +28,13 @@ pub fn rank_copies(need: Need, spares: [Spare], drifts: Drifts) -> List<Ranked> 
   }
 
   claim every row in result { spares.has(row.spare) and row.trip.spares == [row.spare] }
+
+  // No copy is listed twice, and each trip digs through the snow that's really there.
+  claim is_permutation(
+    result.map(row => row.spare),
+    spares.filter(spare => need.accepts(spare.part)),
+  )
+  claim every row in result { row.trip.is_worked_out_for(drifts) }
 
   // Sound copies come before any that were stored too cold. Within each group, the quickest is
   // first.

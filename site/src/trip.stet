@@ -28,17 +28,32 @@ pub type Trip {
   claim every at, step in @steps {
     if step is :collect(crate, _) { @steps[..at].has(:open(crate)) }
   }
+  // All the snow that she digs over a crate is gone before that crate is opened or lifted.
+  claim every at, step in @steps {
+    if step is :open(crate) | :lift(crate) {
+      every later in @steps[at..] {
+        not (later is :dig(layer, _) and layer.stack == crate.stack and layer.level >= crate.level)
+      }
+    }
+  }
+  // Every crate that's lifted off is put back later.
+  claim every at, step in @steps {
+    if step is :lift(crate) { @steps[at..].has(:put_back(crate)) }
+  }
   // Work that several copies share is done once, and counted once.
   claim @steps.all_distinct(step => step)
   claim @outside_minutes == @steps.sum(step => step.minutes())
 
+// Whether the trip has all the work that any of its copies needs under this snow, and no other.
+pub spec fn Trip.is_worked_out_for(self, drifts: Drifts) -> Bool {
+  every step: Step {
+    @steps.has(step) == any spare in @spares { is_needed(step, spare, drifts) }
+  }
+}
+
 pub fn Trip.new(take spares: List<Spare>, drifts: Drifts) -> Trip {
   claim result.spares == spares
-
-  // It has all the work that any of its copies needs, and no other.
-  claim every step: Step {
-    result.steps.has(step) == any spare in spares { is_needed(step, spare, drifts) }
-  }
+  claim result.is_worked_out_for(drifts)
 
   var steps = List<Step>()
   for at, spare in spares {
