@@ -6,14 +6,19 @@ import ./ranking { rank_copies }
 import ./repair { Need }
 import ./spare { Spare }
 import ./trip { ready_minutes }
-import ./work { Step }
+import ./work { Step, is_needed }
+
+part planner_proofs
 
 pub const shortlist_size = 3
 
 // The best plans, best first. None opens all the crates of a better one, so each is a real choice.
 pub fn shortlist(needs: [Need], spares: [Spare], drifts: Drifts, terms: Terms) -> List<Plan> {
+  proved require needs.all_distinct(need => need)
   claim result.size <= shortlist_size
-  claim every plan in result { plan.is_sound(needs, spares, terms) }
+  claim every plan in result {
+    plan.is_sound(needs, spares, terms) and plan.trip.is_worked_out_for(drifts)
+  }
 
   // She's never sent out for longer than she said, nor for a frozen part unless she agreed.
   claim every plan in result {
@@ -26,10 +31,10 @@ pub fn shortlist(needs: [Need], spares: [Spare], drifts: Drifts, terms: Terms) -
     }
   }
 
-  var search = Search(needs, spares, drifts, terms), plans = List<Plan>()
+  search = Search(needs, spares, drifts, terms)
+  var plans = List<Plan>()
   while plans.size < shortlist_size {
-    plan = Plan(search.next_best() else break, drifts)
-    if not plan.is_sound(needs, spares, terms) { panic("the search proposed an unsound plan") }
+    plan = search.best_plan(besides: plans.map(plan => plan.trip.opened())) else break
 
     // Staying in is only worth offering if it finishes the repair.
     if plan.picks.is_empty() or (plan.stays_indoors() and plan.missing(needs) > 0) { break }
@@ -41,12 +46,16 @@ pub fn shortlist(needs: [Need], spares: [Spare], drifts: Drifts, terms: Terms) -
 
 // As much of the list as can be had indoors.
 pub fn without_going_out(needs: [Need], spares: [Spare], terms: Terms) -> Plan {
-  var search = Search(needs, spares.filter(spare => spare.place == :indoors), Drifts {}, terms)
-  Plan(search.next_best() else [], Drifts {})
+  proved require needs.all_distinct(need => need)
+  claim result.is_sound(needs, spares, terms)
+  claim every pick in result.picks { pick.spare.place == :indoors }
+
+  search = Search(needs, spares.filter(spare => spare.place == :indoors), Drifts {}, terms)
+  search.best_plan(besides: []) else Plan([], Drifts {})
 }
 
 // A step that has been given a number, which is quicker to look up than the step is.
-data Chore { number: Size, minutes: Int }
+data Chore { step: Step, number: Size, minutes: Int }
 
 data Candidate { pick: Pick, chores: List<Chore> }
 
@@ -56,72 +65,156 @@ data Haul {
   is_done: List<Bool>,
   opened: List<Crate> = [],
   score: Score = Score {},
+  picks: ProofOnly<List<Pick>> = proof_only([]),
+  steps: ProofOnly<List<Step>> = proof_only([]),
 }
 
+// What there is to choose from. Each need has its candidates, at the same position.
 type Search {
   needs: List<Need>,
-  candidates: List<List<Candidate>>,
-  chore_count: Size,
+  spares: List<Spare>,
+  drifts: Drifts,
   terms: Terms,
-  offered: List<List<Crate>> = [],
-  best: Haul? = none,
+  candidates: List<List<Candidate>>,
+  numbers: Map<Step, Size>,
 }
+  claim @needs.all_distinct(need => need) and @candidates.size == @needs.size
+  claim is_numbering(@numbers)
+  claim every at, usable in @candidates {
+    every candidate in usable {
+      candidate.pick.need == @needs[at]
+        and may_take(candidate.pick, @spares, @terms)
+        and is_costed(candidate, @drifts, @numbers)
+    }
+  }
 
 fn Search.new(listed: [Need], spares: [Spare], drifts: Drifts, terms: Terms) -> Search {
+  proved require listed.all_distinct(need => need)
+  claim is_permutation(result.needs, listed)
+  claim result.spares == spares and identical(result.drifts, drifts) and result.terms == terms
+
   // The part that's slowest to warm decides when a plan is ready. Choosing it first lets the search
   // give up early on plans that would be late.
   needs = listed.sorted_by(need => -need.part.inertia)
 
   var numbers = Map<Step, Size>(), candidates = List<List<Candidate>>()
-  for need in needs {
-    var usable = List<Candidate>()
-    for row in rank_copies(need, spares, drifts) {
-      if not terms.allows(row.spare) or row.trip.outside_minutes > terms.limit_minutes { continue }
-      chores = row.trip.steps.map(step => {
-        unused = numbers.size
-        Chore { number: numbers.get_or_insert(step, unused), minutes: step.minutes() }
-      })
-
-      usable.push(Candidate { pick: Pick { need, spare: row.spare }, chores })
+  for done, need in needs {
+    invariant is_numbering(numbers) and candidates.size == done
+    invariant every at, usable in candidates {
+      every candidate in usable {
+        candidate.pick.need == needs[at]
+          and may_take(candidate.pick, spares, terms)
+          and is_costed(candidate, drifts, numbers)
+      }
     }
 
-    candidates.push(usable)
+    candidates.push(candidates_for(need, spares, drifts, terms, edit numbers))
   }
 
-  Search { needs, candidates, chore_count: numbers.size, terms }
+  Search { needs, spares, drifts, terms, candidates, numbers }
 }
 
-// The picks of the best plan that doesn't open all the crates of an earlier answer.
-fn Search.next_best(edit self) -> List<Pick>? {
-  @explore(Haul { is_done: List.filled(@chore_count, false) }, need: 0, from: 0, taken: 0)
-  best = try @best.take()
-  @offered.push(best.opened)
-  best.chosen.map(((need, at)) => @candidates[need][at].pick)
+fn candidates_for(
+  need: Need,
+  spares: [Spare],
+  drifts: Drifts,
+  terms: Terms,
+  edit numbers: Map<Step, Size>,
+) -> List<Candidate> {
+  proved require is_numbering(numbers)
+  claim is_numbering(numbers) and keeps_numbers(old numbers, numbers)
+  claim every candidate in result {
+    candidate.pick.need == need
+      and may_take(candidate.pick, spares, terms)
+      and is_costed(candidate, drifts, numbers)
+  }
+
+  var usable = List<Candidate>()
+  for row in rank_copies(need, spares, drifts) {
+    invariant is_numbering(numbers) and keeps_numbers(old numbers, numbers)
+    invariant every candidate in usable {
+      candidate.pick.need == need
+        and may_take(candidate.pick, spares, terms)
+        and is_costed(candidate, drifts, numbers)
+    }
+
+    if not terms.allows(row.spare) or row.trip.outside_minutes > terms.limit_minutes { continue }
+    chores = chores_of(row.trip.steps, edit numbers)
+    usable.push(Candidate { pick: Pick { need, spare: row.spare }, chores })
+  }
+
+  usable
+}
+
+fn chores_of(steps: [Step], edit numbers: Map<Step, Size>) -> List<Chore> {
+  proved require is_numbering(numbers)
+  claim is_numbering(numbers) and keeps_numbers(old numbers, numbers)
+  claim result.map(chore => chore.step) == steps and are_numbered(result, numbers)
+
+  var chores = List<Chore>()
+  for at, step in steps {
+    invariant is_numbering(numbers) and keeps_numbers(old numbers, numbers)
+    invariant chores.map(chore => chore.step) == steps[..at] and are_numbered(chores, numbers)
+
+    unused = numbers.size
+    number = numbers.get_or_insert(step, unused)
+    chores.push(Chore { step, number, minutes: step.minutes() })
+  }
+
+  chores
+}
+
+// The best plan that doesn't open all the crates of any list in `besides`.
+fn Search.best_plan(self, besides: [List<Crate>]) -> Plan? {
+  claim if result is some(plan) {
+    plan.is_sound(@needs, @spares, @terms) and plan.trip.is_worked_out_for(@drifts)
+  }
+
+  var best: Haul? = none
+  nothing = Haul { is_done: List.filled(@numbers.size, false) }
+  @explore(nothing, need: 0, from: 0, taken: 0, besides, edit best)
+  haul = try best
+  plan = Plan(haul.chosen.map(((need, at)) => @candidates[need][at].pick), @drifts)
+  proof haul_makes_sound_plan(self, haul, plan)
+  plan
 }
 
 // Goes on from a haul that has `taken` copies for this need, with its candidates from `from` on.
-fn Search.explore(edit self, haul: Haul, need: Size, from: Size, taken: Int) {
-  if not @is_promising(haul) { return }
+fn Search.explore(
+  self,
+  haul: Haul,
+  need: Size,
+  from: Size,
+  taken: Int,
+  besides: [List<Crate>],
+  edit best: Haul?,
+) {
+  proved require @is_sound(haul) and @has_reached(haul, need, taken)
+  proved require if best is some(found) { @is_sound(found) }
+  claim if best is some(found) { @is_sound(found) }
+
+  if besides.any(crates => crates.all(crate => haul.opened.has(crate))) { return }
+  if best is some(found) and found.score.rank(@terms.favor) <= haul.score.rank(@terms.favor) {
+    return
+  }
+
   if need == @needs.size {
-    @best = copy haul
+    best = copy haul
     return
   }
 
   wanted = @needs[need].quantity - taken
   if wanted > 0 {
     for at in from..@candidates[need].size {
-      if @with_pick(haul, need, at) is some(more) { @explore(more, need, at + 1, taken + 1) }
+      invariant if best is some(found) { @is_sound(found) }
+
+      more = @with_pick(haul, need, at) else continue
+      @explore(more, need, at + 1, taken + 1, besides, edit best)
     }
   }
 
   score = Score { ..haul.score, missing: haul.score.missing + wanted }
-  @explore(Haul { ..copy haul, score }, need + 1, from: 0, taken: 0)
-}
-
-fn Search.is_promising(self, haul: Haul) -> Bool {
-  if @offered.any(crates => crates.all(crate => haul.opened.has(crate))) { return false }
-  best = @best else return true
-  haul.score.rank(@terms.favor) < best.score.rank(@terms.favor)
+  @explore(Haul { ..copy haul, score }, need + 1, from: 0, taken: 0, besides, edit best)
 }
 
 fn Search.spare_at(self, choice: (Size, Size)) -> read Spare {
@@ -130,15 +223,25 @@ fn Search.spare_at(self, choice: (Size, Size)) -> read Spare {
 
 // The haul with one more copy, or none if that copy is spoken for or would break the limit.
 fn Search.with_pick(self, haul: Haul, need: Size, at: Size) -> Haul? {
+  proved require @is_sound(haul) and need < @needs.size and at < @candidates[need].size
+  proved require count_for(@needs[need], haul.picks) < @needs[need].quantity
+  claim if result is some(more) {
+    @is_sound(more) and more.picks == haul.picks + [@candidates[need][at].pick]
+  }
+
   Candidate { pick, chores } = @candidates[need][at]
   extra = chores.sum(chore => if haul.is_done[chore.number] { 0 } else { chore.minutes })
   outside = haul.score.outside_minutes + extra
+  spec steps = haul.steps + new_steps(chores, haul.steps)
+  proof adds_new_steps(chores, haul.steps, haul.is_done, @numbers)
   if outside > @terms.limit_minutes { return none }
   if haul.chosen.any(choice => @spare_at(choice).serial == pick.spare.serial) { return none }
 
   var more = haul
+  more.picks = proof_only(haul.picks + [pick])
+  more.steps = proof_only(steps)
   more.chosen.push((need, at))
-  for chore in chores { more.is_done[chore.number] = true }
+  mark_done(edit more.is_done, chores)
   if pick.spare.place is :crate(crate) and not more.opened.has(crate) { more.opened.push(crate) }
 
   more.score.crates = more.opened.size
@@ -147,5 +250,19 @@ fn Search.with_pick(self, haul: Haul, need: Size, at: Size) -> Haul? {
     more.chosen.map(choice => ready_minutes(@spare_at(choice), outside)).max() else 0
   if pick.spare.verdict() == :too_cold { more.score.too_cold += 1 }
   if pick.spare.part != pick.need.part { more.score.alternatives += 1 }
+
+  proof marks_new_steps(chores, haul.steps, haul.is_done, more.is_done, @numbers)
+  proof joins_work(haul.picks, haul.steps, @candidates[need][at], @drifts)
+  prove @has_chosen(more)
   more
+}
+
+fn mark_done(edit is_done: List<Bool>, chores: [Chore]) {
+  claim is_marked(old is_done, is_done, chores)
+
+  for at, chore in chores {
+    invariant is_marked(old is_done, is_done, chores[..at])
+
+    is_done[chore.number] = true
+  }
 }
