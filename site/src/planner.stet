@@ -1,23 +1,37 @@
 // Searches for the best plans. It tries every way to fill the list, but gives up on one as soon as
 // it's over the limit or can't beat the best so far.
 import ./berm { Crate, Drifts }
-import ./plan { Pick, Plan, Score, Terms }
+import ./plan { Favor, Pick, Plan, Score, Terms }
 import ./ranking { rank_copies }
 import ./repair { Need }
 import ./spare { Spare }
-import ./trip { ready_minutes }
+import ./trip { Trip, ready_after, ready_minutes }
 import ./work { Step, is_needed }
 
-part planner_proofs
+part planner_spec, planner_proofs
 
 pub const shortlist_size = 3
 
 // The best plans, best first. None opens all the crates of a better one, so each is a real choice.
 pub fn shortlist(needs: [Need], spares: [Spare], drifts: Drifts, terms: Terms) -> List<Plan> {
   proved require needs.all_distinct(need => need)
+  claim terminates
   claim result.size <= shortlist_size
   claim every plan in result {
-    plan.is_sound(needs, spares, terms) and plan.trip.is_worked_out_for(drifts)
+    is_possible(plan, needs, spares, drifts, terms) and not is_idle(plan, needs)
+  }
+
+  // Each is as good as any possible plan that differs from those above it.
+  claim are_the_best(result, needs, spares, drifts, terms)
+
+  // The list only ends early if all that's left is no better than staying in.
+  claim if result.size < shortlist_size { is_exhausted(result, needs, spares, drifts, terms) }
+
+  // If one trip could finish the repair, then the first on the list does.
+  claim every plan: Plan {
+    if is_possible(plan, needs, spares, drifts, terms) and 0 < plan.picks.size == pieces_in(needs) {
+      result.size > 0 and result[0].picks.size >= pieces_in(needs)
+    }
   }
 
   // She's never sent out for longer than she said, nor for a frozen part unless she agreed.
@@ -34,7 +48,11 @@ pub fn shortlist(needs: [Need], spares: [Spare], drifts: Drifts, terms: Terms) -
   search = Search(needs, spares, drifts, terms)
   var plans = List<Plan>()
   while plans.size < shortlist_size {
-    plan = search.best_plan(besides: plans.map(plan => plan.trip.opened())) else break
+    invariant are_the_best(plans, needs, spares, drifts, terms)
+
+    found = search.best_plan(after: plans)
+    proof order_of_needs_is_ignored(search.needs, needs, spares, drifts, terms)
+    plan = found else break
 
     // Staying in is only worth offering if it finishes the repair.
     if plan.picks.is_empty() or (plan.stays_indoors() and plan.missing(needs) > 0) { break }
@@ -49,9 +67,17 @@ pub fn without_going_out(needs: [Need], spares: [Spare], terms: Terms) -> Plan {
   proved require needs.all_distinct(need => need)
   claim result.is_sound(needs, spares, terms)
   claim every pick in result.picks { pick.spare.place == :indoors }
+  claim every other: Plan {
+    if is_possible(other, needs, spares, Drifts {}, terms)
+        and every pick in other.picks { pick.spare.place == :indoors } {
+      other.picks.size <= result.picks.size
+    }
+  }
 
-  search = Search(needs, spares.filter(spare => spare.place == :indoors), Drifts {}, terms)
-  search.best_plan(besides: []) else Plan([], Drifts {})
+  indoors = spares.filter(spare => spare.place == :indoors)
+  search = Search(needs, indoors, Drifts {}, terms)
+  proof order_of_needs_is_ignored(search.needs, needs, indoors, Drifts {}, terms)
+  search.best_plan(after: []) else Plan([], Drifts {})
 }
 
 // A step that has been given a number, which is quicker to look up than the step is.
@@ -87,6 +113,9 @@ type Search {
         and is_costed(candidate, @drifts, @numbers)
     }
   }
+  claim every at, usable in @candidates {
+    are_all_for(@needs[at], usable, @spares, @drifts, @terms)
+  }
 
 fn Search.new(listed: [Need], spares: [Spare], drifts: Drifts, terms: Terms) -> Search {
   proved require listed.all_distinct(need => need)
@@ -106,6 +135,10 @@ fn Search.new(listed: [Need], spares: [Spare], drifts: Drifts, terms: Terms) -> 
           and may_take(candidate.pick, spares, terms)
           and is_costed(candidate, drifts, numbers)
       }
+    }
+
+    invariant every at, usable in candidates {
+      are_all_for(needs[at], usable, spares, drifts, terms)
     }
 
     candidates.push(candidates_for(need, spares, drifts, terms, edit numbers))
@@ -129,8 +162,17 @@ fn candidates_for(
       and is_costed(candidate, drifts, numbers)
   }
 
+  claim are_all_for(need, result, spares, drifts, terms)
+
+  rows = rank_copies(need, spares, drifts)
   var usable = List<Candidate>()
-  for row in rank_copies(need, spares, drifts) {
+  for at, row in rows {
+    invariant every done in rows[..at] {
+      if terms.allows(done.spare) and done.trip.outside_minutes <= terms.limit_minutes {
+        any candidate in usable { candidate.pick.spare == done.spare }
+      }
+    }
+
     invariant is_numbering(numbers) and keeps_numbers(old numbers, numbers)
     invariant every candidate in usable {
       candidate.pick.need == need
@@ -164,18 +206,30 @@ fn chores_of(steps: [Step], edit numbers: Map<Step, Size>) -> List<Chore> {
   chores
 }
 
-// The best plan that doesn't open all the crates of any list in `besides`.
-fn Search.best_plan(self, besides: [List<Crate>]) -> Plan? {
+// The best plan that doesn't open all the crates of an earlier one.
+fn Search.best_plan(self, after: [Plan]) -> Plan? {
   claim if result is some(plan) {
-    plan.is_sound(@needs, @spares, @terms) and plan.trip.is_worked_out_for(@drifts)
+    is_possible(plan, @needs, @spares, @drifts, @terms) and differs_from(after, plan)
   }
 
+  claim every other: Plan {
+    if is_possible(other, @needs, @spares, @drifts, @terms) and differs_from(after, other) {
+      result is some(plan)
+        and standing_of(plan, @needs, @terms.favor) <= standing_of(other, @needs, @terms.favor)
+    }
+  }
+
+  besides = after.map(plan => plan.trip.opened())
+  prove are_crates_of(after, besides)
   var best: Haul? = none
   nothing = Haul { is_done: List.filled(@numbers.size, false) }
+  proof nothing_leads_everywhere(self, nothing, after, besides)
   @explore(nothing, need: 0, from: 0, taken: 0, besides, edit best)
+  proof none_matches_nothing(self)
   haul = try best
   plan = Plan(haul.chosen.map(((need, at)) => @candidates[need][at].pick), @drifts)
   proof haul_makes_sound_plan(self, haul, plan)
+  proof haul_stands_as_its_plan(self, haul, plan, after, besides)
   plan
 }
 
@@ -189,10 +243,19 @@ fn Search.explore(
   besides: [List<Crate>],
   edit best: Haul?,
 ) {
-  proved require @is_sound(haul) and @has_reached(haul, need, taken)
-  proved require if best is some(found) { @is_sound(found) }
-  claim if best is some(found) { @is_sound(found) }
+  proved require @is_sound(haul) and is_scored(haul) and @has_reached(haul, need, from, taken)
+  proved require @is_finished(best, besides)
+  decreases (@needs.size - need, if need < @needs.size { @candidates[need].size - from } else { 0 })
+  claim @is_finished(best, besides)
 
+  // The best so far gets no worse, and is now as good as any plan that this haul could become.
+  claim every rival: Plan {
+    if @matches(old best, rival) or @leads_to(haul, need, from, besides, rival) {
+      @matches(best, rival)
+    }
+  }
+
+  proof haul_is_a_bound(self, haul, need, from, besides, best)
   if besides.any(crates => crates.all(crate => haul.opened.has(crate))) { return }
   if best is some(found) and found.score.rank(@terms.favor) <= haul.score.rank(@terms.favor) {
     return
@@ -206,15 +269,23 @@ fn Search.explore(
   wanted = @needs[need].quantity - taken
   if wanted > 0 {
     for at in from..@candidates[need].size {
-      invariant if best is some(found) { @is_sound(found) }
+      invariant @is_finished(best, besides)
+      invariant every rival: Plan {
+        if @matches(old best, rival) or @leads_to(haul, need, from, besides, rival) {
+          @matches(best, rival) or @leads_to(haul, need, at, besides, rival)
+        }
+      }
 
-      more = @with_pick(haul, need, at) else continue
-      @explore(more, need, at + 1, taken + 1, besides, edit best)
+      added = @with_pick(haul, need, at)
+      proof takes_or_skips(self, haul, need, at, taken, besides, added)
+      if added is some(more) { @explore(more, need, at + 1, taken + 1, besides, edit best) }
     }
   }
 
   score = Score { ..haul.score, missing: haul.score.missing + wanted }
-  @explore(Haul { ..copy haul, score }, need + 1, from: 0, taken: 0, besides, edit best)
+  next = Haul { ..copy haul, score }
+  proof moves_to_next_need(self, haul, need, from, taken, besides, next)
+  @explore(next, need + 1, from: 0, taken: 0, besides, edit best)
 }
 
 fn Search.spare_at(self, choice: (Size, Size)) -> read Spare {
@@ -223,11 +294,11 @@ fn Search.spare_at(self, choice: (Size, Size)) -> read Spare {
 
 // The haul with one more copy, or none if that copy is spoken for or would break the limit.
 fn Search.with_pick(self, haul: Haul, need: Size, at: Size) -> Haul? {
-  proved require @is_sound(haul) and need < @needs.size and at < @candidates[need].size
+  proved require @is_sound(haul) and is_scored(haul)
+  proved require need < @needs.size and at < @candidates[need].size
   proved require count_for(@needs[need], haul.picks) < @needs[need].quantity
-  claim if result is some(more) {
-    @is_sound(more) and more.picks == haul.picks + [@candidates[need][at].pick]
-  }
+  claim if result is some(more) { @is_sound(more) and is_scored(more) }
+  claim @is_outcome(haul, @candidates[need][at], result)
 
   Candidate { pick, chores } = @candidates[need][at]
   extra = chores.sum(chore => if haul.is_done[chore.number] { 0 } else { chore.minutes })
@@ -246,15 +317,35 @@ fn Search.with_pick(self, haul: Haul, need: Size, at: Size) -> Haul? {
 
   more.score.crates = more.opened.size
   more.score.outside_minutes = outside
-  more.score.ready_minutes =
-    more.chosen.map(choice => ready_minutes(@spare_at(choice), outside)).max() else 0
+  more.score.ready_minutes = @ready_minutes(more.chosen, more.picks, outside)
   if pick.spare.verdict() == :too_cold { more.score.too_cold += 1 }
   if pick.spare.part != pick.need.part { more.score.alternatives += 1 }
 
   proof marks_new_steps(chores, haul.steps, haul.is_done, more.is_done, @numbers)
   proof joins_work(haul.picks, haul.steps, @candidates[need][at], @drifts)
-  prove @has_chosen(more)
+  prove are_opened(more.steps, more.opened)
+  proof counts_opened(more.steps, more.opened)
+  prove more.score.ready_minutes == all_ready(more.picks, outside)
   more
+}
+
+fn Search.ready_minutes(
+  self,
+  chosen: [(Size, Size)],
+  picks: ProofOnly<List<Pick>>,
+  outside: Int,
+) -> Int {
+  proved require @are_chosen(chosen, picks)
+  claim result == all_ready(picks, outside)
+
+  var latest = 0
+  for at, choice in chosen {
+    invariant latest == all_ready(picks[..at], outside)
+
+    latest = max(latest, ready_minutes(@spare_at(choice), outside))
+  }
+
+  latest
 }
 
 fn mark_done(edit is_done: List<Bool>, chores: [Chore]) {

@@ -117,7 +117,14 @@ pub fn Trip.fetched(self) -> List<Spare> {
 }
 
 // How long after she sets out a copy can be fitted. One that's indoors warms while she's away.
+pub spec fn ready_after(spare: Spare, outside_minutes: Int) -> Int {
+  starts_warming = if spare.place == :indoors { 0 } else { outside_minutes }
+  max(outside_minutes, starts_warming + spare.warm_minutes)
+}
+
 pub fn ready_minutes(spare: Spare, outside_minutes: Int) -> Int {
+  claim result == ready_after(spare, outside_minutes)
+
   if spare.place == :indoors {
     max(outside_minutes, spare.warm_minutes)
   } else {
@@ -127,6 +134,9 @@ pub fn ready_minutes(spare: Spare, outside_minutes: Int) -> Int {
 
 // How long after she sets out all of the trip's copies can be fitted.
 pub fn Trip.ready_minutes(self) -> Int {
+  claim every spare in @spares { ready_after(spare, @outside_minutes) <= result }
+  claim result == 0 or any spare in @spares { ready_after(spare, @outside_minutes) == result }
+
   @spares.map(spare => ready_minutes(spare, @outside_minutes)).max() else 0
 }
 
