@@ -86,13 +86,9 @@ pub fn log_trip(edit records: Records, trip: Trip, not_found: [Int]) -> Bool {
 
   if not are_in_place(trip.fetched(), records) { return false }
   records.pass_time(trip.outside_minutes)
-  (opened, fetched) = (trip.opened(), trip.fetched())
-  for at, crate in opened {
-    invariant is_dug_to(opened[..at], before.drifts, records.drifts)
+  for crate in trip.opened() { records.dig_to(crate) }
 
-    records.dig_to(crate)
-  }
-
+  fetched = trip.fetched()
   for at, spare in fetched {
     invariant is_logged(fetched[..at], not_found, before, records)
 

@@ -86,6 +86,7 @@ data Chore { step: Step, number: Size, minutes: Int }
 data Candidate { pick: Pick, chores: List<Chore> }
 
 // A plan that's partly made. `chosen` has a need's position and a candidate's for each pick.
+// The proof also follows the picks themselves, and the steps that `is_done` stands for.
 data Haul {
   chosen: List<(Size, Size)> = [],
   is_done: List<Bool>,
@@ -107,11 +108,7 @@ type Search {
   claim @needs.all_distinct(need => need) and @candidates.size == @needs.size
   claim is_numbering(@numbers)
   claim every at, usable in @candidates {
-    every candidate in usable {
-      candidate.pick.need == @needs[at]
-        and may_take(candidate.pick, @spares, @terms)
-        and is_costed(candidate, @drifts, @numbers)
-    }
+    are_usable(@needs[at], usable, @spares, @drifts, @terms, @numbers)
   }
   claim every at, usable in @candidates {
     are_all_for(@needs[at], usable, @spares, @drifts, @terms)
@@ -130,15 +127,7 @@ fn Search.new(listed: [Need], spares: [Spare], drifts: Drifts, terms: Terms) -> 
   for done, need in needs {
     invariant is_numbering(numbers) and candidates.size == done
     invariant every at, usable in candidates {
-      every candidate in usable {
-        candidate.pick.need == needs[at]
-          and may_take(candidate.pick, spares, terms)
-          and is_costed(candidate, drifts, numbers)
-      }
-    }
-
-    invariant every at, usable in candidates {
-      are_all_for(needs[at], usable, spares, drifts, terms)
+      are_usable(needs[at], usable, spares, drifts, terms, numbers)
     }
 
     candidates.push(candidates_for(need, spares, drifts, terms, edit numbers))
@@ -156,12 +145,7 @@ fn candidates_for(
 ) -> List<Candidate> {
   proved require is_numbering(numbers)
   claim is_numbering(numbers) and keeps_numbers(old numbers, numbers)
-  claim every candidate in result {
-    candidate.pick.need == need
-      and may_take(candidate.pick, spares, terms)
-      and is_costed(candidate, drifts, numbers)
-  }
-
+  claim are_usable(need, result, spares, drifts, terms, numbers)
   claim are_all_for(need, result, spares, drifts, terms)
 
   rows = rank_copies(need, spares, drifts)
@@ -174,11 +158,7 @@ fn candidates_for(
     }
 
     invariant is_numbering(numbers) and keeps_numbers(old numbers, numbers)
-    invariant every candidate in usable {
-      candidate.pick.need == need
-        and may_take(candidate.pick, spares, terms)
-        and is_costed(candidate, drifts, numbers)
-    }
+    invariant are_usable(need, usable, spares, drifts, terms, numbers)
 
     if not terms.allows(row.spare) or row.trip.outside_minutes > terms.limit_minutes { continue }
     chores = chores_of(row.trip.steps, edit numbers)
@@ -194,10 +174,7 @@ fn chores_of(steps: [Step], edit numbers: Map<Step, Size>) -> List<Chore> {
   claim result.map(chore => chore.step) == steps and are_numbered(result, numbers)
 
   var chores = List<Chore>()
-  for at, step in steps {
-    invariant is_numbering(numbers) and keeps_numbers(old numbers, numbers)
-    invariant chores.map(chore => chore.step) == steps[..at] and are_numbered(chores, numbers)
-
+  for step in steps {
     unused = numbers.size
     number = numbers.get_or_insert(step, unused)
     chores.push(Chore { step, number, minutes: step.minutes() })
@@ -220,12 +197,10 @@ fn Search.best_plan(self, after: [Plan]) -> Plan? {
   }
 
   besides = after.map(plan => plan.trip.opened())
-  prove are_crates_of(after, besides)
   var best: Haul? = none
   nothing = Haul { is_done: List.filled(@numbers.size, false) }
   proof nothing_leads_everywhere(self, nothing, after, besides)
   @explore(nothing, need: 0, from: 0, taken: 0, besides, edit best)
-  proof none_matches_nothing(self)
   haul = try best
   plan = Plan(haul.chosen.map(((need, at)) => @candidates[need][at].pick), @drifts)
   proof haul_makes_sound_plan(self, haul, plan)
@@ -329,6 +304,7 @@ fn Search.with_pick(self, haul: Haul, need: Size, at: Size) -> Haul? {
   more
 }
 
+// How long after she sets out the chosen copies can all be fitted.
 fn Search.ready_minutes(
   self,
   chosen: [(Size, Size)],
@@ -339,9 +315,7 @@ fn Search.ready_minutes(
   claim result == all_ready(picks, outside)
 
   var latest = 0
-  for at, choice in chosen {
-    invariant latest == all_ready(picks[..at], outside)
-
+  for choice in chosen {
     latest = max(latest, ready_minutes(@spare_at(choice), outside))
   }
 
@@ -351,9 +325,5 @@ fn Search.ready_minutes(
 fn mark_done(edit is_done: List<Bool>, chores: [Chore]) {
   claim is_marked(old is_done, is_done, chores)
 
-  for at, chore in chores {
-    invariant is_marked(old is_done, is_done, chores[..at])
-
-    is_done[chore.number] = true
-  }
+  for chore in chores { is_done[chore.number] = true }
 }

@@ -73,8 +73,22 @@ proof fn joins_work(picks: [Pick], done: [Step], next: Candidate, drifts: Drifts
 
 // ## Every haul is sound
 
-spec fn may_take(pick: Pick, spares: [Spare], terms: Terms) -> Bool {
-  spares.has(pick.spare) and pick.need.accepts(pick.spare.part) and terms.allows(pick.spare)
+// Whether she may take each of these candidates for this need, and each has the right chores.
+spec fn are_usable(
+  need: Need,
+  usable: [Candidate],
+  spares: [Spare],
+  drifts: Drifts,
+  terms: Terms,
+  numbers: Map<Step, Size>,
+) -> Bool {
+  every candidate in usable {
+    candidate.pick.need == need
+      and spares.has(candidate.pick.spare)
+      and need.accepts(candidate.pick.spare.part)
+      and terms.allows(candidate.pick.spare)
+      and is_costed(candidate, drifts, numbers)
+  }
 }
 
 spec fn count_for(need: Need, picks: [Pick]) -> Int { picks.count(pick => pick.need == need) }
@@ -171,10 +185,6 @@ spec fn Search.matches(self, best: Haul?, rival: Plan) -> Bool {
   best is some(haul) and haul.score.rank(@terms.favor) <= standing_of(rival, @needs, @terms.favor)
 }
 
-proof fn none_matches_nothing(search: Search) {
-  claim every rival: Plan { not search.matches(none, rival) }
-}
-
 proof fn haul_stands_as_its_plan(
   search: Search,
   haul: Haul,
@@ -200,6 +210,8 @@ proof fn haul_stands_as_its_plan(
     crate => plan.trip.steps.has(:open(crate)),
     crate => haul.steps.has(:open(crate)),
   )
+
+  // This is where the search's own ranking meets the one that the claims use.
   prove haul.score.rank(search.terms.favor) == standing_of(plan, search.needs, search.terms.favor)
   avoiding_is_differing(after, besides, plan)
 }
@@ -211,9 +223,6 @@ proof fn part_of_the_work(picks: [Pick], steps: [Step], whole: Plan, drifts: Dri
   require every pick in picks { whole.picks.has(pick) }
   claim every step in steps { whole.trip.steps.has(step) }
   claim 0 <= minutes_of(steps) <= minutes_of(whole.trip.steps)
-
-  prove every step in steps { whole.trip.steps.has(step) }
-  prove every step in whole.trip.steps { step.minutes() >= 0 }
 
   fewer_items_smaller_sum(steps, whole.trip.steps, step => step.minutes())
 }
@@ -254,6 +263,8 @@ spec fn is_out_of_reach(spare: Spare, drifts: Drifts, terms: Terms) -> Bool {
   }
 }
 
+// Whether the candidates leave out no copy that she may take, unless it's too far to fetch by
+// itself.
 spec fn are_all_for(
   need: Need,
   usable: [Candidate],
@@ -294,7 +305,6 @@ proof fn possible_plan_is_rival(search: Search, plan: Plan) {
 
   counted_once_is_distinct(plan.picks)
   counts_by_need(search.needs, plan.picks)
-  prove plan.picks.count(pick => search.needs.has(pick.need)) == plan.picks.size
   prove every pick in plan.picks {
     not is_out_of_reach(pick.spare, search.drifts, search.terms)
   } by {
@@ -327,8 +337,6 @@ proof fn counts_by_need(needs: [Need], picks: [Pick]) {
   if needs.last() is some(last) {
     rest = needs[..needs.size - 1]
     counts_by_need(rest, picks)
-    prove picks.count(pick => needs.has(pick.need))
-      == picks.count(pick => rest.has(pick.need)) + count_for(last, picks)
   }
 }
 
@@ -369,7 +377,6 @@ proof fn nothing_leads_everywhere(
     }
   } by {
     possible_plan_is_rival(search, rival)
-    avoiding_is_differing(after, besides, rival)
   }
 }
 
@@ -390,8 +397,7 @@ proof fn haul_is_a_bound(
       avoids(besides, haul.steps) and search.matches(haul, rival)
     }
   } by {
-    prove search.is_rival(rival)
-    prove short_of(search.needs[need..], rival.picks) >= 0
+    // The later needs can only add to what's missing.
     prove haul.score.missing <= short_of(search.needs, rival.picks)
     part_of_the_work(haul.picks, haul.steps, rival, search.drifts)
     part_stands_no_worse(haul.score.missing, haul.picks, haul.steps, rival, search)
@@ -447,9 +453,6 @@ proof fn takes_or_skips(
         rival,
         search.drifts,
       )
-      prove added is some(more) and search.leads_to(more, need, at + 1, besides, rival)
-    } else {
-      prove search.leads_to(haul, need, at + 1, besides, rival)
     }
   }
 }
@@ -483,8 +486,8 @@ proof fn moves_to_next_need(
       pigeonhole(theirs, pick => pick, ours)
     }
 
+    // So the pieces that the haul now gives up on are missing from the rival too.
     prove count_for(wanted, rival.picks) <= taken
-    prove next.score.missing <= short_of(search.needs[..need + 1], rival.picks)
   }
 }
 
@@ -520,8 +523,6 @@ proof fn fewer_items_smaller_sum<T: Exact>(few: [T], many: [T], weight: fn(T) ->
   claim few.sum(weight) <= many.sum(weight)
 
   if few.last() is some(last) and many.find(last) is some(at) {
-    distinct_without(many, at, x => x)
-    sum_without(many, at, weight)
     fewer_items_smaller_sum(few[..few.size - 1], many.without(at), weight)
   }
 }
