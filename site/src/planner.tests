@@ -2,7 +2,7 @@ import ./berm { Depth, Place, Stack }
 import ./parts { Part }
 import ./plan { Favor, Limit, Shortfall }
 import ./records { Records }
-import ./repair { Fault }
+import ./repair { Fault, Repair }
 import ./stock { opening_records }
 
 fn plans_for(records: Records, needs: [Need], terms: Terms) -> List<Plan> {
@@ -77,16 +77,21 @@ test "a plan says why it leaves a need short" {
   }
 }
 
-// The slow model lists every plan there is, and measures each by its finished trip.
+// The slow model lists every plan there is, and measures each by its finished trip. It doesn't call
+// `is_sound`, on which the shortlist's claims rest.
 fn every_plan(records: Records, needs: [Need], terms: Terms) -> List<Plan> {
-  spares = records.spares()
   var ways: List<List<Pick>> = [[]]
-  for spare in spares {
+  for spare in records.spares() {
+    if spare.coldest < spare.part.rating and not terms.allows_too_cold { continue }
     takers = needs.filter(need => need.accepts(spare.part))
-    ways += ways.flat_map(way => takers.map(need => way + [Pick { need, spare }]))
+    ways += ways.flat_map(way => {
+      unmet = takers.filter(need => way.count(pick => pick.need == need) < need.quantity)
+      unmet.map(need => way + [Pick { need, spare }])
+    })
   }
 
-  ways.map(way => Plan(way, records.drifts)).filter(plan => plan.is_sound(needs, spares, terms))
+  plans = ways.map(way => Plan(way, records.drifts))
+  plans.filter(plan => plan.trip.outside_minutes <= terms.limit_minutes)
 }
 
 fn merit(plan: Plan, favor: Favor) -> List<Int> {
@@ -123,18 +128,11 @@ fn stocked(rows: [Stocked], depths: [(Stack, Depth)]) -> Records {
   records
 }
 
-test "each plan on the shortlist is the best of all that are left" (
-  rows: [Stocked; 5],
-  depths: List<(Stack, Depth)>,
-  quantities: [Few; 3],
-  terms: Terms,
-) {
-  set_time_limit(120s)
-  records = stocked(rows, depths)
-  needs = List.filled_by(3, i => Need { part: few_parts[i], quantity: quantities[i] })
+fn compare_with_every_plan(records: Records, needs: [Need], terms: Terms) {
   var left = every_plan(records, needs, terms)
   plans = plans_for(records, needs, terms)
   for plan in plans {
+    expect left.any(other => Set.of(other.picks) == Set.of(plan.picks))
     expect merit(plan, terms.favor) == left.map(other => merit(other, terms.favor)).min()
     crates = plan.trip.opened()
     left.retain(other => not crates.all(crate => other.trip.opened().has(crate)))
@@ -145,6 +143,47 @@ test "each plan on the shortlist is the best of all that are left" (
     ties = left.filter(other => merit(other, terms.favor) == merit(best, terms.favor))
     expect ties.any(other => other.stays_indoors() and other.missing(needs) > 0)
   }
+}
+
+test "each plan on the shortlist is the best of all that are left" (
+  rows: [Stocked; 5],
+  depths: List<(Stack, Depth)>,
+  quantities: [Few; 3],
+  terms: Terms,
+) {
+  set_time_limit(120s)
+  needs = List.filled_by(3, i => Need { part: few_parts[i], quantity: quantities[i] })
+  compare_with_every_plan(stocked(rows, depths), needs, terms)
+}
+
+test "each example repair gets the best trips from the whole opening stock" {
+  set_time_limit(120s)
+  terms = Terms { favor: each(Favor.all) }
+  compare_with_every_plan(opening_records(), each(Fault.all).repair().needs, terms)
+}
+
+test "any three pieces get the best trips, however the whole stock has been moved about" (
+  pieces: [(Part, Bool); 3],
+  moves: List<(u8, Place, u8)>,
+  depths: List<(Stack, Depth)>,
+  terms: Terms,
+) {
+  set_time_limit(120s)
+  var repair = Repair.empty(), records = opening_records()
+  for (part, takes_alternative) in pieces {
+    repair.add_one(part)
+    repair.allow_alternative(part, takes_alternative)
+  }
+
+  // Only boxes with a wanted part are moved, since no other makes a difference.
+  wanted = records.entries.filter(entry => repair.needs.any(need => need.accepts(entry.part)))
+  for (choice, place, minutes) in moves {
+    records.move_box(wanted[Int(choice) % wanted.size].box, place)
+    records.pass_time(minutes)
+  }
+
+  for (stack, depth) in depths { records.set_drift(stack, depth) }
+  compare_with_every_plan(records, repair.needs, terms)
 }
 
 test "every example repair gets a trip from the opening stock" (fault: Fault, favor: Favor) {
