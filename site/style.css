@@ -87,6 +87,14 @@
   .toolbar { gap: 0; }
 }
 
+@media print {
+  /* The page behind a trip card would otherwise follow it as blank sheets. */
+  .app:has(.checklist) :not(.checklist, .checklist *, :has(.checklist)) { display: none; }
+
+  /* The screen's pale yellow and white can't be read on paper. */
+  :root { --searching: #8a5a00; --digging: #3f7fbf; }
+}
+
 @media (prefers-reduced-motion: reduce) {
   .app * { transition: none; scroll-behavior: auto; }
 }

@@ -1,5 +1,5 @@
 import test_tabs { BrowserTab, css, open_tab }
-import ./helpers { move_box, open_with }
+import ./helpers { add_part, move_box, open_with }
 
 with test_tabs
 
@@ -94,4 +94,70 @@ test "an open card stops calling a copy dependable once another tab has frozen i
   }
 
   expect first.count(css(".checklist .verdict")) == 0 and first.is_disabled("Log the trip")
+}
+
+// That's a sheet of Letter or A4, inside its margins.
+const sheet_width = 700
+const sheet_height = 960
+
+fn print(tab: BrowserTab) {
+  tab.click("Print")
+  tab.resize(sheet_width, sheet_height)
+  tab.set_printing(true)
+}
+
+test "the card prints by itself on one sheet, with every step and no buttons" {
+  tab = open_tab("/")
+  tab.click("Head out on trip 1")
+  on_screen = tab.texts(css(".checklist li"))
+  expect on_screen.size == 16
+  expect tab.texts(css(".checklist button")) == ["Print", "Not now", "Log the trip"]
+
+  print(tab)
+  expect tab.texts(css("h1, h2")) == ["Trip card: 40 min outside"]
+  expect tab.texts(css("li")) == on_screen
+  expect tab.texts(css("button")).is_empty()
+  expect tab.bounding_box(css("html")).height <= F64(sheet_height)
+  expect not tab.overflows_horizontally(css("html"))
+
+  tab.set_printing(false)
+  tab.click("Log the trip")
+  expect clock(tab) == "Day 129, 09:40"
+}
+
+test "a printed card still says which copies can't be counted on" {
+  tab = open_with(["DR-120"])
+  tab.click("or Servo amplifier, 30 A")
+  add_part(tab, "DR-120")
+  for _ in 0..2 { add_part(tab, "CR-100") }
+  tab.type("Minutes outside", "120")
+  tab.click("Risk parts stored too cold")
+  tab.click("Head out on trip 1")
+
+  print(tab)
+  expect tab.texts(css(".find .task")) == [
+    "Find #112: Servo amplifier, 20 A",
+    "Find #137: Servo amplifier, 20 A",
+    "Find #131: Cold head valve motor",
+    "Find #153: Cold head valve motor",
+  ]
+  expect tab.texts(css(".verdict"))
+    == ["Stored too cold", "Dependable", "Dependable", "Unconfirmed"]
+  expect tab.texts(css(".seen")).last() == "Seen 501 days ago"
+}
+
+test "a card that's longer than a sheet prints to its last step, and no further" {
+  tab = open_with([
+    "DR-120", "DR-210", "DR-400", "CR-100", "CR-300", "RO-103", "RO-310", "RO-500", "CA-300",
+    "CA-400",
+  ])
+  tab.type("Minutes outside", "120")
+  tab.click("Head out on trip 1")
+
+  print(tab)
+  (paper, card) = (tab.bounding_box(css("html")), tab.bounding_box(css(".checklist")))
+  expect card.height > F64(sheet_height) and paper.height <= card.height + 50.0
+  lines = tab.bounding_boxes(css("li"))
+  expect lines.all(line => card.y <= line.y and line.y + line.height <= card.y + card.height)
+  expect tab.texts(css(".task")).last() == "Walk back to the station"
 }
