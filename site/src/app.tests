@@ -62,6 +62,18 @@ test "records that can't be read give way to the opening stock" {
   expect tab.texts(css(".selected .outside")) == ["40 min outside, 10 to spare"]
 }
 
+test "saved records in which two copies share a serial give way too" {
+  tab = open_tab("/")
+  tab.click("Head out on trip 1")
+  tab.click("Log the trip")
+  saved = tab.stored(:local, "desk") else panic("the trip wasn't saved")
+  for (serial, clock) in [(999, "Day 129, 09:40"), (101, "Day 129, 09:00")] {
+    tab.store(:local, "desk", saved.replace(`"serial":102`, "\"serial\":{serial}"))
+    tab.reload()
+    expect tab.texts(css(".clock")) == [clock]
+  }
+}
+
 test "clicking and typing at random breaks nothing" {
   set_time_limit(120s)
   tab = open_tab("/")

@@ -96,6 +96,19 @@ test "an open card stops calling a copy dependable once another tab has frozen i
   expect first.count(css(".checklist .verdict")) == 0 and first.is_disabled("Log the trip")
 }
 
+test "a warm part has to warm again once another tab has carried it outside and back" {
+  (first, second) = (open_with(["DR-450"]), open_tab("/"))
+  expect first.is_enabled("Fit the parts")
+  for (look, to) in [("Look indoors", "Crate A1, −20 °C"), ("Look in crate A1", "Indoors")] {
+    second.click(look)
+    move_box(second, "Desk drawer", to)
+    second.click("Close")
+  }
+
+  expect first.is_disabled("Fit the parts")
+  expect first.texts(css(".trip .warming")) == ["18 min"]  // That's 30 degrees, at 6 for each 10.
+}
+
 // That's a sheet of Letter or A4, inside its margins.
 const sheet_width = 700
 const sheet_height = 960
