@@ -27,33 +27,48 @@ the list can be undone, until you reload or another tab changes them.
 
 | Rule | Proved | Where |
 |-|-|-|
-| A crate is opened only after everything on top of it has been moved. | In every trip, a crate is opened or lifted only while all the crates above it are off the stack, and nothing is taken from a crate that hasn't been opened. | trip.stet |
+| A crate is opened only after everything on top of it has been moved. | In every trip, a crate is opened or lifted only while all the crates above it are off the stack, and after the digging over it. The layers that are dug add up to the snow above its lid. Nothing is taken from a crate that hasn't been opened, and each crate that's lifted is put back. | trip.stet, berm.stet |
 | Shared work is counted once per trip. | A trip has each step that any of its copies needs, has no other, and has none twice. Its time is the sum of those steps. | trip.stet, work.stet |
-| Moving a box moves all its contents. | After a move, every copy in the box is at the new place, no other copy has moved, and none is lost or added. | records.stet |
-| A part stored below its cold rating is never shown as dependable. | Each copy is on record as having been at least as cold as its place. Moving it, fetching it, seeing it or waiting never raises that figure. Its verdict is "dependable" just when that figure is within its rating and it was seen in the last 365 days. | records.stet, spare.stet |
-| Copies are ranked by time to service. | A need's ranking has just the copies that it accepts. Those stored too cold come last, and otherwise the quickest is first. | ranking.stet |
+| Moving a box moves all its contents. | After a move, the box and every copy in it are at the new place, and no copy is lost or added. No other box or copy has changed, and nor has the clock, the snow or any sighting. No copy is warm any sooner. | records.stet |
+| A part stored below its cold rating is never shown as dependable. | Each copy is on record as having been at least as cold as its place. No change to the records raises that figure, including logging a trip and fitting parts. A copy's verdict is "dependable" just when that figure is within its rating and its recorded sighting is at most 365 days old. | records.stet, logbook.stet, spare.stet |
+| Copies are ranked by time to service. | A need's ranking has each copy that it accepts, once, and no other. Those stored too cold come last, and otherwise the quickest is first. A copy's time is that of its own trip, through the snow on record, and the warming that it has left. | ranking.stet, records.stet |
+| A shortlisted trip fits her terms. | Its steps, through the snow on record, fit the limit. It has only acceptable copies, none twice, and no more than the list asks for. It has none that was stored too cold unless she allowed that. | planner.stet |
+| The shortlist has the best trips. | No trip that fits her terms beats the first, in the order that's given below. Each later one is the best that doesn't open all the crates of one above it. There are fewer than three only if what's left is no better than staying in. So if one trip could finish the repair, the first does. The search always ends. | planner.stet, planner_spec.stet |
+| Logging a trip records what she did. | It's refused, and changes nothing, just when the records no longer have its outdoor copies in the same place and with the same coldest figure. Otherwise the clock moves by the trip's time, and the snow is down to the lowest lid that she opened. What she found is on the workbench, seen today and with all its warming to do. What she didn't find is gone, and no other copy or box has changed. | logbook.stet |
+| Only warm parts are fitted. | Fitting succeeds only if there's a different, acceptable copy for each piece on the list, and the records have each indoors and warm at that moment. Then just those copies are gone. A refusal changes nothing. | logbook.stet |
+| A serial names one copy. | No change gives two copies the same serial. | records.stet |
 
-**Checked on every call,** before a trip is offered: it fits the limit, it has only acceptable
-copies and none twice, and it has none that was stored too cold unless you allowed that.
+**Where the proofs stop.** They're about the rules' functions, in calls that return. It isn't proved
+that those never panic, as they could on saved figures that were edited to be enormous. Undo, Redo
+and resetting the station replace the records whole, so they can take back a move into the cold. A
+trip card keeps the plan that it was opened with, even if another tab then changes the snow or the
+limit.
+
+**Checked as saved data is read:** serials are distinct, each copy is in a box and is on record as
+at least as cold as its place, and the list has at most ten pieces and no part twice. Data that
+fails gives way to the opening stock.
 
 **Only tested:**
 
-- That the shortlist has the best trips. It's compared with a list of every possible plan, on small
-  generated stocks.
-- The minutes that each step takes, the depth of each dig, how long a part warms, and the time to
-  service that they add up to.
-- Which parts a need accepts, and the age of a sighting.
-- That the snow is dug before a crate is opened, and that each stack is rebuilt. A test acts out
+- The minutes that each step takes, and which parts a need accepts. The proofs take both as given.
+- That she's at the right stack for each step, and rebuilds it from the bottom up. A test acts out
   generated trips.
-- What logging a trip and fitting the parts do to the records.
+- The reason that's given when a trip leaves a need short, and the minutes that sharing saves.
+- That the page hands the rules the current records, list and terms, and saves what they return.
 - All that the page draws and says, including that each badge shows its copy's verdict.
+- That the trip card prints by itself and in full. The tests use Chromium's print styles, but don't
+  see colors or where a sheet ends.
+
+The shortlist is also compared with a list of every possible plan, on small generated stocks and on
+the whole stock, in case its claims say the wrong thing.
 
 ## What the brief left open
 
 - **The order of trips.** Those that get more of the list come first, then those with fewer parts
   stored too cold, and then those that open the fewest crates. You can favor the least time outside,
-  or the soonest to be warm, in place of that last one. A trip isn't listed if it opens all the
-  crates of a better one. Each trip is planned by itself, and the next is planned once it's logged.
+  or the soonest to be warm, in place of that last one. The other two settle ties, and then the
+  fewest alternatives. A trip isn't listed if it opens all the crates of a better one. Each trip is
+  planned by itself, and the next is planned once it's logged.
 - **Cold is never forgotten.** A part that has once been below its rating stays marked, even
   indoors. Exactly at its rating is fine, and the ride home on the sled doesn't count as storage.
 - **A stale sighting costs time.** Finding a copy takes 1 minute if it was seen within 90 days, 3
@@ -71,6 +86,8 @@ It's all in site/src, with each file's tests and styles beside it.
 
 - **The rules** have no vars or views: berm, parts, spare, records, stock, repair, work, trip,
   ranking, plan, planner and logbook. Nor do scene, layout and words, which serve the views.
+- **The shortlist's claims** use the words that planner_spec defines, and planner_proofs has the
+  lemmas that prove them. Neither runs.
 - **The saved state** is in station and planning. The rest are views, from app down.
 
 The page uses Stet's look, icons, data_table, undo, combobox, dialog, tabs, toasts and tooltips. It
