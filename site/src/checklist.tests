@@ -109,6 +109,46 @@ test "a warm part has to warm again once another tab has carried it outside and 
   expect first.texts(css(".trip .warming")) == ["18 min"]  // That's 30 degrees, at 6 for each 10.
 }
 
+test "an open card follows the snow, and says when the trip no longer fits her limit" {
+  (first, second) = (open_tab("/"), open_tab("/"))
+  first.click("Head out on trip 1")
+  first.click("Found #122")
+  second.click("Look in crate B2")
+  second.type("Snow at stack B, in cm", "350")
+  second.press("enter")
+
+  // There's now 30, 80 and 80 cm to dig, in 24 minutes, where 40 cm took 5.
+  expect first.texts(css(".checklist h2")) == ["Trip card: 59 min outside"]
+  expect first.texts(css(".checklist .task"))[1] == "Dig 30 cm, down to the lid of B4"
+  expect first.texts(css(".checklist .alert")) == ["This trip is now 9 min over your limit of 50."]
+
+  // She may have been out already, so it can still be logged, with the ticks that she gave it.
+  first.click("Log the trip")
+  expect clock(first) == "Day 129, 09:59"
+  expect first.has_text(css(".toast"), "1 struck from the records")
+}
+
+test "an open card says when her limit has dropped below it" {
+  (first, second) = (open_tab("/"), open_tab("/"))
+  first.click("Head out on trip 1")
+  second.type("Minutes outside", "40")
+  expect first.count(css(".checklist .alert")) == 0
+  second.type("Minutes outside", "35")
+  expect first.texts(css(".checklist .alert")) == ["This trip is now 5 min over your limit of 35."]
+}
+
+test "an open card stops calling a copy dependable once its sighting is taken back" {
+  (first, second) = (open_with(["DR-210", "DR-210"]), open_tab("/"))
+  first.type("Minutes outside", "60")
+  second.click("Look in crate C1")
+  second.click("Saw #134 today")
+  first.click("Head out on trip 1")
+  expect first.texts(css(".checklist .verdict")) == ["Dependable", "Dependable"]
+  second.click("Close")
+  second.click("Undo")
+  expect first.texts(css(".checklist .verdict")) == ["Dependable", "Unconfirmed"]
+}
+
 // That's a sheet of Letter or A4, inside its margins.
 const sheet_width = 700
 const sheet_height = 960
