@@ -35,6 +35,15 @@ pub fn are_in_place(spares: [Spare], records: Records) -> Bool {
   )
 }
 
+// Whether the trip is for these copies, by the sightings and the snow that the records have now.
+spec fn is_current(trip: Trip, wanted: [Spare], records: Records) -> Bool {
+  trip.is_worked_out_for(records.drifts)
+    and trip.spares.size == wanted.size
+    and every i, spare in trip.spares {
+      spare.serial == wanted[i].serial and records.describes(spare)
+    }
+}
+
 spec fn is_dug_to(crates: [Crate], before: Drifts, after: Drifts) -> Bool {
   every crate in crates { after.at(crate.stack) <= crate.lid_height_cm() } and every stack: Stack {
     after.at(stack) == before.at(stack)
@@ -74,8 +83,13 @@ pub fn log_trip(edit records: Records, trip: Trip, not_found: [Int]) -> Bool {
     spare.place == :indoors or any entry in before.entries { is_as_planned(spare, entry, before) }
   }
 
-  // The trip takes its time, and moves no box.
-  claim if result { records.now == before.now + trip.outside_minutes }
+  // The trip takes the time that the records now call for, however long ago it was planned.
+  claim if result {
+    any done: Trip {
+      is_current(done, trip.fetched(), before) and records.now == before.now + done.outside_minutes
+    }
+  }
+
   claim records.boxes == before.boxes
 
   // The snow is down to the lowest lid that she opened, and no further.

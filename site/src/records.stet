@@ -62,6 +62,19 @@ pub spec fn Records.warming_left(self, entry: Entry) -> Int {
   max(entry.part.warm_minutes(@boxes[entry.box].place), entry.warm_at - @now)
 }
 
+// Whether every figure of this copy is as the records have it right now.
+pub spec fn Records.describes(self, spare: Spare) -> Bool {
+  any entry in @entries {
+    spare.serial == entry.serial
+      and spare.part == entry.part
+      and spare.box == entry.box
+      and spare.place == @boxes[entry.box].place
+      and spare.coldest == entry.coldest
+      and spare.days_unseen == @today() - entry.seen_on
+      and spare.warm_minutes == @warming_left(entry)
+  }
+}
+
 // Adds a box of new parts, and numbers them on from the highest serial.
 pub fn Records.add_box(edit self, label: Str, place: Place, contents: [Part], days_unseen: Int) {
   claim @entries.size == old @entries.size + contents.size
