@@ -3,7 +3,10 @@ import icons { Icon }
 import widgets/dialog { Dialog }
 import ./logbook
 import ./marks { LastSeen, VerdictBadge }
-import ./plan { Pick, Plan }
+import ./plan { Plan }
+import ./planning
+import ./repair { Need }
+import ./spare { Spare }
 import ./station
 import ./trip { Trip }
 import ./words
@@ -31,7 +34,7 @@ fn lines_of(trip: Trip) -> List<Line> {
 
 pub view Checklist(plan: Plan, on.close) {
   var not_found = List<Int>()
-  live is_current = logbook.are_in_place(plan.trip.fetched(), station.records)
+  live current = logbook.bring_up_to_date(plan.trip, station.records)
 
   fn mark(serial: Int, is_found: Bool) {
     @not_found.retain(other => other != serial)
@@ -44,20 +47,31 @@ pub view Checklist(plan: Plan, on.close) {
   }
 
   <Dialog class="checklist" aria-label="Trip card" on.close={on.close()}>
-    <h2 tabindex="-1" autofocus>"Trip card: {plan.trip.outside_minutes} min outside"</h2>
-    if @is_current {
+    <h2 tabindex="-1" autofocus>
+      "Trip card"
+      if @current is some(trip) { ": {trip.outside_minutes} min outside" }
+    </h2>
+    if @current is some(trip) {
+      limit = planning.terms.limit_minutes
+      if trip.outside_minutes > limit {
+        <p class="alert danger" role="alert">
+          "This trip is now {trip.outside_minutes - limit} min over your limit of {limit}."
+        </p>
+      }
       <ol>
-        for i, line in lines_of(plan.trip) key i {
+        for i, line in lines_of(trip) key i {
           task = words.step(line.step, station.records)
           <li data-effort={line.step.effort().name}>
             <span class="starts number">
               "{line.starts_at / 60}:{(line.starts_at % 60).zero_pad(2)}"
             </span>
             if line.step is :collect(_, spare)
-                and plan.picks.first_where(pick => pick.spare == spare) is some(pick) {
+                and plan.picks.first_where(pick => pick.spare.serial == spare.serial)
+                  is some(pick) {
               <Find
                 task={task}
-                pick={pick}
+                spare={spare}
+                need={pick.need}
                 is_found={not @not_found.has(spare.serial)}
                 on.change={mark(spare.serial, value)}
               />
@@ -79,14 +93,12 @@ pub view Checklist(plan: Plan, on.close) {
     <footer>
       <button class="ghost" on.click={Window.print()}><Icon name={icons.printer}/>"Print"</button>
       <button on.click={on.close()}>"Not now"</button>
-      <button class="primary" disabled={not @is_current} on.click={log()}>"Log the trip"</button>
+      <button class="primary" disabled={@current is none} on.click={log()}>"Log the trip"</button>
     </footer>
   </Dialog>
 }
 
-view Find(task: Str, pick: Pick, is_found: Bool, on.change: Bool) {
-  spare = pick.spare
-
+view Find(task: Str, spare: Spare, need: Need, is_found: Bool, on.change: Bool) {
   <div class="find">
     <label>
       <input
@@ -100,8 +112,8 @@ view Find(task: Str, pick: Pick, is_found: Bool, on.change: Bool) {
     <VerdictBadge spare={spare}/>
     <small class="muted">
       <LastSeen spare={spare}/>"."
-      if spare.part != pick.need.part and pick.need.part.alternative() is some(other) {
-        <span class="alternative">" It stands in for {pick.need.part.number}. {other.caveat}"</span>
+      if spare.part != need.part and need.part.alternative() is some(other) {
+        <span class="alternative">" It stands in for {need.part.number}. {other.caveat}"</span>
       }
     </small>
   </div>

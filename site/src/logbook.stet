@@ -19,7 +19,7 @@ spec fn is_among(spares: [Spare], entry: Entry) -> Bool {
 
 // Whether the records still have these copies where a plan found them, and no colder for it.
 // Another tab may have moved one, or moved it into the cold and back.
-pub fn are_in_place(spares: [Spare], records: Records) -> Bool {
+fn are_in_place(spares: [Spare], records: Records) -> Bool {
   claim result == every spare in spares {
     any entry in records.entries { is_as_planned(spare, entry, records) }
   }
@@ -42,6 +42,21 @@ spec fn is_current(trip: Trip, wanted: [Spare], records: Records) -> Bool {
     and every i, spare in trip.spares {
       spare.serial == wanted[i].serial and records.describes(spare)
     }
+}
+
+// The trip worked out afresh, since the snow or a sighting may have changed after it was planned.
+// There's none if its copies are no longer in place.
+pub fn bring_up_to_date(planned: Trip, records: Records) -> Trip? {
+  claim (result is not none) == are_in_place(planned.fetched(), records)
+  claim if result is some(trip) { is_current(trip, planned.fetched(), records) }
+
+  (wanted, current) = (planned.fetched(), records.spares())
+  if not are_in_place(wanted, records) { return none }
+
+  spares = wanted.map(
+    was => current.first_where(now => now.serial == was.serial) else panic("it's in place")
+  )
+  Trip(spares, records.drifts)
 }
 
 spec fn is_dug_to(crates: [Crate], before: Drifts, after: Drifts) -> Bool {
@@ -74,7 +89,7 @@ spec fn is_logged(fetched: [Spare], not_found: [Int], before: Records, after: Re
 }
 
 // The copies that she found begin to warm as she comes in, and the others are struck off. The snow
-// that she dug stays dug. This returns false, and changes nothing, if the trip is out of date.
+// that she dug stays dug. This returns false, and changes nothing, if its copies have moved.
 pub fn log_trip(edit records: Records, trip: Trip, not_found: [Int]) -> Bool {
   spec before = old records
   claim result or identical(records, before)
@@ -98,8 +113,8 @@ pub fn log_trip(edit records: Records, trip: Trip, not_found: [Int]) -> Bool {
   // What she didn't find is gone. What she found is on the bench, and the rest is as it was.
   claim if result { is_logged(trip.fetched(), not_found, before, records) }
 
-  if not are_in_place(trip.fetched(), records) { return false }
-  records.pass_time(trip.outside_minutes)
+  current = bring_up_to_date(trip, records) else return false
+  records.pass_time(current.outside_minutes)
   for crate in trip.opened() { records.dig_to(crate) }
 
   fetched = trip.fetched()

@@ -12,7 +12,7 @@ import ./station
 import ./words
 
 pub view TripsPanel() {
-  // The card keeps the plan that it was opened with, whatever happens to the shortlist meanwhile.
+  // The card keeps the copies that it was opened for, whatever happens to the shortlist meanwhile.
   var under_way: Plan? = none
 
   <section class="trips" aria-label="Shortlisted trips" tabindex="-1">
