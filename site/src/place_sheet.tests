@@ -92,6 +92,20 @@ test "a toast undoes its own change, and no other" {
   expect tab.texts(css(".place .seen")) == ["Seen today", "Seen 71 days ago"]
 }
 
+test "a toast doesn't undo a later change that put things back as they were" {
+  tab = open_tab("/")
+  tab.click("Look in crate B3")
+  tab.click("#125 isn't there")
+  for depth in ["340", "200"] {
+    tab.type("Snow at stack B, in cm", depth)
+    tab.press("enter")
+  }
+
+  tab.click(css(".toast button", text: "Undo"))
+  expect tab.value("Snow at stack B, in cm") == "200"
+  expect tab.is_visible("That wasn't undone, since more has changed.")
+}
+
 test "a deeper drift means more digging, and an impossible one is refused" {
   tab = open_with(["DR-210"])
   tab.click("Look in crate B2")
