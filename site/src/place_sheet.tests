@@ -106,6 +106,44 @@ test "a toast doesn't undo a later change that put things back as they were" {
   expect tab.is_visible("That wasn't undone, since more has changed.")
 }
 
+type Meanwhile = tick | undo | redo | other_tab
+
+fn happen(event: Meanwhile, tab: BrowserTab) {
+  (undo_button, alternative) = (css(".toolbar [aria-label=Undo]"), "or Helium hose, 6 m")
+  match event {
+    :tick => tab.click(alternative)
+    :undo => if tab.is_enabled(undo_button) { tab.click(undo_button) }
+    :redo => if tab.is_enabled("Redo") { tab.click("Redo") }
+    :other_tab => {
+      saved = tab.stored(:local, "desk") else panic("nothing was saved")
+      for text in [saved.replace(`"now":186300`, `"now":186301`), saved] {
+        tab.store(:local, "desk", text)
+      }
+    }
+  }
+}
+
+test "a toast's Undo takes back its own change if nothing has happened since, and else nothing" {
+  set_time_limit(120s)
+  tab = open_with(["CR-203"])
+  before = tab.stored(:local, "desk")
+  tab.click("Look in crate B3")
+  tab.click("#125 isn't there")
+  tab.click("Close")
+
+  var latest = tab.stored(:local, "desk"), is_overtaken = false
+  for _ in 0..2 {
+    event = each(Meanwhile.all)
+    happen(event, tab)
+    if event == :other_tab or tab.stored(:local, "desk") != latest { is_overtaken = true }
+    latest = tab.stored(:local, "desk")
+  }
+
+  tab.click(css(".toast button", text: "Undo"))
+  expect tab.stored(:local, "desk") == if is_overtaken { latest } else { before }
+  expect tab.is_visible("That wasn't undone, since more has changed.") == is_overtaken
+}
+
 test "a deeper drift means more digging, and an impossible one is refused" {
   tab = open_with(["DR-210"])
   tab.click("Look in crate B2")
