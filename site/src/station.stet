@@ -18,8 +18,11 @@ data Desk { records: Records, repair: Repair }
 Desk is Json
 
 // Undo would erase another tab's work, so the history is dropped when one saves.
-live desk = storage.slot("desk", opening_desk(), on.outside_change: @history.clear())
+live desk = storage.slot("desk", opening_desk(), on.outside_change: forget_history())
 var history = undo.History<Desk>.new(max_steps: 100)
+
+// This rises whenever the step that Undo would take back becomes a different one.
+var history_version = 0
 
 pub live records = @desk.value.records
 pub live repair = @desk.value.repair
@@ -41,17 +44,28 @@ fn change(make_change: pure fn(edit Desk)) -> ignorable Bool {
 
   if before == @desk.value { return false }
   @history.record(before)
+  @history_version += 1
   true
+}
+
+fn forget_history() {
+  @history.clear()
+  @history_version += 1
+}
+
+fn go_to(desk: Desk) {
+  @desk.set(desk)
+  @history_version += 1
 }
 
 pub fn undo() {
   var shown = copy @desk.value
-  if @history.undo(edit shown) { @desk.set(shown) }
+  if @history.undo(edit shown) { go_to(shown) }
 }
 
 pub fn redo() {
   var shown = copy @desk.value
-  if @history.redo(edit shown) { @desk.set(shown) }
+  if @history.redo(edit shown) { go_to(shown) }
 }
 
 // This does nothing if the list is full, which the page says beside the search box.
@@ -114,9 +128,9 @@ pub fn start_over() {
 action offer_undo(message: Text) {
   restart if running
 
-  changed = copy @desk.value
+  offered_at = @history_version
   if not await toasts.show_with_button(message, "Undo") { return }
-  if @desk.value == changed {
+  if @history_version == offered_at {
     undo()
   } else {
     toasts.show("That wasn't undone, since more has changed.", kind: :warning)
