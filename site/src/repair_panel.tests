@@ -17,6 +17,10 @@ test "parts are added by name or number, and a second of one raises its count" {
   expect listed(tab) == ["3 Circulation fan"]
 }
 
+test "a part's whole name adds that part, and not one that has its letters" {
+  expect listed(open_with(["Readout board, rev B"])) == ["1 Readout board, rev B"]
+}
+
 test "a search that finds nothing says so, and Enter adds nothing" {
   tab = open_with([])
   tab.type("Add a part", "penguin")
