@@ -16,6 +16,15 @@ test "parts are found by words in any order and case, or by number" {
   expect search(" ").size == Part.all.size
 }
 
+test "every part comes first for its own name or number, however that's typed" {
+  part = each(Part.all)
+  plain = part.label.lower_ascii().replace(",", "")
+  backward = plain.split(' ').list().reversed().join(" ")
+  for typed in [Text(part.label), Text(part.number), plain, backward] {
+    expect search(typed).first() == part
+  }
+}
+
 test "an alternative only goes one way" (part: Part) {
   if part.alternative() is some(other) { expect other.part.alternative() is none }
 }
