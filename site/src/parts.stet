@@ -77,11 +77,17 @@ pub fn Part.warm_minutes(self, from: Place) -> Int {
   (max(0, service_celsius - from.low()) * @inertia).ceil_div(10)
 }
 
-// The parts whose name, number or system has every word that was typed.
+// The parts whose name, number or system has every word that was typed. Those that have them as
+// whole words come first, since the B of "rev B" is also in "board".
 pub fn search(typed: Str) -> List<Part> {
-  words = typed.split(' ').list()
-  Part.all.filter(part => {
-    description = "{part.label} {part.number} {part.system.label}"
-    words.all(word => text_search.contains(description, word))
-  })
+  words = words_of(typed)
+  found = Part.all.filter(part => words.all(word => part.words().any(own => own.contains(word))))
+  found.sorted_by(part => words.count(word => not part.words().has(word)))
+}
+
+fn Part.words(self) -> List<Text> { words_of("{@label} {@number} {@system.label}") }
+
+fn words_of(text: Str) -> List<Text> {
+  spaced = text_search.fold(text).replace(",", " ")
+  spaced.split(' ').list().filter(word => not word.is_empty()).map(word => Text(word))
 }
