@@ -25,6 +25,13 @@ test "the stock can be searched, and a row leads to its crate" {
   expect tab.count(css("tbody .verdict")) == 2
 }
 
+test "a copy is found by its number, as the page writes it" {
+  tab = open_tab("/")
+  tab.click("All stock")
+  tab.type(css(".stock input[type=search]"), "#104")
+  expect tab.texts(css("tbody td:first-child")) == ["GPS clock module RO-500"]
+}
+
 test "resetting the station can be undone" {
   tab = open_tab("/")
   tab.click("Head out on trip 1")
