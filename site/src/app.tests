@@ -32,6 +32,18 @@ test "a copy is found by its number, as the page writes it" {
   expect tab.texts(css("tbody td:first-child")) == ["GPS clock module RO-500"]
 }
 
+test "a row is found by each name that it shows" {
+  tab = open_tab("/")
+  tab.click("All stock")
+  cells = tab.texts(css("tbody tr:first-child td"))
+
+  // The three columns that are left out are figures, which are for sorting.
+  for shown in cells[..5] + cells[8..] {
+    tab.type(css(".stock input[type=search]"), shown)
+    expect tab.texts(css("tbody td")).has(cells[1])
+  }
+}
+
 test "resetting the station can be undone" {
   tab = open_tab("/")
   tab.click("Head out on trip 1")
