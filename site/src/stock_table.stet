@@ -9,6 +9,7 @@ import ./words
 
 data Row {
   serial: Int,
+  tag: Text,
   part: Text,
   number: Text,
   system: Text,
@@ -25,6 +26,7 @@ Row is fields.Fields
 fn row_of(spare: Spare, box: Str) -> Row {
   Row {
     serial: spare.serial,
+    tag: "#{spare.serial}",
     part: spare.part.label,
     number: spare.part.number,
     system: spare.part.system.label,
@@ -41,7 +43,7 @@ pub view StockTable() {
   live rows = station.spares.map(spare => row_of(spare, station.records.boxes[spare.box].label))
   live columns = [
     column("part", "Part", also_shows: ["number"]),
-    column("serial", "Copy"),
+    column("serial", "Copy", also_shows: ["tag"]),
     column("system", "System", filter: true, cell_class: "wide-only"),
     column("place", "Place", filter: true),
     column("box", "Box"),
@@ -58,7 +60,7 @@ pub view StockTable() {
         spare = station.spares.first_where(spare => spare.serial == row.serial) else return
         match field {
           "part" => <span>{row.part}" "<small class="muted">{row.number}</small></span>
-          "serial" => "#{row.serial}"
+          "serial" => "{row.tag}"
           "place" => <button
             class="link"
             aria-label="Look at #{row.serial} {words.in_place(spare.place)}"
