@@ -95,3 +95,13 @@ test "a need that's partly met says how many are left, and why" {
   expect tab.texts(css(".selected .shortfalls li"))
     == ["1 × GPS clock module: all that's left was stored too cold"]
 }
+
+// One clock is in A1, one is out of reach in G1, and the third once froze.
+test "missing pieces that have different reasons are each given their own" {
+  tab = open_with(["RO-500", "RO-500", "RO-500", "RO-500"])
+  expect tab.texts(css(".selected .shortfalls li")) == [
+    "1 × GPS clock module: takes at least 54 min outside",
+    "1 × GPS clock module: all that's left was stored too cold",
+    "1 × GPS clock module: no more on record",
+  ]
+}
