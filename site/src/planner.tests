@@ -156,6 +156,49 @@ test "each plan on the shortlist is the best of all that are left" (
   compare_with_every_plan(stocked(rows, depths), needs, terms)
 }
 
+// The most pieces of the list that these copies could meet, however many trips that took.
+fn most_pieces(needs: [Need], spares: [Spare]) -> Int {
+  var ways: List<List<Need>> = [[]]
+  for spare in spares {
+    ways += ways.flat_map(way => {
+      unmet = needs.filter(need => way.count(met => met == need) < need.quantity)
+      unmet.filter(need => need.accepts(spare.part)).map(need => way + [need])
+    })
+  }
+
+  ways.map(way => way.size).max() else 0
+}
+
+test "the reasons for missing pieces promise just as many as could really be had" (
+  rows: [Stocked; 4],
+  depths: List<(Stack, Depth)>,
+  quantities: [Few; 3],
+  terms: Terms,
+) {
+  set_time_limit(120s)
+  needs = List.filled_by(3, i => Need { part: few_parts[i], quantity: quantities[i] })
+  records = stocked(rows, depths)
+  (spares, drifts) = (records.spares(), records.drifts)
+  allowed = spares.filter(spare => terms.allows_too_cold or spare.coldest >= spare.part.rating)
+  in_reach = allowed.filter(spare => Trip([spare], drifts).outside_minutes <= terms.limit_minutes)
+
+  for plan in plans_for(records, needs, terms) + [without_going_out(needs, spares, terms)] {
+    reasons = needs.flat_map(need => {
+      short = need.quantity - plan.spares_for(need).size
+      List.filled(short, plan.shortfall(need, spares, drifts, terms) else Shortfall.none_left)
+    })
+
+    expect plan.picks.size + reasons.size == quantities.sum(quantity => Int(quantity))
+
+    soon = plan.picks.size + reasons.count(reason => reason == :another_trip)
+    expect soon == most_pieces(needs, in_reach)
+    with_longer = soon + reasons.count(reason => reason is :over_limit(_))
+    expect with_longer == most_pieces(needs, allowed)
+    with_risk = with_longer + reasons.count(reason => reason == :only_too_cold)
+    expect with_risk == most_pieces(needs, spares)
+  }
+}
+
 test "each example repair gets the best trips from the whole opening stock" {
   set_time_limit(120s)
   terms = Terms { favor: each(Favor.all) }
