@@ -2,6 +2,7 @@
 // two is the better.
 import json { Json }
 import ./berm { Drifts }
+import ./ranking { Ranked, rank_copies }
 import ./repair { Need }
 import ./spare { Spare }
 import ./trip { Trip }
@@ -85,22 +86,51 @@ pub fn Score.rank(self, favor: Favor) -> (Int, Int, Int, Int, Int, Int) {
   (@missing, @too_cold, first, second, third, @alternatives)
 }
 
-// Why a plan leaves a need short.
-pub type Shortfall = none_left | only_too_cold | over_limit(minutes: Int) | another_trip
+// Why a plan goes without a piece.
+pub type Reason = another_trip | over_limit(minutes: Int) | only_too_cold | none_left
 
-pub fn Plan.shortfall(
+pub data Shortfall { need: Need, pieces: Int, reason: Reason }
+
+// The pieces that the plan leaves out, in the list's order. Each copy that's left explains only one.
+pub fn Plan.shortfalls(
   self,
-  need: Need,
+  needs: [Need],
   spares: [Spare],
   drifts: Drifts,
   terms: Terms,
-) -> Shortfall? {
-  if @spares_for(need).size >= need.quantity { return none }
+) -> List<Shortfall> {
+  var left = spares.filter(spare => not @trip.spares.has(spare)), found = List<Shortfall>()
 
-  left = spares.filter(spare => need.accepts(spare.part) and not @trip.spares.has(spare))
-  if left.is_empty() { return :none_left }
+  // A need that has an alternative goes last, so that it doesn't take the only copy for another.
+  for need in needs.sorted_by(need => need.part.alternative() is not none) {
+    rows = rank_copies(need, left, drifts)
+    handiest = rows.sorted_by(row => (not terms.allows(row.spare), row.trip.outside_minutes))
+    for at in 0..need.quantity - @spares_for(need).size {
+      if handiest.get(at) is some(row) {
+        left.retain(spare => spare != row.spare)
+        add_piece(edit found, need, terms.reason_to_leave(row))
+      } else {
+        add_piece(edit found, need, :none_left)
+      }
+    }
+  }
 
-  trips = left.filter(spare => terms.allows(spare)).map(spare => Trip([spare], drifts))
-  shortest = trips.map(trip => trip.outside_minutes).min() else return :only_too_cold
-  if shortest > terms.limit_minutes { :over_limit(shortest) } else { :another_trip }
+  needs.flat_map(need => found.filter(shortfall => shortfall.need == need))
+}
+
+fn Terms.reason_to_leave(self, row: Ranked) -> Reason {
+  minutes = row.trip.outside_minutes
+  if not @allows(row.spare) { return :only_too_cold }
+  if minutes > @limit_minutes { :over_limit(minutes) } else { :another_trip }
+}
+
+// A need's pieces that are over the limit share a line, which has the first one's minutes.
+fn add_piece(edit shortfalls: List<Shortfall>, need: Need, reason: Reason) {
+  if edit shortfalls.last() is some(last)
+      and last.need == need
+      and (last.reason == reason or (last.reason is :over_limit(_) and reason is :over_limit(_))) {
+    last.pieces += 1
+  } else {
+    shortfalls.push(Shortfall { need, pieces: 1, reason })
+  }
 }

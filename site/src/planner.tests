@@ -1,6 +1,6 @@
 import ./berm { Depth, Place, Stack }
 import ./parts { Part }
-import ./plan { Favor, Limit, Shortfall }
+import ./plan { Favor, Limit, Reason, Shortfall }
 import ./records { Records }
 import ./repair { Fault, Repair }
 import ./stock { opening_records }
@@ -65,7 +65,7 @@ test "a plan says why it leaves a need short" {
   records = opening_records()
   nothing = Plan([], records.drifts)
   clock = Need { part: :gps_clock }
-  cases: List<(List<Spare>, Limit, Shortfall)> = [
+  cases: List<(List<Spare>, Limit, Reason)> = [
     (records.spares(), 50, :another_trip),
     (records.spares(), 24, :over_limit(25)),
     (records.spares().filter(spare => spare.place == :indoors), 50, :only_too_cold),
@@ -73,7 +73,8 @@ test "a plan says why it leaves a need short" {
   ]
 
   for (spares, limit_minutes, reason) in cases {
-    expect nothing.shortfall(clock, spares, records.drifts, Terms { limit_minutes }) == reason
+    expect nothing.shortfalls([clock], spares, records.drifts, Terms { limit_minutes })
+      == [Shortfall { need: clock, pieces: 1, reason }]
   }
 }
 
@@ -183,11 +184,8 @@ test "the reasons for missing pieces promise just as many as could really be had
   in_reach = allowed.filter(spare => Trip([spare], drifts).outside_minutes <= terms.limit_minutes)
 
   for plan in plans_for(records, needs, terms) + [without_going_out(needs, spares, terms)] {
-    reasons = needs.flat_map(need => {
-      short = need.quantity - plan.spares_for(need).size
-      List.filled(short, plan.shortfall(need, spares, drifts, terms) else Shortfall.none_left)
-    })
-
+    shortfalls = plan.shortfalls(needs, spares, drifts, terms)
+    reasons = shortfalls.flat_map(shortfall => List.filled(shortfall.pieces, shortfall.reason))
     expect plan.picks.size + reasons.size == quantities.sum(quantity => Int(quantity))
 
     soon = plan.picks.size + reasons.count(reason => reason == :another_trip)

@@ -7,7 +7,6 @@ import ./marks { EffortBar, VerdictBadge }
 import ./plan { Pick, Plan, Shortfall }
 import ./planner
 import ./planning
-import ./repair { Need }
 import ./station
 import ./words
 
@@ -151,20 +150,19 @@ view Haul(place: Place, picks: [Pick]) {
 }
 
 view Shortfalls(plan: Plan) {
+  shortfalls =
+    plan.shortfalls(station.repair.needs, station.spares, station.records.drifts, planning.terms)
+
   <ul class="shortfalls">
-    for need in station.repair.needs {
-      why = plan.shortfall(need, station.spares, station.records.drifts, planning.terms)
-        else continue
-      <li>
-        <Icon name={icons.circle_dashed}/>
-        <span>{explain(need, need.quantity - plan.spares_for(need).size, why)}</span>
-      </li>
+    for i, shortfall in shortfalls key i {
+      <li><Icon name={icons.circle_dashed}/><span>{explain(shortfall)}</span></li>
     }
   </ul>
 }
 
-fn explain(need: Need, short: Int, why: Shortfall) -> Text {
-  reason = match why {
+fn explain(shortfall: Shortfall) -> Text {
+  Shortfall { need, pieces, reason } = shortfall
+  why = match reason {
     :none_left => "no more on record"
     :only_too_cold => "all that's left was stored too cold"
     :over_limit(minutes) => "takes at least {minutes} min outside"
@@ -172,8 +170,8 @@ fn explain(need: Need, short: Int, why: Shortfall) -> Text {
   }
 
   if need.quantity == 1 {
-    "{need.part.label}: {reason}"
+    "{need.part.label}: {why}"
   } else {
-    "{short} × {need.part.label}: {reason}"
+    "{pieces} × {need.part.label}: {why}"
   }
 }
