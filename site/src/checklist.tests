@@ -48,6 +48,20 @@ test "a repair goes from the berm to the workbench to the telescope" {
   expect tab.texts(css(".trip h2"))[0] == "Open A2 and C2"
 }
 
+// The adsorber has 288 minutes to go from D3's cold, and the records run those down in C2 too.
+test "a part that has just come from a colder crate is warm when the page said it would be" {
+  tab = open_with(["CR-300"])
+  tab.click("Look in crate D3")
+  move_box(tab, "Helium lines", "Crate C2, −20 °C")
+  tab.click("Close")
+  promised = tab.texts(css(".selected .ready, .copy:first-child .time > *"))
+  tab.click("Head out on trip 1")
+  tab.click("Log the trip")
+  tab.click("Wait")
+  expect clock(tab) == "Day 129, 13:48"
+  expect promised == ["Warm in 4 h 48 min", "4 h 48 min", "17 min out, 4 h 31 min to warm"]
+}
+
 test "a copy that wasn't there is struck off, and the next trip is for another" {
   tab = open_tab("/")
   tab.click("Head out on trip 1")

@@ -91,7 +91,8 @@ pub type Reason = another_trip | over_limit(minutes: Int) | only_too_cold | none
 
 pub data Shortfall { need: Need, pieces: Int, reason: Reason }
 
-// The pieces that the plan leaves out, in the list's order. Each copy that's left explains only one.
+// The pieces that the plan leaves out, in the list's order. Each copy that's left explains only
+// one.
 pub fn Plan.shortfalls(
   self,
   needs: [Need],
