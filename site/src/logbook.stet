@@ -4,7 +4,7 @@ import ./plan { Plan }
 import ./records { Entry, Records, bench }
 import ./repair { Need }
 import ./spare { Spare }
-import ./trip { Trip }
+import ./trip { Trip, ready_after }
 
 spec fn is_as_planned(spare: Spare, entry: Entry, records: Records) -> Bool {
   entry.serial == spare.serial
@@ -88,6 +88,15 @@ spec fn is_logged(fetched: [Spare], not_found: [Int], before: Records, after: Re
     }
 }
 
+spec fn is_warm_as_forecast(spare: Spare, before: Records, after: Records) -> Bool {
+  outside = after.now - before.now
+  every entry in after.entries {
+    if entry.serial == spare.serial {
+      outside + after.warming_left(entry) == ready_after(spare, outside)
+    }
+  }
+}
+
 // The copies that she found begin to warm as she comes in, and the others are struck off. The snow
 // that she dug stays dug. This returns false, and changes nothing, if its copies have moved.
 pub fn log_trip(edit records: Records, trip: Trip, not_found: [Int]) -> Bool {
@@ -112,6 +121,13 @@ pub fn log_trip(edit records: Records, trip: Trip, not_found: [Int]) -> Bool {
 
   // What she didn't find is gone. What she found is on the bench, and the rest is as it was.
   claim if result { is_logged(trip.fetched(), not_found, before, records) }
+
+  // Each copy is warm just when the page said that it would be.
+  claim if result {
+    every spare in trip.spares {
+      if before.describes(spare) { is_warm_as_forecast(spare, before, records) }
+    }
+  }
 
   current = bring_up_to_date(trip, records) else return false
   records.pass_time(current.outside_minutes)
