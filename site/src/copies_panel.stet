@@ -52,13 +52,13 @@ view CopyRow(need: Need, row: Ranked, scale: Int) {
       </small>
     </div>
     <div class="effort">
-      <EffortBar trip={row.trip} warm_minutes={spare.warm_minutes} scale={scale}/>
+      <EffortBar trip={row.trip} warm_minutes={row.warm_minutes()} scale={scale}/>
       <small class="obstacles">{words.obstacles(row.trip)}</small>
     </div>
     <div class="time">
       <strong>{words.duration(row.service_minutes())}</strong>
       <small>
-        "{row.trip.outside_minutes} min out, {words.duration(spare.warm_minutes)} to warm"
+        "{row.trip.outside_minutes} min out, {words.duration(row.warm_minutes())} to warm"
       </small>
     </div>
     <div class="trust">

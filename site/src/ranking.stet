@@ -2,7 +2,7 @@
 import ./berm { Drifts }
 import ./repair { Need }
 import ./spare { Spare }
-import ./trip { Trip }
+import ./trip { Trip, ready_after, ready_minutes }
 
 // A copy, with the trip that would fetch it and nothing else.
 pub data Ranked { spare: Spare, trip: Trip }
@@ -10,10 +10,13 @@ pub data Ranked { spare: Spare, trip: Trip }
 // The minutes of walking, digging, unstacking, searching and warming, from the door to the
 // telescope.
 pub fn Ranked.service_minutes(self) -> Int {
-  claim result == @trip.steps.sum(step => step.minutes()) + @spare.warm_minutes
+  claim result == ready_after(@spare, @trip.steps.sum(step => step.minutes()))
 
-  @trip.outside_minutes + @spare.warm_minutes
+  ready_minutes(@spare, @trip.outside_minutes)
 }
+
+// The warming that's left when she gets back with it.
+pub fn Ranked.warm_minutes(self) -> Int { @service_minutes() - @trip.outside_minutes }
 
 pub fn Ranked.is_too_cold(self) -> Bool {
   claim result == (@spare.coldest < @spare.part.rating)

@@ -116,20 +116,16 @@ pub fn Trip.fetched(self) -> List<Spare> {
   @spares.filter(spare => spare.place != :indoors)
 }
 
-// How long after she sets out a copy can be fitted. One that's indoors warms while she's away.
+// How long after she sets out a copy can be fitted. The warming that its place calls for begins
+// when she's back, but what it has left from an earlier place runs down while she's away.
 pub spec fn ready_after(spare: Spare, outside_minutes: Int) -> Int {
-  starts_warming = if spare.place == :indoors { 0 } else { outside_minutes }
-  max(outside_minutes, starts_warming + spare.warm_minutes)
+  max(outside_minutes + spare.part.warm_minutes(spare.place), spare.warm_minutes)
 }
 
 pub fn ready_minutes(spare: Spare, outside_minutes: Int) -> Int {
   claim result == ready_after(spare, outside_minutes)
 
-  if spare.place == :indoors {
-    max(outside_minutes, spare.warm_minutes)
-  } else {
-    outside_minutes + spare.warm_minutes
-  }
+  max(outside_minutes + spare.part.warm_minutes(spare.place), spare.warm_minutes)
 }
 
 // How long after she sets out all of the trip's copies can be fitted.

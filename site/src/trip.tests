@@ -25,7 +25,7 @@ test "a buried crate is dug out and uncovered from the top down, and the stack i
 
   // That's 8 to walk, 12 to dig, 10 to unstack and restack, and 9 to open and search.
   expect trip.outside_minutes == 39
-  expect trip.ready_minutes() == 47
+  expect trip.ready_minutes() == 39 + 7  // A fuse takes 7 minutes to warm from B2's cold.
 }
 
 test "a second copy adds only the work that isn't shared" {
