@@ -1,4 +1,5 @@
 import test_tabs { becomes_true, css, open_tab, wait }
+import ./helpers { move_box }
 
 with test_tabs
 
@@ -79,6 +80,21 @@ test "records that can't be read give way to the opening stock" {
   tab.store(:local, "terms", `{"limit_minutes":0}`)
   tab.reload()
   expect tab.texts(css(".selected .outside")) == ["40 min outside, 10 to spare"]
+}
+
+test "the page says so when it has set her records aside, and keeps their text" {
+  tab = open_tab("/")
+  tab.click("Look in crate A1")
+  move_box(tab, "Cabin controls", "Crate B2, −55 °C")
+  damaged = (tab.stored(:local, "desk") else panic("the move wasn't saved")).first_bytes(1000)
+  tab.store(:local, "desk", damaged)
+  tab.reload()
+  expect tab.texts(css("main .alert")) == [
+    "Your saved records couldn't be read, so this is the opening stock. It doesn't know what you've moved, used or let freeze.",
+  ]
+
+  tab.click("Timing lost")
+  expect tab.stored(:local, "desk.unread") == damaged
 }
 
 test "saved records in which two copies share a serial give way too" {
