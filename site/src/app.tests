@@ -97,6 +97,24 @@ test "the page says so when it has set her records aside, and keeps their text" 
   expect tab.stored(:local, "desk.unread") == damaged
 }
 
+test "whatever was saved is either read back or said to be unreadable, on each screen" {
+  (key, name) = each(("desk", "records"), ("terms", "limit"))
+  tab = open_tab("/")
+  tab.click("Clear list")
+  tab.type("Minutes outside", "25")
+  saved = tab.stored(:local, key) else panic("it wasn't saved")
+  out_of_range = saved.replace(":25", ":-25").replace(`"coldest":-70`, `"coldest":0`)
+
+  for text in [saved.first_bytes(9), "[]", out_of_range, saved] {
+    tab.store(:local, key, text)
+    for screen in ["All stock", "Plan a trip"] {
+      tab.click(screen)
+      expect tab.texts(css("main .alert")).map(alert => alert.starts_with("Your saved {name}"))
+        == if text == saved { [] } else { [true] }
+    }
+  }
+}
+
 test "saved records in which two copies share a serial give way too" {
   tab = open_tab("/")
   tab.click("Head out on trip 1")
