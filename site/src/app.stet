@@ -6,6 +6,7 @@ import widgets/tooltips { Tooltips }
 import ./about { About }
 import ./copies_panel { CopiesPanel }
 import ./place_sheet { PlaceSheet }
+import ./planning
 import ./repair_panel { RepairPanel }
 import ./station
 import ./stock_table { StockTable }
@@ -38,6 +39,7 @@ view Page() {
       <Toolbar/>
     </header>
     <main>
+      <UnreadableNotices/>
       <tabs.Panel id="screens">
         match @screen {
           :plan => <Planner/>
@@ -89,6 +91,21 @@ view Toolbar() {
     </button>
     if @shows_about { <About on.close={@shows_about = false}/> }
   </div>
+}
+
+// Each stays until her next change replaces what couldn't be read.
+view UnreadableNotices() {
+  if station.is_unreadable {
+    <p class="alert danger" role="alert">
+      "Your saved records couldn't be read, so this is the opening stock. "
+      "It doesn't know what you've moved, used or let freeze."
+    </p>
+  }
+  if planning.is_unreadable {
+    <p class="alert warning" role="alert">
+      "Your saved limit couldn't be read, so set it again before you go out."
+    </p>
+  }
 }
 
 view Planner() {

@@ -8,6 +8,7 @@ live saved_terms = storage.slot("terms", Terms {})
 var chosen: Plan? = none
 
 pub live terms = @saved_terms.value
+pub live is_unreadable = @saved_terms.is_unreadable
 
 pub live plans =
   planner.shortlist(station.repair.needs, station.spares, station.records.drifts, @terms)

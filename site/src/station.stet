@@ -27,6 +27,7 @@ var history_version = 0
 pub live records = @desk.value.records
 pub live repair = @desk.value.repair
 pub live spares = @records.spares()
+pub live is_unreadable = @desk.is_unreadable
 pub live can_undo = @history.can_undo()
 pub live can_redo = @history.can_redo()
 
