@@ -87,6 +87,16 @@ test "a card that's put away logs nothing, and forgets its ticks" {
   expect tab.is_checked("Found #122")
 }
 
+test "a stray click beside the card doesn't lose what she has marked on it" {
+  tab = open_tab("/")
+  tab.click("Head out on trip 1")
+  tab.click("Found #122")
+  tab.point_at(css(".checklist"), -50.0, 50.0)
+  tab.pointer_down()
+  tab.pointer_up()
+  expect tab.count(css(".checklist")) == 1 and not tab.is_checked("Found #122")
+}
+
 test "a trip that's open in two tabs is logged once" {
   (first, second) = (open_tab("/"), open_tab("/"))
   first.click("Head out on trip 1")
