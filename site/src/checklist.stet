@@ -1,6 +1,6 @@
 // The card that she takes outside, and on which she says what she found.
 import icons { Icon }
-import widgets/dialog { Dialog }
+import widgets/dialog { AlertDialog }
 import ./logbook
 import ./marks { LastSeen, VerdictBadge }
 import ./plan { Plan }
@@ -46,7 +46,7 @@ pub view Checklist(plan: Plan, on.close) {
     on.close()
   }
 
-  <Dialog class="checklist" aria-label="Trip card" on.close={on.close()}>
+  <AlertDialog class="checklist" aria-label="Trip card" on.close={on.close()}>
     <h2 tabindex="-1" autofocus>
       "Trip card"
       if @current is some(trip) { ": {trip.outside_minutes} min outside" }
@@ -95,7 +95,7 @@ pub view Checklist(plan: Plan, on.close) {
       <button on.click={on.close()}>"Not now"</button>
       <button class="primary" disabled={@current is none} on.click={log()}>"Log the trip"</button>
     </footer>
-  </Dialog>
+  </AlertDialog>
 }
 
 view Find(task: Str, spare: Spare, need: Need, is_found: Bool, on.change: Bool) {
