@@ -202,6 +202,17 @@ test "the card prints by itself on one sheet, with every step and no buttons" {
   expect clock(tab) == "Day 129, 09:40"
 }
 
+test "a printed card has an empty box for each copy, and says to tick it" {
+  tab = open_tab("/")
+  tab.click("Head out on trip 1")
+  expect tab.is_visible(css(".checklist input:checked")) and not tab.is_visible(css(".blank"))
+
+  print(tab)
+  expect not tab.is_visible(css(".checklist input:checked"))
+  expect tab.texts(css(".blank")).size == 5
+  expect tab.texts(css(".checklist p")) == ["Tick each copy as you find it."]
+}
+
 test "a printed card still says which copies can't be counted on" {
   tab = open_with(["DR-120"])
   tab.click("or Servo amplifier, 30 A")
