@@ -9,11 +9,16 @@ p { font-size: 0.9rem; }
 .find { display: flex; flex-wrap: wrap; align-items: center; justify-content: space-between; gap: 0 0.5rem; }
 .find label { font-weight: 600; }
 .find label:not(:has(:checked)) .task { text-decoration: line-through; }
+.find .blank { flex: none; align-self: center; width: 1rem; height: 1rem; border: 1.5px solid; border-radius: 3px; }
 .find small { flex-basis: 100%; }
 
 footer { display: flex; flex-wrap: wrap; justify-content: end; gap: 0.5rem; }
 footer > :first-child { margin-inline-end: auto; }
 
+@media screen {
+  .on-paper { display: none; }
+}
+
 @media print {
-  footer { display: none; }
+  footer, .on-screen { display: none; }
 }

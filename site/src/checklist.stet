@@ -82,9 +82,10 @@ pub view Checklist(plan: Plan, on.close) {
           </li>
         }
       </ol>
-      <p class="muted">
+      <p class="muted on-screen">
         "When you're back, untick any copy that wasn't there, and it will be struck from the records."
       </p>
+      <p class="muted on-paper">"Tick each copy as you find it."</p>
     } else {
       <p class="alert warning" role="alert">
         "These copies have moved since this trip was planned, so it can't be logged."
@@ -101,7 +102,9 @@ pub view Checklist(plan: Plan, on.close) {
 view Find(task: Str, spare: Spare, need: Need, is_found: Bool, on.change: Bool) {
   <div class="find">
     <label>
+      <span class="blank on-paper"></span>
       <input
+        class="on-screen"
         type="checkbox"
         aria-label="Found #{spare.serial}"
         checked={is_found}
