@@ -56,6 +56,20 @@ test "resetting the station can be undone" {
   expect tab.texts(css(".clock")) == ["Day 129, 09:40"]
 }
 
+test "the keyboard brings up an alternative's caveat, and the minutes behind a bar" {
+  tab = open_tab("/")
+  for (before, tip) in [
+    ("One more Servo amplifier, 20 A", "Set its current limit to 20 A."),
+    ("Minute of the trip", "Walk 8 min, dig 5 min, unstack 10 min, search 17 min"),
+    ("Head out on trip 3", "Walk 10 min, search 7 min"),  // Next is the ranking's first copy.
+  ] {
+    tab.focus(before)
+    tab.press("tab")
+    wait(1s)
+    expect tab.texts(css("[role=tooltip]")) == [tip]
+  }
+}
+
 test "every screen fits a phone" {
   tab = open_tab("/")
   tab.resize(360, 740)
