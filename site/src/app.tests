@@ -70,6 +70,21 @@ test "the keyboard brings up an alternative's caveat, and the minutes behind a b
   }
 }
 
+test "no screen has a tooltip that only a mouse can bring up" {
+  reachable = [
+    "button, input, [tabindex='0']",
+    "label:has(input[data-tip])",
+    ".copy:has(button[data-tip]) .effort-bar > *, .trip:has(button[data-tip]) .effort-bar > *",
+    ".verdict",  // The sheet for the copy's place spells this one out.
+  ].join(", ")
+
+  tab = open_tab("/")
+  for step in ["Head out on trip 1", "Log the trip", "Look indoors", "Close", "All stock"] {
+    tab.click(step)
+    expect tab.count(css("[data-tip]:not({reachable})")) == 0
+  }
+}
+
 test "every screen fits a phone" {
   tab = open_tab("/")
   tab.resize(360, 740)
