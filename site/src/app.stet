@@ -59,6 +59,7 @@ view Toolbar() {
   <div class="toolbar">
     <span
       class="clock"
+      tabindex="0"
       data-tip="The station's clock moves when you log a trip or wait for a part."
     >
       {words.clock(station.records.now)}

@@ -75,7 +75,8 @@ test "no screen has a tooltip that only a mouse can bring up" {
     "button, input, [tabindex='0']",
     "label:has(input[data-tip])",
     ".copy:has(button[data-tip]) .effort-bar > *, .trip:has(button[data-tip]) .effort-bar > *",
-    ".verdict",  // The sheet for the copy's place spells this one out.
+    ".copy [data-effort=warming]",  // The row spells this one out.
+    ".verdict",                     // The sheet for the copy's place spells this one out.
   ].join(", ")
 
   tab = open_tab("/")

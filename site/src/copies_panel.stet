@@ -45,7 +45,9 @@ view CopyRow(need: Need, row: Ranked, scale: Int) {
 
   <li class="copy" class.too-cold={row.is_too_cold()}>
     <div>
-      <button class="link home" on.click={look_in(spare.place)}>{words.place(spare.place)}</button>
+      <button class="link home" data-tip={words.efforts(row.trip)} on.click={look_in(spare.place)}>
+        {words.place(spare.place)}
+      </button>
       <small>
         {station.records.boxes[spare.box].label}
         if spare.part != need.part { <span class="alternative">{spare.part.label}</span> }

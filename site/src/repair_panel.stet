@@ -87,6 +87,7 @@ view NeedRow(need: Need) {
       <label data-tip={other.caveat}>
         <input
           type="checkbox"
+          data-tip={other.caveat}
           checked={need.takes_alternative}
           on.change={station.allow_alternative(need.part, checked)}
         />

@@ -43,7 +43,12 @@ view TripCard(plan: Plan, number: Int, on.head_out) {
   <article class="trip" class.selected={is_selected} on.click={planning.select(plan)}>
     <header>
       <h2>
-        <button class="plain" aria-label="Trip {number}" aria-pressed={is_selected}>
+        <button
+          class="plain"
+          aria-label="Trip {number}"
+          aria-pressed={is_selected}
+          data-tip={words.efforts(trip)}
+        >
           {title(plan)}
         </button>
       </h2>

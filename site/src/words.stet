@@ -3,7 +3,7 @@ import ./berm { Place }
 import ./records { Records, minutes_a_day }
 import ./spare { Spare }
 import ./trip { Trip }
-import ./work { Step }
+import ./work { Effort, Step }
 
 pub fn duration(minutes: Int) -> Text {
   if minutes < 60 { return "{minutes} min" }
@@ -55,6 +55,19 @@ pub fn obstacles(trip: Trip) -> Text {
     (centimeters, true) => "Dig {centimeters} cm"
     (centimeters, false) => "Dig {centimeters} cm, move {crates}"
   }
+}
+
+// Where a trip's time goes, such as "Walk 8 min, dig 5 min, search 7 min".
+pub fn efforts(trip: Trip) -> Text? {
+  spent = Effort.all.filter(effort => trip.minutes_of(effort) > 0)
+  if spent.is_empty() { return none }
+
+  List
+    .filled_by(spent.size, i => {
+      label = if i == 0 { Text(spent[i].label) } else { spent[i].label.lower_ascii() }
+      "{label} {duration(trip.minutes_of(spent[i]))}"
+    })
+    .join(", ")
 }
 
 pub fn step(step: Step, records: Records) -> Text {
