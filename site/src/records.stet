@@ -212,6 +212,8 @@ pub fn Records.strike(edit self, serial: Int) {
 }
 
 pub fn Records.pass_time(edit self, minutes: Int) {
+  // Turning the clock back would make a stale sighting dependable again.
+  require minutes >= 0
   claim identical(self, Records { ..old self, now: old @now + minutes })
 
   @now += minutes
