@@ -11,6 +11,21 @@ only in Chromium.
     stet prove --thorough
     stet test --thorough --scripts
 
+## Questions for the owner
+
+- **Should Undo be able to take back a move into the cold?** It can, and so can resetting the
+  station, and the parts are then dependable again. That mends a move that was recorded by mistake,
+  but it also hides one that really happened. Undo could ask first, or refuse.
+- **Should an open trip card outlast a reload?** It doesn't, and "Not now" and Escape forget its
+  ticks too. She has to pick the same trip again, which she can't if the shortlist has changed. Nor
+  can she log any of a trip once one of its copies has been moved or struck in another tab.
+- **Should "Stay indoors" always be offered once the whole list is inside?** It's ranked like any
+  trip, and only it has Wait and Fit. If she has fetched a part that was stored too cold, three
+  trips for sound ones can push it off the shortlist, until she lowers her limit.
+- **Should saved figures be bounded?** If they're edited by hand to be enormous, the picture and the
+  trips go blank, and "How it works" is still there to reset the station. Bounds would refuse them
+  as they're read.
+
 ## Using it
 
 1. **List what the repair needs,** or start from a fault. Untick any alternative that won't do.
@@ -20,8 +35,8 @@ only in Chromium.
 4. **Wait** for the parts to warm, and **fit** them.
 
 Click a crate or the station to move a box, record a sighting or correct the depth of the snow.
-**All stock** is a table of every copy. Changes are saved in the browser. Changes to the records and
-the list can be undone, until you reload or another tab changes them.
+**All stock** is a table of every copy. Changes are saved in the browser. The last 100 changes to
+the records and the list can be undone, until you reload or another tab changes them.
 
 ## The rules, and what's proved
 
@@ -31,31 +46,36 @@ the list can be undone, until you reload or another tab changes them.
 | Shared work is counted once per trip. | A trip has each step that any of its copies needs, has no other, and has none twice. Its time is the sum of those steps. | trip.stet, work.stet |
 | Moving a box moves all its contents. | After a move, the box and every copy in it are at the new place, and no copy is lost or added. No other box or copy has changed, and nor has the clock, the snow or any sighting. No copy is warm any sooner. | records.stet |
 | A part stored below its cold rating is never shown as dependable. | Each copy is on record as having been at least as cold as its place. No change to the records raises that figure, including logging a trip and fitting parts. A copy's verdict is "dependable" just when that figure is within its rating and its recorded sighting is at most 365 days old. | records.stet, logbook.stet, spare.stet |
-| Copies are ranked by time to service. | A need's ranking has each copy that it accepts, once, and no other. Those stored too cold come last, and otherwise the quickest is first. A copy's time is that of its own trip, through the snow on record, and the warming that it has left. | ranking.stet, records.stet |
+| Copies are ranked by time to service. | A need's ranking has each copy that it accepts, once, and no other. Those stored too cold come last, and otherwise the quickest is first. A copy's time is that of its own trip, through the snow on record, and the warming that it will have left after that. | ranking.stet, records.stet |
 | A shortlisted trip fits her terms. | Its steps, through the snow on record, fit the limit. It has only acceptable copies, none twice, and no more than the list asks for. It has none that was stored too cold unless she allowed that. | planner.stet |
 | The shortlist has the best trips. | No trip that fits her terms beats the first, in the order that's given below. Each later one is the best that doesn't open all the crates of one above it. There are fewer than three only if what's left is no better than staying in. So if one trip could finish the repair, the first does. The search always ends. | planner.stet, planner_spec.stet |
-| Logging a trip records what she did. | It's refused, and changes nothing, just when the records no longer have its outdoor copies in the same place and with the same coldest figure. Otherwise the clock moves by the trip's time, and the snow is down to the lowest lid that she opened. What she found is on the workbench, seen today and with all its warming to do. What she didn't find is gone, and no other copy or box has changed. | logbook.stet |
+| Logging a trip records what she did. | It's refused, and changes nothing, just when the records no longer have its outdoor copies in the same place and with the same coldest figure. Otherwise the clock moves by the trip's time, through the snow and by the sightings that are then on record, and the snow is down to the lowest lid that she opened. What she found is on the workbench, seen today and with all its warming to do. What she didn't find is gone, and no other copy or box has changed. | logbook.stet |
+| A part is warm when its trip said. | After a trip is logged, each of its copies that's left has just the warming that was forecast for a trip of that length, if its record hadn't changed since it was planned. | logbook.stet, trip.stet |
+| A trip card follows the records. | The trip that's worked out for a card has the same outdoor copies, with every figure as the records have it now, and digs through the snow that's now on record. There's none just when logging it would be refused. | logbook.stet |
 | Only warm parts are fitted. | Fitting succeeds only if there's a different, acceptable copy for each piece on the list, and the records have each indoors and warm at that moment. Then just those copies are gone. A refusal changes nothing. | logbook.stet |
 | A serial names one copy. | No change gives two copies the same serial. | records.stet |
 
 **Where the proofs stop.** They're about the rules' functions, in calls that return. It isn't proved
 that those never panic, as they could on saved figures that were edited to be enormous. Undo, Redo
-and resetting the station replace the records whole, so they can take back a move into the cold. A
-trip card keeps the plan that it was opened with, even if another tab then changes the snow or the
-limit.
+and resetting the station replace the records whole, so they can take back a move into the cold. An
+open trip card can grow past the limit, if the snow or the limit changes. It then warns her, and can
+still be logged, since she may have been out already.
 
 **Checked as saved data is read:** serials are distinct, each copy is in a box and is on record as
 at least as cold as its place, and the list has at most ten pieces and no part twice. Data that
-fails gives way to the opening stock.
+fails gives way to the opening stock. The page says so until her next change, which keeps the old
+text in the browser under "desk.unread".
 
 **Only tested:**
 
 - The minutes that each step takes, and which parts a need accepts. The proofs take both as given.
 - That she's at the right stack for each step, and rebuilds it from the bottom up. A test acts out
   generated trips.
-- The reason that's given when a trip leaves a need short, and the minutes that sharing saves.
+- The reason that's given for each piece that a trip leaves out, and the minutes that sharing saves.
+- The searches for a part and for a copy, and that a toast's Undo takes back only its own change.
 - That the page hands the rules the current records, list and terms, and saves what they return.
-- All that the page draws and says, including that each badge shows its copy's verdict.
+- All that the page draws and says, including that each badge shows its copy's verdict, and the
+  card's warning about the limit.
 - That the trip card prints by itself and in full. The tests use Chromium's print styles, but don't
   see colors or where a sheet ends.
 
@@ -76,9 +96,12 @@ the whole stock, in case its claims say the wrong thing.
 - **Alternatives go one way.** A long hose does for a short one, and not the reverse.
 - **The station has its own clock,** which moves only when you log a trip or wait. Moving a box
   records something that has been done, and takes no time.
+- **A part warms from its crate's coldest,** once it's indoors. If it has just come from a colder
+  crate, the longer wait from there runs down meanwhile, wherever it is.
 - **Crates go back as they were,** but dug snow stays dug.
-- **A list holds ten pieces,** which keeps the search quick. New stock can't be added, but "How it
-  works" has a button that resets the station.
+- **A list holds ten pieces,** which keeps the search to milliseconds for most lists. The slowest
+  that we've found takes about two seconds, with all the stock in one crate and one need that nothing
+  meets. New stock can't be added, but "How it works" has a button that resets the station.
 
 ## The code
 

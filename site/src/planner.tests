@@ -231,7 +231,7 @@ test "every example repair gets a trip from the opening stock" (fault: Fault, fa
   expect not plans_for(opening_records(), fault.repair().needs, Terms { favor }).is_empty()
 }
 
-// This is the search's hardest case, since the limit and the crates rule nothing out.
+// This is a hard case for the search, since the limit and the crates rule nothing out.
 test "a full list is planned even with all the stock in one crate" (favor: Favor) {
   set_time_limit(120s)
   var records = opening_records()
