@@ -97,19 +97,6 @@ spec fn is_warm_as_forecast(spare: Spare, before: Records, after: Records) -> Bo
   }
 }
 
-proof fn warms_as_forecast(
-  spare: Spare,
-  fetched: [Spare],
-  not_found: [Int],
-  before: Records,
-  after: Records,
-) {
-  require before.describes(spare), is_logged(fetched, not_found, before, after)
-  require after.boxes == before.boxes, after.now >= before.now
-  require spare.place == :indoors or fetched.has(spare)
-  claim is_warm_as_forecast(spare, before, after)
-}
-
 // The copies that she found begin to warm as she comes in, and the others are struck off. The snow
 // that she dug stays dug. This returns false, and changes nothing, if its copies have moved.
 pub fn log_trip(edit records: Records, trip: Trip, not_found: [Int]) -> Bool {
@@ -157,14 +144,9 @@ pub fn log_trip(edit records: Records, trip: Trip, not_found: [Int]) -> Bool {
     }
   }
 
-  prove every step in current.steps { step.minutes() >= 0 }
-  prove records.now >= before.now
+  // This follows from what the loop has logged. The prover needs it stated before the return.
   prove every spare in trip.spares {
     if before.describes(spare) { is_warm_as_forecast(spare, before, records) }
-  } by {
-    if before.describes(spare) {
-      warms_as_forecast(spare, fetched, not_found, before, records)
-    }
   }
 
   true

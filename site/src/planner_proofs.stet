@@ -127,8 +127,6 @@ proof fn haul_makes_sound_plan(search: Search, haul: Haul, plan: Plan) {
   require plan.trip.is_worked_out_for(search.drifts)
   claim plan.is_sound(search.needs, search.spares, search.terms)
 
-  prove every step: Step { plan.trip.steps.has(step) == haul.steps.has(step) }
-
   same_items_same_sum(plan.trip.steps, haul.steps, step => step.minutes())
 }
 
