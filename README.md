@@ -11,25 +11,11 @@ only in Chromium.
     stet prove --thorough
     stet test --thorough --scripts
 
-## Questions for the owner
-
-- **Should Undo be able to take back a move into the cold?** It can, and so can resetting the
-  station, and the parts are then dependable again. That mends a move that was recorded by mistake,
-  but it also hides one that really happened. Undo could ask first, or refuse.
-- **Should an open trip card outlast a reload?** It doesn't, and "Not now" and Escape forget its
-  ticks too. She has to pick the same trip again, which she can't if the shortlist has changed. Nor
-  can she log any of a trip once one of its copies has been moved or struck in another tab.
-- **Should "Stay indoors" always be offered once the whole list is inside?** It's ranked like any
-  trip, and only it has Wait and Fit. If she has fetched a part that was stored too cold, three
-  trips for sound ones can push it off the shortlist, until she lowers her limit.
-- **Should saved figures be bounded?** If they're edited by hand to be enormous, the picture and the
-  trips go blank, and "How it works" is still there to reset the station. Bounds would refuse them
-  as they're read.
-
 ## Using it
 
 1. **List what the repair needs,** or start from a fault. Untick any alternative that won't do.
-2. **Set your limit,** and compare up to three trips. Below them, every copy is ranked.
+2. **Set your limit,** and compare up to three trips. Below them, every copy is ranked, with its
+   serial.
 3. **Rehearse** a trip to watch it in the picture. **Head out** gives a card to print, on which you
    log what you found. What wasn't there is struck off, and the page plans again.
 4. **Wait** for the parts to warm, and **fit** them.
@@ -91,6 +77,12 @@ the whole stock, in case its claims say the wrong thing.
   planned by itself, and the next is planned once it's logged.
 - **Cold is never forgotten.** A part that has once been below its rating stays marked, even
   indoors. Exactly at its rating is fine, and the ride home on the sled doesn't count as storage.
+- **Undo asks before it forgets the cold.** If it would take the "Stored too cold" mark off any
+  copy, it names those copies and asks first, from the toolbar or a toast. "Keep the record" and
+  Escape change nothing, and the step can still be undone later. If the records change while it's
+  asking, nothing is undone. No other Undo asks, and Redo never does. "Reset the station" always asks.
+- **A search for a part that finds nothing tries again,** ignoring spaces and hyphens in names and
+  numbers, and taking a typed word's final "s" as dropped, or its "ies" as "y".
 - **A stale sighting costs time.** Finding a copy takes 1 minute if it was seen within 90 days, 3
   within a year, and 6 after that, when it's also marked "Unconfirmed".
 - **Alternatives go one way.** A long hose does for a short one, and not the reverse.
@@ -102,6 +94,8 @@ the whole stock, in case its claims say the wrong thing.
 - **A list holds ten pieces,** which keeps the search to milliseconds for most lists. The slowest
   that we've found takes about two seconds, with all the stock in one crate and one need that nothing
   meets. New stock can't be added, but "How it works" has a button that resets the station.
+- **Saved figures have no bounds.** If they're edited by hand to be enormous, the picture and the
+  trips go blank, and "How it works" is still there to reset the station.
 
 ## The code
 
