@@ -249,3 +249,43 @@ test "a card that's longer than a sheet prints to its last step, and no further"
   expect lines.all(line => card.y <= line.y and line.y + line.height <= card.y + card.height)
   expect tab.texts(css(".task")).last() == "Walk back to the station"
 }
+
+fn unticked(tab: BrowserTab) -> List<Text> { tab.texts(css(".find:not(:has(:checked)) .task")) }
+
+test "the card and its ticks outlast a reload, until it's logged" {
+  tab = open_tab("/")
+  tab.click("Head out on trip 1")
+  tab.click("Found #122")
+  tab.reload()
+  expect tab.texts(css(".checklist h2")) == ["Trip card: 40 min outside"]
+  expect unticked(tab) == ["Find #122: Absolute encoder"]
+
+  tab.click("Log the trip")
+  expect clock(tab) == "Day 129, 09:40"
+  tab.reload()
+  expect tab.count(css(".checklist")) == 0
+  tab.click("Look indoors")
+  expect tab.texts(css(`[aria-label="Workbench"] li small`)).map(line => Text(line.first_bytes(4)))
+    == ["#121", "#125", "#126", "#127"]
+  tab.click("Close")
+  tab.click("All stock")
+  serials = tab.texts(css("tbody td:nth-child(2)"))
+  expect serials.has("#121") and not serials.has("#122")
+}
+
+test "a second tab shows the same card, and undoing its trip doesn't reopen it" {
+  first = open_tab("/")
+  first.click("Head out on trip 1")
+  second = open_tab("/")
+  expect second.texts(css(".checklist li")) == first.texts(css(".checklist li"))
+
+  second.click("Log the trip")
+  for tab in [first, second] {
+    expect tab.count(css(".checklist")) == 0 and clock(tab) == "Day 129, 09:40"
+  }
+
+  second.click("Undo")
+  for tab in [first, second] {
+    expect tab.count(css(".checklist")) == 0 and clock(tab) == "Day 129, 09:00"
+  }
+}
