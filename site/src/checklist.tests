@@ -1,4 +1,4 @@
-import test_tabs { BrowserTab, css, open_tab }
+import test_tabs { BrowserTab, css, open_tab, wait }
 import ./helpers { add_part, move_box, open_with }
 
 with test_tabs
@@ -287,5 +287,62 @@ test "a second tab shows the same card, and undoing its trip doesn't reopen it" 
   second.click("Undo")
   for tab in [first, second] {
     expect tab.count(css(".checklist")) == 0 and clock(tab) == "Day 129, 09:00"
+  }
+}
+
+type Ending = log | not_now | escape
+type Happening = tick(u8) | reload | reopen | change_tab | wait_an_hour | other_records
+
+// Each tab is on another screen. She ticks in either, and ends the trip in either.
+test "whatever happens while she's out, every tab has her card as she left it, until she ends it" (
+  trip: u8,
+  happenings: [Happening; 4],
+  ending: Ending,
+) {
+  set_time_limit(120s)
+  var (tab, other) = (open_tab("/"), open_tab("/"))
+  other.click("All stock")
+  tab.click("Timing lost")
+  tab.click("Drive stalls")
+  tab.click("Head out on trip {trip % 3 + 1}")
+  (steps, finds) = (tab.texts(css(".checklist li")), tab.texts(css(".find .task")))
+
+  var is_found = List.filled(finds.size, true)
+  for happening in happenings {
+    match happening {
+      :tick(choice) => {
+        at = Int(choice) % finds.size
+        tab.click("Found {finds[at][5..9]}")
+        is_found[at] = not is_found[at]
+      }
+      :reload => tab.reload()
+      :reopen => {
+        tab.close()
+        tab = open_tab("/")
+      }
+      :change_tab => (tab, other) = (other, tab)
+      :wait_an_hour => wait(1h)
+      :other_records => {
+        saved = tab.stored(:local, "desk") else panic("the list wasn't saved")
+        tab.store(:local, "desk", saved.replace(`"quantity":2`, `"quantity":3`))
+      }
+    }
+
+    for shown in [tab, other] {
+      expect shown.texts(css(".checklist li")) == steps
+      expect finds.map(find => shown.is_checked("Found {find[5..9]}")) == is_found
+    }
+  }
+
+  match ending {
+    :log => tab.click("Log the trip")
+    :not_now => tab.click("Not now")
+    :escape => tab.press("escape")
+  }
+
+  other.reload()
+  minutes = if ending != :log { "00" } else if trip % 3 == 0 { "40" } else { "30" }
+  for shown in [tab, other] {
+    expect shown.count(css(".checklist")) == 0 and clock(shown) == "Day 129, 09:{minutes}"
   }
 }
