@@ -35,9 +35,10 @@ the records and the list can be undone, until you reload or another tab changes 
 | Copies are ranked by time to service. | A need's ranking has each copy that it accepts, once, and no other. Those stored too cold come last, and otherwise the quickest is first. A copy's time is that of its own trip, through the snow on record, and the warming that it will have left after that. | ranking.stet, records.stet |
 | A shortlisted trip fits her terms. | Its steps, through the snow on record, fit the limit. It has only acceptable copies, none twice, and no more than the list asks for. It has none that was stored too cold unless she allowed that. | planner.stet |
 | The shortlist has the best trips. | No trip that fits her terms beats the first, in the order that's given below. Each later one is the best that doesn't open all the crates of one above it. There are fewer than three only if what's left is no better than staying in. So if one trip could finish the repair, the first does. The search always ends. | planner.stet, planner_spec.stet |
-| Logging a trip records what she did. | It's refused, and changes nothing, just when the records no longer have its outdoor copies in the same place and with the same coldest figure. Otherwise the clock moves by the trip's time, through the snow and by the sightings that are then on record, and the snow is down to the lowest lid that she opened. What she found is on the workbench, seen today and with all its warming to do. What she didn't find is gone, and no other copy or box has changed. | logbook.stet |
+| Logging a trip records what she did. | It's refused, and changes nothing, just when the records no longer have its outdoor copies in the same place and with the same coldest figure. Otherwise the clock moves by the trip's time, through the snow and by the sightings that are then on record, and the snow is down to the lowest lid that she opened. What she found is on the workbench, seen today and with all its warming to do. What she didn't find is gone, and no other copy or box has changed. The records would then refuse the same trip. | logbook.stet |
 | A part is warm when its trip said. | After a trip is logged, each of its copies that's left has just the warming that was forecast for a trip of that length, if its record hadn't changed since it was planned. | logbook.stet, trip.stet |
 | A trip card follows the records. | The trip that's worked out for a card has the same outdoor copies, with every figure as the records have it now, and digs through the snow that's now on record. There's none just when logging it would be refused. | logbook.stet |
+| A trip card has what she marked. | It begins with just its trip's outdoor copies, all ticked. A tick changes one copy, and those that count as not found are just the unticked ones. | card.stet |
 | Only warm parts are fitted. | Fitting succeeds only if there's a different, acceptable copy for each piece on the list, and the records have each indoors and warm at that moment. Then just those copies are gone. A refusal changes nothing. | logbook.stet |
 | A serial names one copy. | No change gives two copies the same serial. | records.stet |
 
@@ -50,7 +51,8 @@ still be logged, since she may have been out already.
 **Checked as saved data is read:** serials are distinct, each copy is in a box and is on record as
 at least as cold as its place, and the list has at most ten pieces and no part twice. Data that
 fails gives way to the opening stock. The page says so until her next change, which keeps the old
-text in the browser under "desk.unread".
+text in the browser under "desk.unread". A trip card has to have outdoor copies, and none twice. One
+that fails is dropped, which the page says until her next change, and the records are untouched.
 
 **Only tested:**
 
@@ -59,6 +61,7 @@ text in the browser under "desk.unread".
   generated trips.
 - The reason that's given for each piece that a trip leaves out, and the minutes that sharing saves.
 - The searches for a part and for a copy, and that a toast's Undo takes back only its own change.
+- That a trip card and its ticks are saved, shared by the tabs, and stay until she ends it.
 - That the page hands the rules the current records, list and terms, and saves what they return.
 - All that the page draws and says, including that each badge shows its copy's verdict, and the
   card's warning about the limit.
@@ -83,6 +86,9 @@ the whole stock, in case its claims say the wrong thing.
   asking, nothing is undone. No other Undo asks, and Redo never does. "Reset the station" always asks.
 - **A search for a part that finds nothing tries again,** ignoring spaces and hyphens in names and
   numbers, and taking a typed word's final "s" as dropped, or its "ies" as "y".
+- **A trip card stays until she ends it,** by logging it, "Not now" or Escape. It's saved with its
+  ticks, and there's one at most, which covers the page in every tab. Undo and resetting the station
+  neither open nor close one. It can't be logged once its copies have moved.
 - **A stale sighting costs time.** Finding a copy takes 1 minute if it was seen within 90 days, 3
   within a year, and 6 after that, when it's also marked "Unconfirmed".
 - **Alternatives go one way.** A long hose does for a short one, and not the reverse.
@@ -102,7 +108,7 @@ the whole stock, in case its claims say the wrong thing.
 It's all in site/src, with each file's tests and styles beside it.
 
 - **The rules** have no vars or views: berm, parts, spare, records, stock, repair, work, trip,
-  ranking, plan, planner and logbook. Nor do scene, layout and words, which serve the views.
+  ranking, plan, planner, card and logbook. Nor do scene, layout and words, which serve the views.
 - **The shortlist's claims** use the words that planner_spec defines, and planner_proofs has the
   lemmas that prove them. Neither runs.
 - **The saved state** is in station and planning. The rest are views, from app down.

@@ -4,6 +4,7 @@ import widgets/tabs
 import widgets/toasts { ToastList }
 import widgets/tooltips { Tooltips }
 import ./about { About }
+import ./checklist { OpenCard }
 import ./copies_panel { CopiesPanel }
 import ./place_sheet { PlaceSheet }
 import ./planning
@@ -43,7 +44,10 @@ view Page() {
       <tabs.Panel id="screens">
         match @screen {
           :plan => <Planner/>
-          :stock => <StockTable/>
+          :stock => {
+            <StockTable/>
+            <OpenCard/>
+          }
         }
       </tabs.Panel>
     </main>
@@ -100,6 +104,11 @@ view UnreadableNotices() {
     <p class="alert danger" role="alert">
       "Your saved records couldn't be read, so this is the opening stock. "
       "It doesn't know what you've moved, used or let freeze."
+    </p>
+  }
+  if station.is_card_unreadable {
+    <p class="alert warning" role="alert">
+      "Your saved trip card couldn't be read, so it was dropped, and nothing on it was logged."
     </p>
   }
   if planning.is_unreadable {

@@ -1,9 +1,9 @@
 // The card that she takes outside, and on which she says what she found.
 import icons { Icon }
 import widgets/dialog { AlertDialog }
+import ./card { Card }
 import ./logbook
 import ./marks { LastSeen, VerdictBadge }
-import ./plan { Plan }
 import ./planning
 import ./repair { Need }
 import ./spare { Spare }
@@ -32,21 +32,15 @@ fn lines_of(trip: Trip) -> List<Line> {
   lines
 }
 
-pub view Checklist(plan: Plan, on.close) {
-  var not_found = List<Int>()
-  live current = logbook.bring_up_to_date(plan.trip, station.records)
+// Each screen draws this where the focus should be once the card has gone.
+pub view OpenCard() {
+  if station.open_card is some(card) { <Checklist card={card}/> }
+}
 
-  fn mark(serial: Int, is_found: Bool) {
-    @not_found.retain(other => other != serial)
-    if not is_found { @not_found.push(serial) }
-  }
+view Checklist(card: Card) {
+  live current = logbook.bring_up_to_date(card.trip(station.records.drifts), station.records)
 
-  fn log() {
-    station.log_trip(plan.trip, @not_found)
-    on.close()
-  }
-
-  <AlertDialog class="checklist" aria-label="Trip card" on.close={on.close()}>
+  <AlertDialog class="checklist" aria-label="Trip card" on.close={station.close_card(card)}>
     <h2 tabindex="-1" autofocus>
       "Trip card"
       if @current is some(trip) { ": {trip.outside_minutes} min outside" }
@@ -66,14 +60,14 @@ pub view Checklist(plan: Plan, on.close) {
               "{line.starts_at / 60}:{(line.starts_at % 60).zero_pad(2)}"
             </span>
             if line.step is :collect(_, spare)
-                and plan.picks.first_where(pick => pick.spare.serial == spare.serial)
-                  is some(pick) {
+                and card.copies.first_where(sought => sought.pick.spare.serial == spare.serial)
+                  is some(sought) {
               <Find
                 task={task}
                 spare={spare}
-                need={pick.need}
-                is_found={not @not_found.has(spare.serial)}
-                on.change={mark(spare.serial, value)}
+                need={sought.pick.need}
+                is_found={sought.is_found}
+                on.change={station.tick(spare.serial, value)}
               />
             } else {
               <span class="task">{task}</span>
@@ -93,8 +87,10 @@ pub view Checklist(plan: Plan, on.close) {
     }
     <footer>
       <button class="ghost" on.click={Window.print()}><Icon name={icons.printer}/>"Print"</button>
-      <button on.click={on.close()}>"Not now"</button>
-      <button class="primary" disabled={@current is none} on.click={log()}>"Log the trip"</button>
+      <button on.click={station.close_card(card)}>"Not now"</button>
+      <button class="primary" disabled={@current is none} on.click={station.log_trip(card)}>
+        "Log the trip"
+      </button>
     </footer>
   </AlertDialog>
 }

@@ -1,5 +1,6 @@
+import random
 import test_tabs { BrowserTab, css, open_tab, wait }
-import ./helpers { add_part, move_box, open_with }
+import ./helpers { add_part, move_box, open_with, pass_on }
 
 with test_tabs
 
@@ -100,15 +101,19 @@ test "a stray click beside the card doesn't lose what she has marked on it" {
 test "a trip that's open in two tabs is logged once" {
   (first, second) = (open_tab("/"), open_tab("/"))
   first.click("Head out on trip 1")
-  second.click("Head out on trip 1")
+  card = first.stored(:local, "card")
   first.click("Log the trip")
+  expect second.count(css(".checklist")) == 0
+
+  // It's as if the browser had died between saving the records and clearing the card.
+  second.store(:local, "card", card)
   expect second.is_disabled("Log the trip")
   expect second.has_text(css(".checklist"), "These copies have moved")
   expect clock(second) == "Day 129, 09:40"
 }
 
 test "an open card stops calling a copy dependable once another tab has frozen it" {
-  (first, second) = (open_tab("/"), open_tab("/"))
+  (first, second) = (open_tab("/"), open_tab("/", browser: "other"))
   first.click("Head out on trip 1")
   expect first.count(css(".checklist .verdict.success")) == 5
   for (from, to) in [("B2", "Crate A2, −70 °C"), ("A2", "Crate B2, −55 °C")] {
@@ -117,6 +122,7 @@ test "an open card stops calling a copy dependable once another tab has frozen i
     second.click("Close")
   }
 
+  pass_on("desk", from: second, to: first)
   expect first.count(css(".checklist .verdict")) == 0 and first.is_disabled("Log the trip")
 }
 
@@ -134,12 +140,13 @@ test "a warm part has to warm again once another tab has carried it outside and 
 }
 
 test "an open card follows the snow, and says when the trip no longer fits her limit" {
-  (first, second) = (open_tab("/"), open_tab("/"))
+  (first, second) = (open_tab("/"), open_tab("/", browser: "other"))
   first.click("Head out on trip 1")
   first.click("Found #122")
   second.click("Look in crate B2")
   second.type("Snow at stack B, in cm", "350")
   second.press("enter")
+  pass_on("desk", from: second, to: first)
 
   // There's now 30, 80 and 80 cm to dig, in 24 minutes, where 40 cm took 5.
   expect first.texts(css(".checklist h2")) == ["Trip card: 59 min outside"]
@@ -153,23 +160,28 @@ test "an open card follows the snow, and says when the trip no longer fits her l
 }
 
 test "an open card says when her limit has dropped below it" {
-  (first, second) = (open_tab("/"), open_tab("/"))
+  (first, second) = (open_tab("/"), open_tab("/", browser: "other"))
   first.click("Head out on trip 1")
   second.type("Minutes outside", "40")
+  pass_on("terms", from: second, to: first)
   expect first.count(css(".checklist .alert")) == 0
   second.type("Minutes outside", "35")
+  pass_on("terms", from: second, to: first)
   expect first.texts(css(".checklist .alert")) == ["This trip is now 5 min over your limit of 35."]
 }
 
 test "an open card stops calling a copy dependable once its sighting is taken back" {
-  (first, second) = (open_with(["DR-210", "DR-210"]), open_tab("/"))
+  (first, second) = (open_with(["DR-210", "DR-210"]), open_tab("/", browser: "other"))
+  pass_on("desk", from: first, to: second)
   first.type("Minutes outside", "60")
   second.click("Look in crate C1")
   second.click("Saw #134 today")
+  pass_on("desk", from: second, to: first)
   first.click("Head out on trip 1")
   expect first.texts(css(".checklist .verdict")) == ["Dependable", "Dependable"]
   second.click("Close")
   second.click("Undo")
+  pass_on("desk", from: second, to: first)
   expect first.texts(css(".checklist .verdict")) == ["Dependable", "Unconfirmed"]
 }
 
@@ -261,7 +273,7 @@ test "the card and its ticks outlast a reload, until it's logged" {
   expect unticked(tab) == ["Find #122: Absolute encoder"]
 
   tab.click("Log the trip")
-  expect clock(tab) == "Day 129, 09:40"
+  expect clock(tab) == "Day 129, 09:40" and tab.is_focused(css(".trips"))
   tab.reload()
   expect tab.count(css(".checklist")) == 0
   tab.click("Look indoors")
@@ -269,8 +281,8 @@ test "the card and its ticks outlast a reload, until it's logged" {
     == ["#121", "#125", "#126", "#127"]
   tab.click("Close")
   tab.click("All stock")
-  serials = tab.texts(css("tbody td:nth-child(2)"))
-  expect serials.has("#121") and not serials.has("#122")
+  tab.type(css(".stock input[type=search]"), "DR-210")
+  expect tab.texts(css("tbody td:nth-child(2)")) == ["#134", "#157", "#167"]
 }
 
 test "a second tab shows the same card, and undoing its trip doesn't reopen it" {
@@ -291,29 +303,27 @@ test "a second tab shows the same card, and undoing its trip doesn't reopen it" 
 }
 
 type Ending = log | not_now | escape
-type Happening = tick(u8) | reload | reopen | change_tab | wait_an_hour | other_records
+type Happening = tick | reload | reopen | change_tab | wait_an_hour | other_records
 
 // Each tab is on another screen. She ticks in either, and ends the trip in either.
-test "whatever happens while she's out, every tab has her card as she left it, until she ends it" (
-  trip: u8,
-  happenings: [Happening; 4],
-  ending: Ending,
-) {
+test "whatever happens while she's out, every tab has her card as she left it, until she ends it" {
   set_time_limit(120s)
+  (trip, ending) = (each(1..=3), each(Ending.all))
+  var draws = random.new(u64(3 * trip + Int(ending)))
   var (tab, other) = (open_tab("/"), open_tab("/"))
   other.click("All stock")
   tab.click("Timing lost")
   tab.click("Drive stalls")
-  tab.click("Head out on trip {trip % 3 + 1}")
+  tab.click("Head out on trip {trip}")
   (steps, finds) = (tab.texts(css(".checklist li")), tab.texts(css(".find .task")))
 
-  var is_found = List.filled(finds.size, true)
-  for happening in happenings {
-    match happening {
-      :tick(choice) => {
-        at = Int(choice) % finds.size
-        tab.click("Found {finds[at][5..9]}")
-        is_found[at] = not is_found[at]
+  var missing = Set<Text>()
+  for _ in 0..12 {
+    match Happening.all[draws.below(Happening.all.size)] {
+      :tick => {
+        find = finds[draws.below(finds.size)]
+        tab.click(css(".find .task", text: find))
+        if missing.has(find) { _ = missing.swap_remove(find) } else { _ = missing.add(find) }
       }
       :reload => tab.reload()
       :reopen => {
@@ -330,7 +340,7 @@ test "whatever happens while she's out, every tab has her card as she left it, u
 
     for shown in [tab, other] {
       expect shown.texts(css(".checklist li")) == steps
-      expect finds.map(find => shown.is_checked("Found {find[5..9]}")) == is_found
+      expect Set.of(unticked(shown)) == missing
     }
   }
 
@@ -341,8 +351,60 @@ test "whatever happens while she's out, every tab has her card as she left it, u
   }
 
   other.reload()
-  minutes = if ending != :log { "00" } else if trip % 3 == 0 { "40" } else { "30" }
+  minutes = if ending != :log { "00" } else if trip == 1 { "40" } else { "30" }
   for shown in [tab, other] {
     expect shown.count(css(".checklist")) == 0 and clock(shown) == "Day 129, 09:{minutes}"
   }
+}
+
+test "a saved card that can't be read is dropped and said to be, and the records are untouched" {
+  tab = open_with(["DR-901", "DR-901"])
+  tab.click("Head out on trip 1")
+  desk = tab.stored(:local, "desk")
+  saved = tab.stored(:local, "card") else panic("the card wasn't saved")
+  damaged = [
+    Text(saved.first_bytes(40)),
+    "\{}",
+    `{"copies":[]}`,
+    saved.replace("glass_fuse", "penguin"),
+    saved.replace(`"serial":109`, `"serial":108`),
+    saved.replace(`{"crate":"a2"}`, `"indoors"`),
+  ]
+
+  for text in damaged {
+    tab.store(:local, "card", text)
+    tab.reload()
+    expect tab.count(css(".checklist")) == 0 and tab.stored(:local, "desk") == desk
+    expect tab.texts(css("main .alert"))
+      == ["Your saved trip card couldn't be read, so it was dropped, and nothing on it was logged."]
+  }
+
+  tab.click("Timing lost")
+  expect tab.count(css("main .alert")) == 0 and tab.stored(:local, "card") is none
+}
+
+test "a card for copies that have moved outlasts a reload too, until she closes it" {
+  tab = open_tab("/")
+  tab.click("Look in crate B2")
+  move_box(tab, "Drive electronics", "Crate C2, −20 °C")
+  tab.click("Close")
+  tab.click("Head out on trip 1")
+
+  // A toast is the one thing that the card doesn't cover.
+  tab.click(css(".toast button", text: "Undo"))
+  tab.reload()
+  expect tab.has_text(css(".checklist"), "These copies have moved")
+  expect tab.is_disabled("Log the trip")
+  tab.click("Not now")
+  expect tab.count(css(".checklist")) == 0
+}
+
+test "a trip can be ticked and logged even if the browser can't save its card" {
+  tab = open_tab("/")
+  tab.set_storage_full(true)
+  tab.click("Head out on trip 1")
+  tab.click("Found #122")
+  tab.click("Log the trip")
+  expect clock(tab) == "Day 129, 09:40"
+  expect tab.has_text(css(".toast"), "1 struck from the records")
 }

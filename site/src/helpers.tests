@@ -22,6 +22,12 @@ pub fn open_with(parts: [Str]) -> BrowserTab {
   tab
 }
 
+// An open card covers the page in every tab. So a change that's to reach it is made in another
+// browser, and `to` then hears of it as if one of its own browser's tabs had saved it.
+pub fn pass_on(key: Str, from: BrowserTab, to: BrowserTab) {
+  to.store(:local, key, from.stored(:local, key) else panic("nothing was saved"))
+}
+
 pub fn style_of(tab: BrowserTab, selector: Str) -> Text {
   tab.attribute(css(selector), "style") else ""
 }

@@ -107,6 +107,13 @@ pub fn log_trip(edit records: Records, trip: Trip, not_found: [Int]) -> Bool {
     spare.place == :indoors or any entry in before.entries { is_as_planned(spare, entry, before) }
   }
 
+  // A trip that has been logged would be refused a second time.
+  claim if result {
+    every spare in trip.fetched() {
+      every entry in records.entries { not is_as_planned(spare, entry, records) }
+    }
+  }
+
   // The trip takes the time that the records now call for, however long ago it was planned.
   claim if result {
     any done: Trip {

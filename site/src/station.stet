@@ -4,13 +4,13 @@ import storage
 import extra/undo
 import widgets/toasts
 import ./berm { Depth, Place, Stack }
+import ./card { Card }
 import ./logbook
 import ./parts { Part }
 import ./plan { Plan }
 import ./records { Records }
 import ./repair { Fault, Repair }
 import ./stock
-import ./trip { Trip }
 import ./words
 
 // All that Undo can take back.
@@ -24,10 +24,18 @@ var history = undo.History<Desk>.new(max_steps: 100)
 // This rises whenever the step that Undo would take back becomes a different one.
 var history_version = 0
 
+const card_key = "card"
+
+// The card is saved apart from the desk, so that Undo never opens or closes one, and one that can't
+// be read takes no records with it.
+live saved_card = storage.slot<Card?>(card_key, none)
+
 pub live records = @desk.value.records
 pub live repair = @desk.value.repair
 pub live spares = @records.spares()
 pub live is_unreadable = @desk.is_unreadable
+pub live open_card = @saved_card.value
+pub live is_card_unreadable = @saved_card.is_unreadable
 pub live can_undo = @history.can_undo()
 pub live can_redo = @history.can_redo()
 
@@ -46,7 +54,14 @@ fn change(make_change: pure fn(edit Desk)) -> ignorable Bool {
   if before == @desk.value { return false }
   @history.record(before)
   @history_version += 1
+  forget_unreadable_card()
   true
+}
+
+// This ends the notice about it. The slot wouldn't save a none, since it already shows one.
+fn forget_unreadable_card() {
+  @saved_card.read_again()
+  if @is_card_unreadable { _ = Storage.set(:local, card_key, none) }
 }
 
 fn forget_history() {
@@ -82,8 +97,27 @@ pub fn allow_alternative(part: Part, is_allowed: Bool) {
 
 pub fn begin_repair(repair: Repair) { change(desk => desk.repair = copy repair) }
 
-pub fn log_trip(trip: Trip, not_found: [Int]) {
+// A card that another tab has only just opened isn't replaced.
+pub fn head_out(plan: Plan) {
+  @saved_card.change(open => if open is none { open = Card(plan) })
+}
+
+pub fn tick(serial: Int, is_found: Bool) {
+  @saved_card.change(open => if edit open is some(card) { card.tick(serial, is_found) })
+}
+
+pub fn close_card(card: Card) {
+  @saved_card.change(open => if open == card { open = none })
+}
+
+pub fn log_trip(card: Card) {
+  // Another tab may only just have ticked, closed or logged it.
+  @saved_card.read_again()
+  if @open_card != card { return }
+
+  (trip, not_found) = (card.trip(@records.drifts), card.not_found())
   if not change(desk => _ = logbook.log_trip(edit desk.records, trip, not_found)) { return }
+  close_card(card)
 
   found = trip.fetched().size - not_found.size
   struck = if not_found.is_empty() { "" } else { ", and {not_found.size} struck from the records" }

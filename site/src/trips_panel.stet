@@ -1,7 +1,7 @@
 // The shortlist of trips.
 import icons { Icon }
 import ./berm { Place }
-import ./checklist { Checklist }
+import ./checklist { OpenCard }
 import ./logbook
 import ./marks { EffortBar, VerdictBadge }
 import ./plan { Pick, Plan, Shortfall }
@@ -11,9 +11,6 @@ import ./station
 import ./words
 
 pub view TripsPanel() {
-  // The card keeps the copies that it was opened for, whatever happens to the shortlist meanwhile.
-  var under_way: Plan? = none
-
   <section class="trips" aria-label="Shortlisted trips" tabindex="-1">
     if station.repair.needs.is_empty() {
       <p class="empty">
@@ -28,13 +25,13 @@ pub view TripsPanel() {
       </div>
     }
     for i, plan in planning.plans key i {
-      <TripCard plan={plan} number={i + 1} on.head_out={@under_way = plan}/>
+      <TripCard plan={plan} number={i + 1}/>
     }
-    if @under_way is some(plan) { <Checklist plan={plan} on.close={@under_way = none}/> }
+    <OpenCard/>
   </section>
 }
 
-view TripCard(plan: Plan, number: Int, on.head_out) {
+view TripCard(plan: Plan, number: Int) {
   trip = plan.trip
   limit = planning.terms.limit_minutes
   saved = trip.minutes_saved(station.records.drifts)
@@ -91,7 +88,7 @@ view TripCard(plan: Plan, number: Int, on.head_out) {
           class="small"
           class.primary={is_selected}
           aria-label="Head out on trip {number}"
-          on.click={on.head_out()}
+          on.click={station.head_out(plan)}
         >
           "Head out"
         </button>
