@@ -1,5 +1,5 @@
 import test_tabs { BrowserTab, css, open_tab }
-import ./helpers { open_with, style_of }
+import ./helpers { move_box, open_with, style_of }
 
 with test_tabs
 
@@ -104,4 +104,34 @@ test "missing pieces that have different reasons are each given their own" {
     "1 × GPS clock module: all that's left was stored too cold",
     "1 × GPS clock module: no more on record",
   ]
+}
+
+fn open_with_frozen_belt_inside() -> BrowserTab {
+  tab = open_with(["Drive belt, neoprene"])
+  tab.click("Look in crate A3")
+  move_box(tab, "Summer leftovers", "Indoors")
+  tab.click("Close")
+  tab
+}
+
+test "a too-cold part that's inside can be fitted, though three trips are better" {
+  tab = open_with_frozen_belt_inside()
+  expect titles(tab) == ["Open C2", "Open B3", "Open E2"]
+  expect tab.texts(css(".outside strong")) == ["17 min", "19 min", "23 min"]
+  three = tab.texts(css(".trip"))
+
+  tab.click("Risk parts stored too cold")
+  expect titles(tab) == ["Open C2", "Open B3", "Open E2", "Stay indoors"]
+  expect tab.texts(css(".trip"))[..3] == three
+  expect tab.texts(css(".trip:nth-of-type(4) :is(.pieces, .verdict, .ready)"))
+    == ["1 of 1", "Stored too cold", "Warm in 40 min"]
+  expect tab.is_disabled("Fit the parts")
+
+  tab.click("Wait")
+  expect tab.texts(css(".clock")) == ["Day 129, 09:40"]
+  tab.click("Fit the parts")
+  expect tab.count(css(".need")) == 0
+  tab.click("Look indoors")
+  expect tab.texts(css(`[aria-label="Summer leftovers"] li small`)).map(line => Text(line[..4]))
+    == ["#112", "#114", "#115"]
 }
