@@ -34,6 +34,13 @@ pub fn shortlist(needs: [Need], spares: [Spare], drifts: Drifts, terms: Terms) -
     }
   }
 
+  // If all that the repair needs is indoors, and her terms allow it, she's offered staying in.
+  claim every plan: Plan {
+    if is_possible(plan, needs, spares, drifts, terms) and finishes_indoors(plan, needs) {
+      any offered in result { finishes_indoors(offered, needs) }
+    }
+  }
+
   // She's never sent out for longer than she said, nor for a frozen part unless she agreed.
   claim every plan in result {
     plan.trip.steps.sum(step => step.minutes()) <= terms.limit_minutes

@@ -70,6 +70,12 @@ spec fn is_idle(plan: Plan, needs: [Need]) -> Bool {
   plan.picks.size == 0 or (plan.stays_indoors() and plan.picks.size < pieces_in(needs))
 }
 
+// Whether the plan has the whole list, and all of it is indoors.
+spec fn finishes_indoors(plan: Plan, needs: [Need]) -> Bool {
+  0 < pieces_in(needs) <= plan.picks.size
+    and every pick in plan.picks { pick.spare.place == :indoors }
+}
+
 // Whether each plan differs from those above it, and is as good as any possible plan that does.
 spec fn are_the_best(
   plans: [Plan],
