@@ -14,8 +14,8 @@ only in Chromium.
 ## Using it
 
 1. **List what the repair needs,** or start from a fault. Untick any alternative that won't do.
-2. **Set your limit,** and compare up to three trips. Below them, every copy is ranked, with its
-   serial.
+2. **Set your limit,** and compare up to three trips, and "Stay indoors" if the whole list is
+   inside. Below them, every copy is ranked, with its serial.
 3. **Rehearse** a trip to watch it in the picture. **Head out** gives a card to print, on which you
    log what you found. What wasn't there is struck off, and the page plans again.
 4. **Wait** for the parts to warm, and **fit** them.
@@ -34,7 +34,8 @@ the records and the list can be undone, until you reload or another tab changes 
 | A part stored below its cold rating is never shown as dependable. | Each copy is on record as having been at least as cold as its place. No change to the records raises that figure, including logging a trip and fitting parts. A copy's verdict is "dependable" just when that figure is within its rating and its recorded sighting is at most 365 days old. | records.stet, logbook.stet, spare.stet |
 | Copies are ranked by time to service. | A need's ranking has each copy that it accepts, once, and no other. Those stored too cold come last, and otherwise the quickest is first. A copy's time is that of its own trip, through the snow on record, and the warming that it will have left after that. | ranking.stet, records.stet |
 | A shortlisted trip fits her terms. | Its steps, through the snow on record, fit the limit. It has only acceptable copies, none twice, and no more than the list asks for. It has none that was stored too cold unless she allowed that. | planner.stet |
-| The shortlist has the best trips. | No trip that fits her terms beats the first, in the order that's given below. Each later one is the best that doesn't open all the crates of one above it. There are fewer than three only if what's left is no better than staying in. So if one trip could finish the repair, the first does. The search always ends. | planner.stet, planner_spec.stet |
+| The shortlist has the best trips. | No trip that fits her terms beats the first, in the order that's given below. The second and third are each the best that doesn't open all the crates of one above it. There are fewer than three only if what's left is no better than staying in. So if one trip could finish the repair, the first does. The search always ends. | planner.stet, planner_spec.stet |
+| She can stay in if it's all inside. | If the indoor copies that her terms allow cover the list, the shortlist has a plan that stays in and has every piece, and no other indoor copies would beat it. If it isn't among the three best, it's a fourth, and there's no other fourth. | planner.stet |
 | Logging a trip records what she did. | It's refused, and changes nothing, just when the records no longer have its outdoor copies in the same place and with the same coldest figure. Otherwise the clock moves by the trip's time, through the snow and by the sightings that are then on record, and the snow is down to the lowest lid that she opened. What she found is on the workbench, seen today and with all its warming to do. What she didn't find is gone, and no other copy or box has changed. The records would then refuse the same trip. | logbook.stet |
 | A part is warm when its trip said. | After a trip is logged, each of its copies that's left has just the warming that was forecast for a trip of that length, if its record hadn't changed since it was planned. | logbook.stet, trip.stet |
 | A trip card follows the records. | The trip that's worked out for a card has the same outdoor copies, with every figure as the records have it now, and digs through the snow that's now on record. There's none just when logging it would be refused. | logbook.stet |
@@ -61,6 +62,7 @@ that fails is dropped, which the page says until her next change, and the record
   generated trips.
 - The reason that's given for each piece that a trip leaves out, and the minutes that sharing saves.
 - The searches for a part and for a copy, and that a toast's Undo takes back only its own change.
+- That "Stay indoors" can be fitted after one Wait.
 - That a trip card and its ticks are saved, shared by the tabs, and stay until she ends it.
 - That the page hands the rules the current records, list and terms, and saves what they return.
 - All that the page draws and says, including that each badge shows its copy's verdict, and the

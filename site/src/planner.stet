@@ -10,22 +10,27 @@ import ./work { Step, is_needed }
 
 part planner_spec, planner_proofs
 
-pub const shortlist_size = 3
+pub const best_count = 3
 
-// The best plans, best first. None opens all the crates of a better one, so each is a real choice.
+// The best plans, and then staying in, if that would finish the repair and isn't among them.
 pub fn shortlist(needs: [Need], spares: [Spare], drifts: Drifts, terms: Terms) -> List<Plan> {
   proved require needs.all_distinct(need => need)
   claim terminates
-  claim result.size <= shortlist_size
+  claim result.size <= best_count + 1
   claim every plan in result {
     is_possible(plan, needs, spares, drifts, terms) and not is_idle(plan, needs)
   }
 
-  // Each is as good as any possible plan that differs from those above it.
-  claim are_the_best(result, needs, spares, drifts, terms)
+  // Each of the first three is as good as any possible plan that differs from those above it.
+  claim are_the_best(result[..min(result.size, best_count)], needs, spares, drifts, terms)
+
+  // A fourth is only ever for staying in, which none of the three is.
+  claim if result.size > best_count {
+    every at, plan in result { plan.stays_indoors() == (at == best_count) }
+  }
 
   // The list only ends early if all that's left is no better than staying in.
-  claim if result.size < shortlist_size { is_exhausted(result, needs, spares, drifts, terms) }
+  claim if result.size < best_count { is_exhausted(result, needs, spares, drifts, terms) }
 
   // If one trip could finish the repair, then the first on the list does.
   claim every plan: Plan {
@@ -34,10 +39,15 @@ pub fn shortlist(needs: [Need], spares: [Spare], drifts: Drifts, terms: Terms) -
     }
   }
 
-  // If all that the repair needs is indoors, and her terms allow it, she's offered staying in.
+  // If all that the repair needs is indoors, and her terms allow it, she's offered staying in, with
+  // the best of the copies that are there.
   claim every plan: Plan {
     if is_possible(plan, needs, spares, drifts, terms) and finishes_indoors(plan, needs) {
-      any offered in result { finishes_indoors(offered, needs) }
+      any offered in result {
+        offered.stays_indoors()
+          and finishes_indoors(offered, needs)
+          and standing_of(offered, needs, terms.favor) <= standing_of(plan, needs, terms.favor)
+      }
     }
   }
 
@@ -52,9 +62,44 @@ pub fn shortlist(needs: [Need], spares: [Spare], drifts: Drifts, terms: Terms) -
     }
   }
 
+  var plans = best_plans(needs, spares, drifts, terms)
+  proof staying_in_was_weighed(plans, needs, spares, drifts, terms)
+  proof finishing_indoors_takes_enough(needs, spares, terms)
+
+  if plans.size == best_count
+      and not plans.any(plan => plan.stays_indoors())
+      and could_stay_in(needs, spares, terms) {
+    indoors = without_going_out(needs, spares, terms)
+    if not indoors.picks.is_empty() and indoors.missing(needs) <= 0 { plans.push(indoors) }
+  }
+
+  plans
+}
+
+// Whether each need, taken by itself, could be met indoors. The search is slow to find that it
+// can't.
+fn could_stay_in(needs: [Need], spares: [Spare], terms: Terms) -> Bool {
+  needs.all(need => spares.count(spare => is_at_hand(spare, need, terms)) >= need.quantity)
+}
+
+fn is_at_hand(spare: Spare, need: Need, terms: Terms) -> Bool {
+  spare.place == :indoors and need.accepts(spare.part) and terms.allows(spare)
+}
+
+// The best first. None opens all the crates of a better one, so each is a real choice.
+fn best_plans(needs: [Need], spares: [Spare], drifts: Drifts, terms: Terms) -> List<Plan> {
+  proved require needs.all_distinct(need => need)
+  claim result.size <= best_count
+  claim every plan in result {
+    is_possible(plan, needs, spares, drifts, terms) and not is_idle(plan, needs)
+  }
+
+  claim are_the_best(result, needs, spares, drifts, terms)
+  claim if result.size < best_count { is_exhausted(result, needs, spares, drifts, terms) }
+
   search = Search(needs, spares, drifts, terms)
   var plans = List<Plan>()
-  while plans.size < shortlist_size {
+  while plans.size < best_count {
     invariant are_the_best(plans, needs, spares, drifts, terms)
 
     found = search.best_plan(after: plans)
@@ -69,7 +114,7 @@ pub fn shortlist(needs: [Need], spares: [Spare], drifts: Drifts, terms: Terms) -
   plans
 }
 
-// As much of the list as can be had indoors.
+// As much of the list as can be had indoors, from the best of the copies that are there.
 pub fn without_going_out(needs: [Need], spares: [Spare], terms: Terms) -> Plan {
   proved require needs.all_distinct(need => need)
   claim result.is_sound(needs, spares, terms)
@@ -78,6 +123,7 @@ pub fn without_going_out(needs: [Need], spares: [Spare], terms: Terms) -> Plan {
     if is_possible(other, needs, spares, Drifts {}, terms)
         and every pick in other.picks { pick.spare.place == :indoors } {
       other.picks.size <= result.picks.size
+        and standing_of(result, needs, terms.favor) <= standing_of(other, needs, terms.favor)
     }
   }
 

@@ -1,4 +1,5 @@
 import ./berm { Depth, Place, Stack }
+import ./logbook
 import ./parts { Part }
 import ./plan { Favor, Limit, Reason, Shortfall }
 import ./records { Records }
@@ -131,8 +132,19 @@ fn stocked(rows: [Stocked], depths: [(Stack, Depth)]) -> Records {
 
 fn compare_with_every_plan(records: Records, needs: [Need], terms: Terms) {
   var left = every_plan(records, needs, terms)
+  indoors = left.filter(other => other.stays_indoors() and other.missing(needs) == 0)
   plans = plans_for(records, needs, terms)
-  for plan in plans {
+
+  // Staying in is offered once if the whole list is inside, and nothing else follows the best
+  // three.
+  offered = plans.filter(plan => plan.stays_indoors())
+  expect offered.size == min(indoors.size, 1)
+  expect offered.map(plan => merit(plan, terms.favor)).min()
+    == indoors.map(other => merit(other, terms.favor)).min()
+  expect offered.all(plan => indoors.any(other => Set.of(other.picks) == Set.of(plan.picks)))
+  expect plans.size <= 3 or plans[3..] == offered
+
+  for plan in plans[..min(plans.size, 3)] {
     expect left.any(other => Set.of(other.picks) == Set.of(plan.picks))
     expect merit(plan, terms.favor) == left.map(other => merit(other, terms.favor)).min()
     crates = plan.trip.opened()
@@ -140,7 +152,7 @@ fn compare_with_every_plan(records: Records, needs: [Need], terms: Terms) {
   }
 
   // The list only ends early if there's nothing left that beats staying in with pieces missing.
-  if plans.size < shortlist_size and left.min_by(other => merit(other, terms.favor)) is some(best) {
+  if plans.size < 3 and left.min_by(other => merit(other, terms.favor)) is some(best) {
     ties = left.filter(other => merit(other, terms.favor) == merit(best, terms.favor))
     expect ties.any(other => other.stays_indoors() and other.missing(needs) > 0)
   }
@@ -225,6 +237,46 @@ test "any three pieces get the best trips, however the whole stock has been move
 
   for (stack, depth) in depths { records.set_drift(stack, depth) }
   compare_with_every_plan(records, repair.needs, terms)
+}
+
+// One box of each piece is brought in from a crate that may have frozen it, and the rest stay out.
+test "with the whole list inside, she can wait for it and fit it, whatever trips there are" (
+  pieces: [(Part, u8, Crate); 2],
+  favor: Favor,
+  limit_minutes: Limit,
+) {
+  set_time_limit(120s)
+  var repair = Repair.empty(), records = opening_records()
+  for (part, choice, crate) in pieces {
+    if repair.needs.any(need => need.part == part) { continue }
+    repair.add_one(part)
+    copies = records.entries.filter(entry => entry.part == part)
+    box = copies[Int(choice) % copies.size].box
+    for place in [Place.crate(crate), :indoors] { records.move_box(box, place) }
+  }
+
+  terms = Terms { limit_minutes, favor, allows_too_cold: true }
+  compare_with_every_plan(records, repair.needs, terms)
+  records.pass_time(staying_in(records, repair.needs, terms).trip.ready_minutes())
+  warm = staying_in(records, repair.needs, terms)
+  expect logbook.fit(edit records, warm, repair.needs)
+}
+
+fn staying_in(records: Records, needs: [Need], terms: Terms) -> Plan {
+  plans_for(records, needs, terms).first_where(plan => plan.stays_indoors())
+    else panic("not offered")
+}
+
+test "sound parts that are still warming can be waited for, though three trips are sooner" {
+  var records = Records(0, Drifts {})
+  for crate in [Crate.a1, :c2, :g1] {
+    records.add_box("Out", :crate(crate), [:adsorber], days_unseen: 0)
+  }
+
+  records.add_box("In", :crate(:a3), [:adsorber], days_unseen: 0)
+  records.move_box(4, :indoors)
+  expect summary(records, [Need { part: :adsorber }], Terms { favor: :ready_soonest })
+    == ["1 from C2 in 17", "1 from A1 in 23", "1 from G1 in 37", "1 from  in 0"]
 }
 
 test "every example repair gets a trip from the opening stock" (fault: Fault, favor: Favor) {

@@ -504,6 +504,89 @@ proof fn order_of_needs_is_ignored(
   }
 }
 
+// ## Staying in is never passed over
+
+proof fn only_outdoor_copies_take_work(plan: Plan, drifts: Drifts) {
+  require plan.trip.is_worked_out_for(drifts)
+  claim plan.stays_indoors() == every pick in plan.picks { pick.spare.place == :indoors }
+  claim plan.stays_indoors() or any crate: Crate { plan.trip.steps.has(:open(crate)) }
+
+  prove every pick in plan.picks {
+    if pick.spare.place is :crate(crate) { plan.trip.steps.has(:open(crate)) }
+  }
+
+  if plan.trip.steps.first() is some(step) {
+    prove any spare in plan.trip.spares { is_needed(step, spare, drifts) }
+  }
+}
+
+// Staying in opens no crate, so it's a rival for each place on the list until it has taken one.
+proof fn staying_in_was_weighed(
+  plans: [Plan],
+  needs: [Need],
+  spares: [Spare],
+  drifts: Drifts,
+  terms: Terms,
+) {
+  require every plan in plans { is_possible(plan, needs, spares, drifts, terms) }
+  require are_the_best(plans, needs, spares, drifts, terms)
+  require plans.size >= best_count or is_exhausted(plans, needs, spares, drifts, terms)
+  claim every rival: Plan {
+    if is_possible(rival, needs, spares, drifts, terms) and finishes_indoors(rival, needs) {
+      (plans.size >= best_count or any plan in plans { plan.stays_indoors() })
+        and every plan in plans {
+          plan.picks.size >= pieces_in(needs)
+            and (not plan.stays_indoors() or finishes_indoors(plan, needs))
+            and standing_of(plan, needs, terms.favor) <= standing_of(rival, needs, terms.favor)
+        }
+    }
+  } by {
+    only_outdoor_copies_take_work(rival, drifts)
+    prove every plan in plans {
+      plan.stays_indoors() == (every pick in plan.picks { pick.spare.place == :indoors })
+        and (plan.stays_indoors() or any crate: Crate { plan.trip.steps.has(:open(crate)) })
+    } by {
+      only_outdoor_copies_take_work(plan, drifts)
+    }
+
+    prove every at in 0..plans.size { differs_from(plans[..at], rival) }
+    prove differs_from(plans, rival) or any plan in plans { plan.stays_indoors() }
+  }
+}
+
+proof fn no_need_is_shorter_than_all(needs: [Need], picks: [Pick]) {
+  require every need in needs { count_for(need, picks) <= need.quantity }
+  claim short_of(needs, picks) >= 0
+  claim every need in needs {
+    need.quantity - count_for(need, picks) <= short_of(needs, picks)
+  }
+
+  if needs.size > 0 { no_need_is_shorter_than_all(needs[..needs.size - 1], picks) }
+}
+
+proof fn finishing_indoors_takes_enough(needs: [Need], spares: [Spare], terms: Terms) {
+  require needs.all_distinct(need => need)
+  claim every plan: Plan {
+    if plan.is_sound(needs, spares, terms) and finishes_indoors(plan, needs) {
+      could_stay_in(needs, spares, terms)
+    }
+  } by {
+    counted_once_is_distinct(plan.picks)
+    counts_by_need(needs, plan.picks)
+    prove every need in needs { count_for(need, plan.picks) <= need.quantity }
+    no_need_is_shorter_than_all(needs, plan.picks)
+    prove every need in needs {
+      count_for(need, plan.picks) <= spares.count(spare => is_at_hand(spare, need, terms))
+    } by {
+      pigeonhole(
+        plan.picks.filter(pick => pick.need == need),
+        pick => pick.spare,
+        spares.filter(spare => is_at_hand(spare, need, terms)),
+      )
+    }
+  }
+}
+
 // ## Sums over lists with no repeats
 
 proof fn same_items_same_sum<T: Exact>(a: [T], b: [T], weight: fn(T) -> Int) {

@@ -1,4 +1,6 @@
 .trips { display: grid; grid-template-columns: repeat(auto-fill, minmax(max(17.5rem, 30%), 1fr)); gap: 0.75rem; outline: none; }
+/* Four cards go two by two, so that the last isn't left in a row by itself. */
+.trips:has(.trip:nth-of-type(4)) { grid-template-columns: repeat(auto-fill, minmax(max(17.5rem, 40%), 1fr)); }
 .empty, .no-trip { grid-column: 1 / -1; margin: 0; }
 
 .trip {

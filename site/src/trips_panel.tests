@@ -135,3 +135,14 @@ test "a too-cold part that's inside can be fitted, though three trips are better
   expect tab.texts(css(`[aria-label="Summer leftovers"] li small`)).map(line => Text(line[..4]))
     == ["#112", "#114", "#115"]
 }
+
+test "four cards go two by two on a desktop, and one under another on a phone" {
+  tab = open_with_frozen_belt_inside()
+  tab.click("Risk parts stored too cold")
+  for (width, columns) in [(1920, 2), (1280, 2), (360, 1)] {
+    tab.resize(width, 800)
+    cards = tab.bounding_boxes(css(".trip"))
+    expect cards.map(card => cards.count(other => other.y == card.y)) == List.filled(4, columns)
+    expect not tab.overflows_horizontally(css("html, .trip"))
+  }
+}
