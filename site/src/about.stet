@@ -8,8 +8,7 @@ import ./work { dug_cm_a_minute, open_minutes, unpack_minutes }
 
 pub view About(on.close) {
   fn start_over() {
-    station.start_over()
-    on.close()
+    if await station.ask_to_start_over() { await on.close() }
   }
 
   <Dialog class="about" aria-label="How it works" on.close={on.close()}>
@@ -45,7 +44,7 @@ pub view About(on.close) {
     </p>
     <p class="muted">"The stock and the times are made up. Your changes stay in this browser."</p>
     <footer>
-      <button class="ghost" on.click={start_over()}>"Reset the station"</button>
+      <button class="ghost" on.click={await start_over()}>"Reset the station"</button>
       <button class="primary" on.click={on.close()}>"Close"</button>
     </footer>
   </Dialog>

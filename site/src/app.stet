@@ -1,5 +1,6 @@
 // The page's frame.
 import icons { Icon }
+import widgets/dialog { ConfirmDialog }
 import widgets/tabs
 import widgets/toasts { ToastList }
 import widgets/tooltips { Tooltips }
@@ -15,6 +16,15 @@ import ./terms_panel { TermsPanel }
 import ./theater { Theater }
 import ./trips_panel { TripsPanel }
 import ./words
+
+// Whichever button leads there, the cold isn't forgotten until she has been asked and has agreed.
+claim before station.start_over() { dialog.confirm returned true }
+
+claim before station.take_back_step() {
+  station.marks_that_undo_takes_off returned [] or dialog.confirm returned true
+}
+
+claim never uses station.go_to except [station.take_back_step, station.redo]
 
 table Screen | label: Str {
   plan       | "Plan a trip"
@@ -52,6 +62,7 @@ view Page() {
       </tabs.Panel>
     </main>
     <PlaceSheet/>
+    <ConfirmDialog/>
     <ToastList/>
     <Tooltips/>
   </div>

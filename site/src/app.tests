@@ -51,6 +51,7 @@ test "resetting the station can be undone" {
   tab.click("Log the trip")
   tab.click("How it works")
   tab.click("Reset the station")
+  tab.click("Forget it all")
   expect tab.texts(css(".clock")) == ["Day 129, 09:00"]
   tab.click(css(".toast button", text: "Undo"))
   expect tab.texts(css(".clock")) == ["Day 129, 09:40"]

@@ -116,6 +116,23 @@ pub fn Records.spares(self) -> List<Spare> {
   })
 }
 
+// The copies that are marked as stored too cold, and that `other` has without the mark.
+pub fn Records.marks_missing_from(self, other: Records) -> List<Entry> {
+  claim every entry: Entry {
+    result.has(entry)
+      == (@entries.has(entry) and entry.coldest < entry.part.rating and any same in other.entries {
+        same.serial == entry.serial and same.coldest >= same.part.rating
+      })
+  }
+
+  @entries.filter(entry => {
+    entry.is_too_cold()
+      and other.entries.any(same => same.serial == entry.serial and not same.is_too_cold())
+  })
+}
+
+fn Entry.is_too_cold(self) -> Bool { @coldest < @part.rating }
+
 fn Entry.warm_minutes(self, place: Place, now: Int) -> Int {
   max(@part.warm_minutes(place), @warm_at - now)
 }

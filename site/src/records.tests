@@ -123,3 +123,13 @@ test "a new copy gets a serial of its own, whatever order the saved ones are in"
   records.add_box("Fans", :indoors, [:fan], days_unseen: 0)
   expect records.entries.map(entry => entry.serial) == [104, 102, 103, 105]
 }
+
+test "a mark is missing only from a copy that's still there, and within its rating" {
+  var frozen = two_boxes(), colder = two_boxes(), struck = two_boxes()
+  frozen.move_box(1, :crate(:b2))
+  colder.move_box(1, :crate(:a2))
+  struck.strike(101)
+  cases = [(colder, two_boxes()), (colder, frozen), (colder, struck), (frozen, colder)]
+  expect cases.map(((now, other)) => now.marks_missing_from(other).map(entry => entry.serial))
+    == [[101, 102], [102], [102], []]
+}

@@ -2,13 +2,14 @@
 import json { Json }
 import storage
 import extra/undo
+import widgets/dialog
 import widgets/toasts
 import ./berm { Depth, Place, Stack }
 import ./card { Card }
 import ./logbook
 import ./parts { Part }
 import ./plan { Plan }
-import ./records { Records }
+import ./records { Entry, Records }
 import ./repair { Fault, Repair }
 import ./stock
 import ./words
@@ -74,12 +75,50 @@ fn go_to(desk: Desk) {
   @history_version += 1
 }
 
-pub fn undo() {
+pub action undo() {
+  skip if running
+
+  // Another tab may only just have saved, which leaves nothing to undo.
+  @desk.read_again()
+  version = @history_version
+  marked = marks_that_undo_takes_off()
+  if marked.is_empty() or await ask_to_forget(marked) {
+    if is_latest(version) { take_back_step() }
+  }
+}
+
+fn marks_that_undo_takes_off() -> List<Entry> {
+  var steps = copy @history, earlier = copy @desk.value
+  steps.undo(edit earlier)
+  @records.marks_missing_from(earlier.records)
+}
+
+fn ask_to_forget(marked: [Entry]) -> Bool {
+  copies = words.series(marked.map(entry => "#{entry.serial} ({entry.part.label})"))
+  await dialog.confirm(
+    "Undo a move into the cold?",
+    detail: "That would take the “Stored too cold” mark off {copies}.",
+    accept: "That move never happened",
+    decline: "Keep the record",
+    is_destructive: true,
+  )
+}
+
+// Whether Undo would still take back the step that it would have then. If not, this tells her.
+fn is_latest(version: Int) -> Bool {
+  @desk.read_again()
+  if @history_version == version { return true }
+  toasts.show("That wasn't undone, since more has changed.", kind: :warning)
+  false
+}
+
+fn take_back_step() {
   var shown = copy @desk.value
   if @history.undo(edit shown) { go_to(shown) }
 }
 
 pub fn redo() {
+  @desk.read_again()
   var shown = copy @desk.value
   if @history.redo(edit shown) { go_to(shown) }
 }
@@ -155,7 +194,21 @@ pub fn set_drift(stack: Stack, depth: Depth) {
   change(desk => desk.records.set_drift(stack, depth))
 }
 
-pub fn start_over() {
+// This returns whether she agreed.
+pub fn ask_to_start_over() -> Bool {
+  is_agreed = await dialog.confirm(
+    "Reset the station?",
+    detail: "Every move, trip and record of cold since the opening will be forgotten.",
+    accept: "Forget it all",
+    decline: "Keep the records",
+    is_destructive: true,
+  )
+
+  if is_agreed { start_over() }
+  is_agreed
+}
+
+fn start_over() {
   if change(desk => desk = opening_desk()) { offer_undo("The station is back as it began.") }
 }
 
@@ -164,10 +217,5 @@ action offer_undo(message: Text) {
   restart if running
 
   offered_at = @history_version
-  if not await toasts.show_with_button(message, "Undo") { return }
-  if @history_version == offered_at {
-    undo()
-  } else {
-    toasts.show("That wasn't undone, since more has changed.", kind: :warning)
-  }
+  if await toasts.show_with_button(message, "Undo") and is_latest(offered_at) { undo() }
 }

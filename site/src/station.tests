@@ -1,0 +1,198 @@
+import random
+import test_tabs { BrowserTab, css, open_tab }
+import ./helpers
+
+with test_tabs
+
+const keep = "Keep the record"
+const forget = "That move never happened"
+const toolbar_undo = ".toolbar [aria-label=Undo]"
+
+fn move(tab: BrowserTab, box: Str, look: Str, to: Str) {
+  tab.click(look)
+  helpers.move_box(tab, box, to)
+  tab.click("Close")
+}
+
+fn verdicts(tab: BrowserTab, box: Str, look: Str) -> List<Text> {
+  tab.click(look)
+  shown = tab.texts(css("[aria-label=\"{box}\"] .verdict"))
+  tab.click("Close")
+  shown
+}
+
+fn question(tab: BrowserTab) -> List<Text> { tab.texts(css("[role=alertdialog] p")) }
+
+fn open_with_kit_frozen() -> BrowserTab {
+  tab = open_tab("/")
+  move(tab, "Cold head kit", "Look in crate C1", "Crate A3, −70 °C")
+  tab
+}
+
+const frozen_kit: List<Text> = ["Stored too cold", "Stored too cold", "Dependable"]
+
+test "Undo names the copies that would lose their mark, and only a yes takes it off" {
+  tab = open_with_kit_frozen()
+  tab.click(css(toolbar_undo))
+  expect question(tab) == [
+    "That would take the “Stored too cold” mark off #131 (Cold head valve motor) and #132 (O-ring set, silicone).",
+  ]
+  expect tab.is_focused(keep)
+  tab.click(keep)
+  expect verdicts(tab, "Cold head kit", "Look in crate A3") == frozen_kit
+
+  tab.click(css(toolbar_undo))
+  tab.click(forget)
+  expect verdicts(tab, "Cold head kit", "Look in crate C1") == List.filled(3, "Dependable")
+
+  tab.click("Redo")
+  expect question(tab).is_empty()
+  expect verdicts(tab, "Cold head kit", "Look in crate A3") == frozen_kit
+}
+
+test "a toast's Undo asks too, and Escape keeps the record and the sheet" {
+  tab = open_tab("/")
+  tab.click("Look in crate C1")
+  helpers.move_box(tab, "Cold head kit", "Crate A3, −70 °C")
+  moved = tab.stored(:local, "desk")
+  tab.click(css(".toast button", text: "Undo"))
+  expect tab.is_focused(keep)
+  tab.press("escape")
+  expect question(tab).is_empty() and tab.stored(:local, "desk") == moved
+
+  tab.click("Close")
+  tab.click(css(toolbar_undo))
+  tab.click(forget)
+  expect verdicts(tab, "Cold head kit", "Look in crate C1") == List.filled(3, "Dependable")
+}
+
+test "pressing the toast's Undo during the question doesn't answer it, or undo a second step" {
+  tab = open_tab("/")
+  tab.click("Timing lost")
+  before = tab.stored(:local, "desk")
+  move(tab, "Cold head kit", "Look in crate C1", "Crate A3, −70 °C")
+  moved = tab.stored(:local, "desk")
+  tab.click(css(toolbar_undo))
+  tab.click(css(".toast button", text: "Undo"))
+  expect tab.stored(:local, "desk") == moved
+  tab.click(forget)
+  expect question(tab).is_empty() and tab.stored(:local, "desk") == before
+}
+
+test "nothing is undone if another tab changes the records during the question" {
+  (first, second) = (open_with_kit_frozen(), open_tab("/"))
+  first.click(css(toolbar_undo))
+  move(second, "Amplifiers", "Look in crate C2", "Crate A3, −70 °C")
+  latest = second.stored(:local, "desk")
+  first.click(forget)
+  expect first.stored(:local, "desk") == latest
+  expect first.is_visible("That wasn't undone, since more has changed.")
+}
+
+test "an Undo that takes no mark off doesn't ask" {
+  tab = open_tab("/")
+  move(tab, "Desk drawer", "Look indoors", "Crate A3, −70 °C")
+  tab.click(css(toolbar_undo))
+  expect verdicts(tab, "Desk drawer", "Look indoors") == ["Dependable", "Dependable"]
+
+  move(tab, "Summer leftovers", "Look in crate A3", "Indoors")
+  tab.click(css(toolbar_undo))
+  expect verdicts(tab, "Summer leftovers", "Look in crate A3") == List.filled(4, "Stored too cold")
+}
+
+test "resetting the station asks first, even when there's nothing to forget" {
+  tab = open_tab("/")
+  tab.click("How it works")
+  tab.click("Reset the station")
+  expect question(tab)
+    == ["Every move, trip and record of cold since the opening will be forgotten."]
+  tab.press("escape")
+  tab.click("Close")
+
+  move(tab, "Amplifiers", "Look in crate C2", "Crate A3, −70 °C")
+  tab.click("How it works")
+  tab.click("Reset the station")
+  expect tab.is_focused("Keep the records")
+  tab.click("Keep the records")
+  tab.click("Close")
+  expect verdicts(tab, "Amplifiers", "Look in crate A3") == List.filled(2, "Stored too cold")
+
+  tab.click("How it works")
+  tab.click("Reset the station")
+  tab.click("Forget it all")
+  expect saved_desk(tab) == opening_desk()
+  expect verdicts(tab, "Amplifiers", "Look in crate C2") == ["Dependable", "Dependable"]
+}
+
+test "an Undo whose question has waited behind a reset's doesn't take back the reset" {
+  tab = open_with_kit_frozen()
+  tab.click("How it works")
+  tab.click("Reset the station")
+  tab.click(css(".toast button", text: "Undo"))
+  tab.click("Forget it all")
+  tab.click(forget)
+  expect saved_desk(tab) == opening_desk()
+  expect tab.is_visible("That wasn't undone, since more has changed.")
+}
+
+fn saved_desk(tab: BrowserTab) -> Desk {
+  saved = tab.stored(:local, "desk") else return opening_desk()
+  json.try_decode<Desk>(saved) else panic("the desk can't be read")
+}
+
+// The serials of the copies that had the mark, and are now shown without it.
+fn unmarked(before: Desk, after: Desk) -> List<Int> {
+  marked = before.records.spares().filter(spare => spare.verdict() == :too_cold)
+  sound = after.records.spares().filter(spare => spare.verdict() != :too_cold)
+  marked.map(spare => spare.serial).filter(serial => sound.any(spare => spare.serial == serial))
+}
+
+type Press = move | strike | undo | redo
+
+// Each of these is too cold for more of what's in "Cold head kit" and "Amplifiers" than the last.
+const crates: List<(Text, Text)> = [("A1", "−20"), ("B2", "−55"), ("A3", "−70")]
+
+test "whatever she presses, she's asked just when a mark would come off, and about just those" {
+  set_time_limit(120s)
+  var draws = random.new(u64(each(1..=6))), questions = 0
+  tab = open_with_kit_frozen()
+
+  // At the end she undoes all that's left.
+  kinds = [Press.move, :move, :strike, :undo, :undo, :redo]
+  presses = List.filled_by(12, _ => kinds[draws.below(kinds.size)]) + List.filled(13, Press.undo)
+  for press in presses {
+    before = saved_desk(tab)
+    box = [13, 15][draws.below(2)]
+    :crate(home) = before.records.boxes[box].place else panic("it's never brought in")
+    var named = List<Int>()
+    match press {
+      :move => {
+        (to, low) = crates[draws.below(3)]
+        if to == home.label() { continue }
+        label = before.records.boxes[box].label
+        move(tab, label, "Look in crate {home.label()}", "Crate {to}, {low} °C")
+      }
+      :strike => {
+        entry = before.records.entries.first_where(entry => entry.box == box) else continue
+        tab.click("Look in crate {home.label()}")
+        tab.click("#{entry.serial} isn't there")
+        tab.click("Close")
+      }
+      :redo => if tab.is_enabled("Redo") { tab.click("Redo") }
+      :undo => {
+        if tab.is_disabled(css(toolbar_undo)) { continue }
+        tab.click(css(toolbar_undo))
+        if question(tab) is [asked] {
+          named = asked.words().list().filter_map(word => word.strip_prefix("#")?.to_int())
+          expect not named.is_empty() and saved_desk(tab) == before
+          tab.click(forget)
+          questions += 1
+        }
+      }
+    }
+
+    expect unmarked(before, saved_desk(tab)) == named
+  }
+
+  expect questions > 0 and saved_desk(tab) == opening_desk()
+}
