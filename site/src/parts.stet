@@ -82,8 +82,32 @@ pub fn Part.warm_minutes(self, from: Place) -> Int {
 pub fn search(typed: Str) -> List<Part> {
   words = words_of(typed)
   found = Part.all.filter(part => words.all(word => part.words().any(own => own.contains(word))))
+  if found.is_empty() { return search_loosely(typed) }
   found.sorted_by(part => words.count(word => not part.words().has(word)))
 }
+
+// The second try, which overlooks spaces, hyphens and plurals.
+fn search_loosely(typed: Str) -> List<Part> {
+  words = words_of(typed.replace("-", "")).map(word => forms_of(word))
+  if words.is_empty() { return [] }
+
+  found = Part.all.filter(part => {
+    names = [part.label, part.number, part.system.label].map(name => run_together(name))
+    words.all(forms => forms.any(form => names.any(name => name.contains(form))))
+  })
+
+  found.sorted_by(part => words.count(forms => not forms.any(form => part.words().has(form))))
+}
+
+// A word as it was typed, and what it could be the plural of.
+fn forms_of(word: Str) -> List<Text> {
+  var forms: List<Text> = [word]
+  if word.strip_suffix("s") is some(stem) and not stem.is_empty() { forms.push(stem) }
+  if word.strip_suffix("ies") is some(stem) { forms.push("{stem}y") }
+  forms
+}
+
+fn run_together(name: Str) -> Text { words_of(name.replace("-", "")).join("") }
 
 fn Part.words(self) -> List<Text> { words_of("{@label} {@number} {@system.label}") }
 

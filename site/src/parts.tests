@@ -25,6 +25,43 @@ test "every part comes first for its own name or number, however that's typed" {
   }
 }
 
+test "a search that finds nothing tries again without spaces, hyphens or plurals" {
+  expect search("dr120") == [:servo_20]
+  expect search("fuses") == [:glass_fuse, :ceramic_fuse]
+  expect search("oring") == [:viton_seal, :silicone_seal]
+  expect search("batteries") == [:battery]
+  expect search("20A") == [:servo_20, :glass_fuse, :ceramic_fuse]
+  expect search("O-rings silicone") == [:silicone_seal]
+  expect search("cabin fans") == [:fan]
+  expect search("readout boards, rev B") == [:board_b, :board_c]
+  for typed in ["zebras", "--", "fuses zebras", "fusess", "encoderdr210"] {
+    expect search(typed).is_empty()
+  }
+}
+
+test "every part is the only one found for its name or number, run together" {
+  part = each(Part.all)
+  for name in [part.label, part.number] {
+    expect search(name.replace(",", "").replace(" ", "").replace("-", "")) == [part]
+  }
+}
+
+test "whenever some part has the typed words as they are, no other is found" (
+  pieces: [(Part, u8, u8, Bool); 2],
+) {
+  texts = Part.all.map(part => "{part.label} {part.number} {part.system.label}".lower_ascii())
+  words = pieces.map(((part, choice, size, is_plural)) => {
+    own = texts[Int(part)].replace(",", "").words().list().map(word => Text(word))
+    stem = own[Int(choice) % own.size].first_bytes(size % 6 + 1)
+    if is_plural { "{stem}s" } else { Text(stem) }
+  })
+
+  for typed in [words[..1], words[..]] {
+    exact = Part.all.filter(part => typed.all(word => texts[Int(part)].contains(word)))
+    if not exact.is_empty() { expect Set.of(search(typed.join(" "))) == Set.of(exact) }
+  }
+}
+
 test "an alternative only goes one way" (part: Part) {
   if part.alternative() is some(other) { expect other.part.alternative() is none }
 }

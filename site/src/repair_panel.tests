@@ -21,6 +21,11 @@ test "a part's whole name adds that part, and not one that has its letters" {
   expect listed(open_with(["Readout board, rev B"])) == ["1 Readout board, rev B"]
 }
 
+test "a part is added by a plural, or by its number without the hyphen" {
+  expect listed(open_with(["batteries", "dr120"]))
+    == ["1 Backup battery", "1 Servo amplifier, 20 A"]
+}
+
 test "a search that finds nothing says so, and Enter adds nothing" {
   tab = open_with([])
   tab.type("Add a part", "penguin")
