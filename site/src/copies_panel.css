@@ -19,6 +19,7 @@ ol { margin: 0; padding: 0; list-style: none; counter-reset: rank; }
 .copy.too-cold .effort, .copy.too-cold .time { opacity: 0.6; }
 
 .home { color: inherit; font-weight: 600; text-decoration-color: var(--walking); }
+.serial { margin-inline-start: 0.25rem; font-size: 0.875em; }
 .alternative::before { content: " · "; }
 .stand-in { color: var(--primary-text); }
 .obstacles { margin-top: 0.3rem; }

@@ -48,6 +48,7 @@ view CopyRow(need: Need, row: Ranked, scale: Int) {
       <button class="link home" data-tip={words.efforts(row.trip)} on.click={look_in(spare.place)}>
         {words.place(spare.place)}
       </button>
+      <span class="serial muted">" #{spare.serial}"</span>
       <small>
         {station.records.boxes[spare.box].label}
         if spare.part != need.part { <span class="alternative">{spare.part.label}</span> }

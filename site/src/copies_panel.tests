@@ -45,3 +45,9 @@ test "turning down an alternative takes its copies off the ranking" {
   expect tab.texts(css(".ranking h3 small")) == ["DR-120 (rated to −40 °C)"]
   expect tab.texts(css(".copy .home")) == ["Crate C2", "Crate A3"]
 }
+
+test "two copies in one box are told apart by their serials" {
+  tab = open_with(["Fuse, 20 A glass"])
+  expect tab.texts(css(".copy > :first-child > *"))[..6]
+    == ["Crate A2", "#108", "Fuse tin", "Crate A2", "#109", "Fuse tin"]
+}
