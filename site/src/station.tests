@@ -196,3 +196,13 @@ test "whatever she presses, she's asked just when a mark would come off, and abo
 
   expect questions > 0 and saved_desk(tab) == opening_desk()
 }
+
+test "Escape at a question that's over the trip card leaves the card open" {
+  tab = open_with_kit_frozen()
+  tab.click("Head out on trip 1")
+  tab.click(css(".toast button", text: "Undo"))
+  expect tab.is_focused(keep)
+  tab.press("escape")
+  tab.reload()
+  expect tab.texts(css(".checklist h2")) == ["Trip card: 40 min outside"]
+}
