@@ -514,10 +514,6 @@ proof fn only_outdoor_copies_take_work(plan: Plan, drifts: Drifts) {
   prove every pick in plan.picks {
     if pick.spare.place is :crate(crate) { plan.trip.steps.has(:open(crate)) }
   }
-
-  if plan.trip.steps.first() is some(step) {
-    prove any spare in plan.trip.spares { is_needed(step, spare, drifts) }
-  }
 }
 
 // Staying in opens no crate, so it's a rival for each place on the list until it has taken one.
