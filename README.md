@@ -32,7 +32,7 @@ the records and the list can be undone, until you reload or another tab changes 
 | Shared work is counted once per trip. | A trip has each step that any of its copies needs, has no other, and has none twice. Its time is the sum of those steps. | trip.stet, work.stet |
 | Moving a box moves all its contents. | After a move, the box and every copy in it are at the new place, and no copy is lost or added. No other box or copy has changed, and nor has the clock, the snow or any sighting. No copy is warm any sooner. | records.stet |
 | A part stored below its cold rating is never shown as dependable. | Each copy is on record as having been at least as cold as its place. No change to the records raises that figure, including logging a trip and fitting parts. A copy's verdict is "dependable" just when that figure is within its rating and its recorded sighting is at most 365 days old. | records.stet, logbook.stet, spare.stet |
-| The cold isn't forgotten unasked. | The station is reset only after a yes. A step is undone only after a yes, or a check that found no mark to lose. That check finds just the marked copies that the other records have unmarked. | app.stet, records.stet |
+| The cold isn't forgotten unasked. | The station is reset only after a yes. A step is undone only after a yes, or after a comparison of two sets of records that found no mark to lose. That comparison finds just the copies that are marked in one, and are in the other without the mark. | app.stet, records.stet |
 | Copies are ranked by time to service. | A need's ranking has each copy that it accepts, once, and no other. Those stored too cold come last, and otherwise the quickest is first. A copy's time is that of its own trip, through the snow on record, and the warming that it will have left after that. | ranking.stet, records.stet |
 | A shortlisted trip fits her terms. | Its steps, through the snow on record, fit the limit. It has only acceptable copies, none twice, and no more than the list asks for. It has none that was stored too cold unless she allowed that. | planner.stet |
 | The shortlist has the best trips. | No trip that fits her terms beats the first, in the order that's given below. The second and third are each the best that doesn't open all the crates of one above it. There are fewer than three only if what's left is no better than staying in. So if one trip could finish the repair, the first does. The search always ends. | planner.stet, planner_spec.stet |
@@ -47,8 +47,9 @@ the records and the list can be undone, until you reload or another tab changes 
 **Where the proofs stop.** They're about the rules' functions, in calls that return. It isn't proved
 that those never panic, as they could on saved figures that were edited to be enormous. Undo, Redo
 and resetting the station replace the records whole, so they can take back a move into the cold once
-she has agreed. Redoing a reset doesn't ask again. An open trip card can grow past the limit, if the snow or the limit changes. It then warns her, and can
-still be logged, since she may have been out already.
+she has agreed. Redoing a reset doesn't ask again. An open trip card can grow past the limit, if the
+snow or the limit changes. It then warns her, and can still be logged, since she may have been out
+already. The proof that Undo and resetting ask first rests on Stet's experimental model of a page.
 
 **Checked as saved data is read:** serials are distinct, each copy is in a box and is on record as
 at least as cold as its place, and the list has at most ten pieces and no part twice. Data that
@@ -83,8 +84,8 @@ the whole stock, in case its claims say the wrong thing.
   or the soonest to be warm, in place of that last one. The other two settle ties, and then the
   fewest alternatives. A trip isn't listed if it opens all the crates of a better one. Each trip is
   planned by itself, and the next is planned once it's logged.
-- **Cold is never forgotten.** A part that has once been below its rating stays marked, even
-  indoors. Exactly at its rating is fine, and the ride home on the sled doesn't count as storage.
+- **Warming doesn't mend the cold.** A part that has once been below its rating stays marked,
+  even indoors. Exactly at its rating is fine, and the ride home on the sled doesn't count as storage.
 - **Undo asks before it forgets the cold.** If it would take the "Stored too cold" mark off any
   copy, it names those copies and asks first, from the toolbar or a toast. "Keep the record" and
   Escape change nothing, and the step can still be undone later. If the records change while it's
