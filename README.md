@@ -82,8 +82,23 @@ the whole stock, in case its claims say the wrong thing.
 - **The order of trips.** Those that get more of the list come first, then those with fewer parts
   stored too cold, and then those that open the fewest crates. You can favor the least time outside,
   or the soonest to be warm, in place of that last one. The other two settle ties, and then the
-  fewest alternatives. A trip isn't listed if it opens all the crates of a better one. Each trip is
-  planned by itself, and the next is planned once it's logged.
+  fewest alternatives. A trip isn't listed if it opens all the crates of a better one. Each trip on
+  the shortlist is planned by itself, as if she left now, whether or not she has rested.
+- **The best schedule** follows that order over the whole repair. Minutes outside are added up, and
+  "fewest crates" becomes fewest trips, digging ones included, and then fewest openings of a crate.
+  For up to five pieces it's the best there is. For more it may not be, and says so. It still leaves
+  out only what it can't reach, takes a too-cold copy only where it must, and is no worse than taking
+  the shortlist's first trip each time. It never fetches a copy that the repair won't use.
+- **A scheduled trip starts as soon as she has rested** from the one before, or from the last that she
+  logged, from any card. The rest is 0 to 60 minutes, in fives, and any wait counts toward it. Records
+  from before there were rests owe none. Each trip is timed through the snow that earlier ones leave,
+  and by the sightings as they'll be when it starts.
+- **Digging trips** come straight before a trip to a single stack that would be over the limit, as few
+  as bring it within the limit. Each digs for as long as the limit allows, but no lower than the
+  lowest lid that the fetching trip opens. A digging card keeps its depth if the snow on record
+  changes, and can't be logged once the snow is that low.
+- **A piece that's out of reach** is given its fewest minutes outside once it's dug out. The schedule
+  then says when the other pieces are warm, and gives no time for being back in service.
 - **Warming doesn't mend the cold.** A part that has once been below its rating stays marked,
   even indoors. Exactly at its rating is fine, and the ride home on the sled doesn't count as storage.
 - **Undo asks before it forgets the cold.** If it would take the "Stored too cold" mark off any
