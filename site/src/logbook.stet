@@ -122,6 +122,7 @@ pub fn log_trip(edit records: Records, trip: Trip, not_found: [Int]) -> Bool {
   }
 
   claim records.boxes == before.boxes
+  claim if result { records.came_in_at == records.now }
 
   // The snow is down to the lowest lid that she opened, and no further.
   claim if result { is_dug_to(trip.opened(), before.drifts, records.drifts) }
@@ -137,7 +138,7 @@ pub fn log_trip(edit records: Records, trip: Trip, not_found: [Int]) -> Bool {
   }
 
   current = bring_up_to_date(trip, records) else return false
-  records.pass_time(current.outside_minutes)
+  records.come_in_after(current.outside_minutes)
   for crate in trip.opened() { records.dig_to(crate) }
 
   fetched = trip.fetched()

@@ -93,3 +93,12 @@ test "a frozen copy is still marked after it's fetched, warmed and its neighbor 
   expect records.spares().map(it => (it.serial, it.place, it.coldest, it.verdict()))
     == [(102, :indoors, -70, :too_cold)]
 }
+
+test "her rest begins when a trip is logged, and runs down as the clock moves" {
+  var records = one_box()
+  expect records.rest_owed(60) == 0
+  expect log_trip(edit records, trip_for_two(one_box()), not_found: [101, 102])
+  expect [0, 20, 60].map(rest => records.rest_owed(rest)) == [0, 20, 60]
+  records.pass_time(25)
+  expect [0, 20, 60].map(rest => records.rest_owed(rest)) == [0, 0, 35]
+}

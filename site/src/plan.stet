@@ -12,6 +12,11 @@ pub const longest_limit = 120
 
 pub type Limit = Int where shortest_limit <= it <= longest_limit
 
+pub const longest_rest = 60
+pub const rest_step = 5
+
+pub type Rest = Int where 0 <= it <= longest_rest and it % rest_step == 0
+
 pub table Favor | label: Str {
   shared_crates | "Shared crates"
   least_outside | "Least time out"
@@ -23,6 +28,7 @@ pub data Terms {
   limit_minutes: Limit = 50,
   favor: Favor = :shared_crates,
   allows_too_cold: Bool = false,
+  rest_minutes: Rest = 20,
 }
 
 pub Terms is Json

@@ -1,6 +1,6 @@
 // Her terms for going outside, the shortlist that they give, and the plan that she's looking at.
 import storage
-import ./plan { Favor, Limit, Plan, Terms }
+import ./plan { Favor, Limit, Plan, Rest, Terms }
 import ./planner
 import ./station
 
@@ -23,6 +23,8 @@ pub live selected: Plan? = if @chosen is some(plan) and @plans.has(plan) {
 pub fn select(plan: Plan) { @chosen = plan }
 
 pub fn set_limit(minutes: Limit) { @saved_terms.change(terms => terms.limit_minutes = minutes) }
+
+pub fn set_rest(minutes: Rest) { @saved_terms.change(terms => terms.rest_minutes = minutes) }
 
 pub fn set_favor(favor: Favor) {
   @saved_terms.change(terms => terms.favor = favor)

@@ -15,12 +15,14 @@ pub data StockBox { label: Text, place: Place }
 // does. It can't be warm before `warm_at`, because of the places that it has come from.
 pub data Entry { serial: Int, part: Part, box: Size, seen_on: Int, coldest: Int, warm_at: Int = 0 }
 
-// `now` is the station's clock, in minutes since the winter began.
+// `now` is the station's clock, in minutes since the winter began. `came_in_at` is what it said at
+// the end of the last trip that she logged.
 pub type Records {
   pub readonly now: Int,
   pub readonly drifts: Drifts,
   pub readonly boxes: List<StockBox>,
   pub readonly entries: List<Entry>,
+  pub readonly came_in_at: Int? = none,
 }
   claim @boxes.size > bench and @boxes[bench].place == :indoors
   // Every copy is in a box, and is on record as having been at least as cold as that box's place.
@@ -54,6 +56,14 @@ pub fn Records.today(self) -> Int {
   claim result * 1440 <= @now < (result + 1) * 1440
 
   @now.floor_div(minutes_a_day)
+}
+
+// How much longer she has to rest, if she takes this long between trips.
+pub fn Records.rest_owed(self, rest_minutes: Int) -> Int {
+  claim @now + result == if @came_in_at is some(at) { max(@now, at + rest_minutes) } else { @now }
+
+  came_in_at = @came_in_at else return 0
+  max(0, came_in_at + rest_minutes - @now)
 }
 
 // The warming that a copy has still to do indoors: all that its place calls for, or more if it
@@ -151,7 +161,7 @@ pub fn Records.move_box(edit self, box: Size, to: Place) {
   claim @entries.size == old @entries.size and @boxes.size == old @boxes.size
 
   // It takes no time and shifts no snow. Just this box moves, even if it's empty.
-  claim @now == old @now and identical(@drifts, old @drifts)
+  claim @now == old @now and @came_in_at == old @came_in_at and identical(@drifts, old @drifts)
   claim every i, was in old @boxes {
     @boxes[i] == if i == box { StockBox { ..was, place: to } } else { was }
   }
@@ -186,7 +196,10 @@ pub fn Records.move_box(edit self, box: Size, to: Place) {
 }
 
 pub spec fn Records.has_only_changed_entries(self, was: Records) -> Bool {
-  @now == was.now and identical(@drifts, was.drifts) and @boxes == was.boxes
+  @now == was.now
+    and @came_in_at == was.came_in_at
+    and identical(@drifts, was.drifts)
+    and @boxes == was.boxes
 }
 
 // Takes a copy out of its box and puts it on the workbench.
@@ -234,6 +247,16 @@ pub fn Records.pass_time(edit self, minutes: Int) {
   claim identical(self, Records { ..old self, now: old @now + minutes })
 
   @now += minutes
+}
+
+// Moves the clock to the end of a trip, which is when her rest begins.
+pub fn Records.come_in_after(edit self, minutes: Int) {
+  require minutes >= 0
+  claim identical(self, Records { ..old self, now: old @now + minutes, came_in_at: @came_in_at })
+  claim @came_in_at == @now
+
+  @now += minutes
+  @came_in_at = @now
 }
 
 pub fn Records.set_drift(edit self, stack: Stack, depth: Depth) {

@@ -1,5 +1,5 @@
-// Where she says how long she can stay out, and what matters most to her.
-import ./plan { Favor, longest_limit, shortest_limit }
+// Where she says how long she can stay out, how long she rests, and what matters most to her.
+import ./plan { Favor, longest_limit, longest_rest, rest_step, shortest_limit }
 import ./planning
 
 pub view TermsPanel() {
@@ -19,6 +19,19 @@ pub view TermsPanel() {
       step="5"
       value={terms.limit_minutes}
       on.input={planning.set_limit(value)}
+    />
+    <header>
+      <label for="rest">"Rest between trips"</label>
+      <output for="rest" class="number">"{terms.rest_minutes} min"</output>
+    </header>
+    <input
+      id="rest"
+      type="range"
+      min="0"
+      max={longest_rest}
+      step={rest_step}
+      value={terms.rest_minutes}
+      on.input={planning.set_rest(value)}
     />
     <label>
       "Favor"
