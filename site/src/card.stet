@@ -1,14 +1,17 @@
-// The trip that she has headed out on: the copies that it's for, and which of them she found.
+// The trip that she has headed out on: the copies that it's for and which of them she found, or
+// else the depth that she's digging down to.
 import json { Json }
 import ./berm { Drifts }
 import ./plan { Pick, Plan }
 import ./trip { Trip }
+import ./work { Digging }
 
 pub data Sought { pick: Pick, is_found: Bool }
 
 // It has no steps or times of its own, since those follow the records.
-pub type Card { pub readonly copies: List<Sought> }
-  claim @copies.size > 0
+pub type Card { pub readonly copies: List<Sought>, pub readonly digging: Digging? = none }
+  claim @copies.size > 0 or @digging is not none
+  claim @copies.size == 0 or @digging is none
   claim every sought in @copies { sought.pick.spare.place != :indoors }
   // allow(slow-guard): A trip fetches at most ten copies.
   claim every later in 0..@copies.size {
@@ -27,13 +30,16 @@ pub fn Card.new(plan: Plan) -> Card {
   )
   claim result.copies.map(sought => sought.pick.spare) == plan.trip.fetched()
   claim every sought in result.copies { sought.is_found }
+  claim result.digging is none
 
   outdoors = plan.picks.filter(pick => pick.spare.place != :indoors)
   Card { copies: outdoors.map(pick => Sought { pick, is_found: true }) }
 }
 
+pub fn Card.to_dig(digging: Digging) -> Card { Card { copies: [], digging } }
+
 pub fn Card.tick(edit self, serial: Int, is_found: Bool) {
-  claim @copies.size == old @copies.size
+  claim @copies.size == old @copies.size and @digging == old @digging
   claim every i, was in old @copies {
     @copies[i] == if was.pick.spare.serial == serial { Sought { ..was, is_found } } else { was }
   }
@@ -43,6 +49,7 @@ pub fn Card.tick(edit self, serial: Int, is_found: Bool) {
   })
 }
 
+// The trip for its copies, as they were when she headed out.
 pub fn Card.trip(self, drifts: Drifts) -> Trip {
   claim result.spares == @copies.map(sought => sought.pick.spare)
 

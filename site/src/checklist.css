@@ -5,6 +5,7 @@ li { display: grid; grid-template-columns: 2.9rem minmax(0, 1fr) auto; gap: 0.6r
 li > :nth-child(2) { padding-inline-start: 0.7rem; border-inline-start: 3px solid var(--effort); }
 .starts, .takes { color: var(--muted-foreground); }
 p { font-size: 0.9rem; }
+.goal { font-size: 1rem; font-weight: 600; }
 
 .find { display: flex; flex-wrap: wrap; align-items: center; justify-content: space-between; gap: 0 0.5rem; }
 .find label { font-weight: 600; }

@@ -38,13 +38,14 @@ pub view OpenCard() {
 }
 
 view Checklist(card: Card) {
-  live current = logbook.bring_up_to_date(card.trip(station.records.drifts), station.records)
+  live current = logbook.trip_on(card, station.records)
 
   <AlertDialog class="checklist" aria-label="Trip card" on.close={station.close_card(card)}>
     <h2 tabindex="-1" autofocus>
       "Trip card"
       if @current is some(trip) { ": {trip.outside_minutes} min outside" }
     </h2>
+    if card.digging is some(digging) { <p class="goal">"{words.digging(digging)}."</p> }
     if @current is some(trip) {
       limit = planning.terms.limit_minutes
       if trip.outside_minutes > limit {
@@ -76,10 +77,16 @@ view Checklist(card: Card) {
           </li>
         }
       </ol>
-      <p class="muted on-screen">
-        "When you're back, untick any copy that wasn't there, and it will be struck from the records."
+      if card.digging is none {
+        <p class="muted on-screen">
+          "When you're back, untick any copy that wasn't there, and it will be struck from the records."
+        </p>
+        <p class="muted on-paper">"Tick each copy as you find it."</p>
+      }
+    } else if card.digging is not none {
+      <p class="alert warning" role="alert">
+        "The snow on record is that low already, so this trip can't be logged."
       </p>
-      <p class="muted on-paper">"Tick each copy as you find it."</p>
     } else {
       <p class="alert warning" role="alert">
         "These copies have moved since this trip was planned, so it can't be logged."

@@ -408,3 +408,36 @@ test "a trip can be ticked and logged even if the browser can't save its card" {
   expect clock(tab) == "Day 129, 09:40"
   expect tab.has_text(css(".toast"), "1 struck from the records")
 }
+
+// Stack D has 260 cm of snow, and is 7 minutes away.
+const digging_card = `{"copies":[],"digging":{"stack":"d","down_to":222}}`
+
+test "a digging card names its depth, is shared and printed, and lowers the snow when it's logged" {
+  (tab, other) = (open_tab("/"), open_tab("/"))
+  tab.store(:local, "card", digging_card)
+  expect other.texts(css(".checklist h2")) == ["Trip card: 19 min outside"]
+
+  print(tab)
+  expect tab.texts(css("p")) == ["Dig stack D down to 222 cm."]
+  expect tab.texts(css(".task")) == [
+    "Walk out to stack D",
+    "Dig 38 cm, until the snow is 222 cm deep",
+    "Walk back to the station",
+  ]
+  tab.set_printing(false)
+
+  tab.click("Log the trip")
+  expect tab.is_visible("Back inside, with stack D dug down to 222 cm.")
+  expect clock(other) == "Day 129, 09:19" and other.texts(css(".depth"))[3] == "222 cm of snow"
+  expect other.count(css(".checklist")) == 0
+}
+
+test "a card from before there were digging trips still opens, and one that's both kinds doesn't" {
+  tab = open_tab("/")
+  copies = `"copies":[{"pick":{"need":{"part":"encoder","quantity":1,"takes_alternative":true},"spare":{"serial":122,"part":"encoder","box":9,"place":{"crate":"b2"},"coldest":-55,"days_unseen":49,"warm_minutes":78}},"is_found":true}]`
+  tab.store(:local, "card", "\{{copies}}")
+  expect tab.texts(css(".checklist h2")) == ["Trip card: 30 min outside"]
+  tab.store(:local, "card", digging_card.replace(`"copies":[]`, copies))
+  tab.reload()
+  expect tab.count(css(".checklist")) == 0 and tab.count(css("main .alert")) == 1
+}

@@ -1,10 +1,12 @@
 // Carries what she has done into the records.
 import ./berm { Crate, Drifts, Stack }
+import ./card { Card }
 import ./plan { Plan }
 import ./records { Entry, Records, bench }
 import ./repair { Need }
 import ./spare { Spare }
 import ./trip { Trip, ready_after }
+import ./work { Digging }
 
 spec fn is_as_planned(spare: Spare, entry: Entry, records: Records) -> Bool {
   entry.serial == spare.serial
@@ -121,6 +123,10 @@ pub fn log_trip(edit records: Records, trip: Trip, not_found: [Int]) -> Bool {
     }
   }
 
+  claim if bring_up_to_date(trip, before) is some(done) {
+    records.now == before.now + done.outside_minutes
+  }
+
   claim records.boxes == before.boxes
   claim if result { records.came_in_at == records.now }
 
@@ -158,6 +164,48 @@ pub fn log_trip(edit records: Records, trip: Trip, not_found: [Int]) -> Bool {
   }
 
   true
+}
+
+// This returns false, and changes nothing, if the snow is that low already.
+pub fn log_digging(edit records: Records, digging: Digging) -> Bool {
+  spec before = old records
+  claim result == (before.drifts.at(digging.stack) > digging.down_to)
+  claim result or identical(records, before)
+  claim records.entries == before.entries and records.boxes == before.boxes
+  claim if Trip.to_dig(digging, before.drifts) is some(trip) {
+    records.now == before.now + trip.outside_minutes and records.came_in_at == records.now
+  }
+
+  claim every stack: Stack {
+    records.drifts.at(stack)
+      == if result and stack == digging.stack { digging.down_to } else { before.drifts.at(stack) }
+  }
+
+  trip = Trip.to_dig(digging, records.drifts) else return false
+  records.come_in_after(trip.outside_minutes)
+  records.set_drift(digging.stack, digging.down_to)
+  true
+}
+
+// The trip that a card stands for, by the records as they are now. There's none if it can't be
+// logged.
+pub fn trip_on(card: Card, records: Records) -> Trip? {
+  if card.digging is some(digging) { return Trip.to_dig(digging, records.drifts) }
+  bring_up_to_date(card.trip(records.drifts), records)
+}
+
+pub fn log_card(edit records: Records, card: Card) -> Bool {
+  spec before = old records
+  claim result == (trip_on(card, before) is not none)
+  claim result or identical(records, before)
+
+  // It takes just the minutes that the card shows, and then her rest begins.
+  claim if trip_on(card, before) is some(trip) {
+    records.now == before.now + trip.outside_minutes and records.came_in_at == records.now
+  }
+
+  if card.digging is some(digging) { return log_digging(edit records, digging) }
+  log_trip(edit records, card.trip(records.drifts), card.not_found())
 }
 
 // Whether the plan has a different copy for each piece on the list, and takes them all to be ready.

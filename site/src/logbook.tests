@@ -102,3 +102,12 @@ test "her rest begins when a trip is logged, and runs down as the clock moves" {
   records.pass_time(25)
   expect [0, 20, 60].map(rest => records.rest_owed(rest)) == [0, 0, 35]
 }
+
+test "logging a digging trip moves the clock and that snow, once, and changes no copy" {
+  var records = one_box()
+  card = Card.to_dig(Digging { stack: :c, down_to: 90 })
+  expect log_card(edit records, card)
+  expect (records.now, records.drifts.at(:c), records.rest_owed(20)) == (15, 90, 20)
+  expect records.entries == one_box().entries
+  expect not log_card(edit records, card) and records.now == 15
+}

@@ -33,6 +33,7 @@ fn Scene.begin(edit self, step: Step) {
     :walk_out(stack) => @at = stack
     :walk_back(stack) => @at = Stack.all.get(Int(stack) - 1)
     :dig(crate, _) => @drifts.dig_to(crate)
+    :shovel(digging, _) => @drifts.depths[digging.stack] = digging.down_to
     :lift(crate) => @set_aside.push(crate)
     :put_back(crate) => @set_aside.retain(other => other != crate)
     :collect(_, _) => @collected += 1

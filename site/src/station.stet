@@ -137,8 +137,8 @@ pub fn allow_alternative(part: Part, is_allowed: Bool) {
 pub fn begin_repair(repair: Repair) { change(desk => desk.repair = copy repair) }
 
 // A card that another tab has only just opened isn't replaced.
-pub fn head_out(plan: Plan) {
-  @saved_card.change(open => if open is none { open = Card(plan) })
+pub fn head_out(card: Card) {
+  @saved_card.change(open => if open is none { open = copy card })
 }
 
 pub fn tick(serial: Int, is_found: Bool) {
@@ -154,13 +154,19 @@ pub fn log_trip(card: Card) {
   @saved_card.read_again()
   if @open_card != card { return }
 
-  (trip, not_found) = (card.trip(@records.drifts), card.not_found())
-  if not change(desk => _ = logbook.log_trip(edit desk.records, trip, not_found)) { return }
+  if not change(desk => _ = logbook.log_card(edit desk.records, card)) { return }
   close_card(card)
+  toasts.show("Back inside, with {result_of(card)}.")
+}
 
-  found = trip.fetched().size - not_found.size
-  struck = if not_found.is_empty() { "" } else { ", and {not_found.size} struck from the records" }
-  toasts.show("Back inside, with {found.with_noun("piece", "pieces")} on the workbench{struck}.")
+fn result_of(card: Card) -> Text {
+  if card.digging is some(digging) {
+    return "stack {digging.stack.letter} dug down to {digging.down_to} cm"
+  }
+
+  lost = card.not_found().size
+  struck = if lost == 0 { "" } else { ", and {lost} struck from the records" }
+  "{(card.copies.size - lost).with_noun("piece", "pieces")} on the workbench{struck}"
 }
 
 pub fn wait(minutes: Int) { change(desk => desk.records.pass_time(minutes)) }

@@ -32,7 +32,7 @@ pub view Technician(scene: Scene) {
       <circle cx="1" cy="-42" r="7.5" fill="#e5372f"/>
       <ellipse cx="5" cy="-42" rx="3.5" ry="5" fill="#2a1a1a" stroke="#e9d9c0" stroke-width="1.5"/>
       <g class="arm">
-        if scene.step is some(:dig(_, _)) {
+        if scene.step?.effort() == :digging {
           <path
             d="M-4-30 26-14M24-19 34-13 31-8 22-12Z"
             fill="#cfd8e6"

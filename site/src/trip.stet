@@ -1,7 +1,7 @@
-// One trip outside, to fetch some copies.
+// One trip outside, to fetch some copies or just to dig.
 import ./berm { Crate, Drifts }
 import ./spare { Spare }
-import ./work { Effort, Step, is_needed, steps_to_fetch }
+import ./work { Digging, Effort, Step, is_needed, steps_to_fetch, walk_to }
 
 // Whether `crate` is off its stack when step number `at` begins.
 spec fn is_lifted_off(crate: Crate, steps: [Step], at: Int) -> Bool {
@@ -69,6 +69,31 @@ pub fn Trip.new(take spares: List<Spare>, drifts: Drifts) -> Trip {
   Trip { spares, outside_minutes: steps.sum(step => step.minutes()), steps }
 }
 
+// There's no trip to make if the snow is that low already.
+pub fn Trip.to_dig(digging: Digging, drifts: Drifts) -> Trip? {
+  spec snow = drifts.at(digging.stack) - digging.down_to
+  claim (result is none) == (snow <= 0)
+
+  // She walks there, digs and walks back. She lifts, opens and fetches nothing.
+  claim if result is some(trip) {
+    trip.spares.is_empty() and every step: Step {
+      trip.steps.has(step) == match step {
+        :walk_out(stack) | :walk_back(stack) => Int(stack) <= Int(digging.stack)
+        :shovel(done, centimeters) => done == digging and centimeters == snow
+        else => false
+      }
+    }
+  }
+
+  centimeters = drifts.at(digging.stack) - digging.down_to
+  if centimeters <= 0 { return none }
+
+  var steps: List<Step> = [:shovel(digging, centimeters)]
+  add_missing(edit steps, walk_to(digging.stack))
+  put_in_order(edit steps)
+  Trip { spares: [], outside_minutes: steps.sum(step => step.minutes()), steps }
+}
+
 fn add_missing(edit steps: List<Step>, more: [Step]) {
   proved require steps.all_distinct(step => step)
   claim steps.all_distinct(step => step)
@@ -101,7 +126,11 @@ pub fn Trip.lifted(self) -> List<Crate> {
 }
 
 pub fn Trip.dug_cm(self) -> Int {
-  @steps.sum(step => if step is :dig(_, centimeters) { centimeters } else { 0 })
+  @steps.sum(step => if step is :dig(_, centimeters) | :shovel(_, centimeters) {
+    centimeters
+  } else {
+    0
+  })
 }
 
 pub fn Trip.minutes_of(self, effort: Effort) -> Int {

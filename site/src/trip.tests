@@ -71,6 +71,7 @@ test "every trip can really be carried out" (homes: List<Crate>, depths: List<(S
       :walk_out(_) => position += 1
       :walk_back(_) => position -= 1
       :dig(crate, centimeters) => snow[crate.stack] -= centimeters
+      :shovel(_, _) => panic("only a digging trip shovels")
       :open(crate) => opened.push(crate)
       :unpack(crate, _) => expect opened.has(crate)
       :collect(_, spare) => bag.push(spare.serial)
@@ -81,4 +82,15 @@ test "every trip can really be carried out" (homes: List<Crate>, depths: List<(S
 
   expect position == -1 and off.is_empty()
   expect bag.sorted() == spares.map(spare => spare.serial)
+}
+
+test "a digging trip walks out, digs past any lid at the usual rate, and walks back" {
+  digging = Digging { stack: :b, down_to: 222 }
+  trip = Trip.to_dig(digging, drifts_of([(:b, 350)])) else panic("there's snow to dig")
+  expect trip.steps
+    == [:walk_out(:a), :walk_out(:b), :shovel(digging, 128), :walk_back(:b), :walk_back(:a)]
+  expect trip.outside_minutes == 8 + 16
+  expect [223, 222, 100].map(
+    depth => Trip.to_dig(digging, drifts_of([(:b, depth)]))?.outside_minutes
+  ) == [9, none, none]
 }

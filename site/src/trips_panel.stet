@@ -1,6 +1,7 @@
 // The shortlist of trips.
 import icons { Icon }
 import ./berm { Place }
+import ./card { Card }
 import ./checklist { OpenCard }
 import ./logbook
 import ./marks { EffortBar, VerdictBadge }
@@ -88,7 +89,7 @@ view TripCard(plan: Plan, number: Int) {
           class="small"
           class.primary={is_selected}
           aria-label="Head out on trip {number}"
-          on.click={station.head_out(plan)}
+          on.click={station.head_out(Card(plan))}
         >
           "Head out"
         </button>

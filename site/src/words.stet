@@ -3,7 +3,7 @@ import ./berm { Place }
 import ./records { Records, minutes_a_day }
 import ./spare { Spare }
 import ./trip { Trip }
-import ./work { Effort, Step }
+import ./work { Digging, Effort, Step }
 
 pub fn duration(minutes: Int) -> Text {
   if minutes < 60 { return "{minutes} min" }
@@ -70,10 +70,13 @@ pub fn efforts(trip: Trip) -> Text? {
     .join(", ")
 }
 
+pub fn digging(goal: Digging) -> Text { "Dig stack {goal.stack.letter} down to {goal.down_to} cm" }
+
 pub fn step(step: Step, records: Records) -> Text {
   match step {
     :walk_out(stack) => "Walk out to stack {stack.letter}"
     :dig(crate, centimeters) => "Dig {centimeters} cm, down to the lid of {crate.label()}"
+    :shovel(goal, centimeters) => "Dig {centimeters} cm, until the snow is {goal.down_to} cm deep"
     :open(crate) => "Open {crate.label()}"
     :unpack(_, box) => "Unpack “{records.boxes[box].label}”"
     :collect(_, spare) => "Find #{spare.serial}: {spare.part.label}"

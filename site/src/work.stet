@@ -1,16 +1,21 @@
 // The steps that it takes to fetch a copy from the berm, and how long each takes.
-import ./berm { Crate, Drifts, Stack }
+import ./berm { Crate, Depth, Drifts, Stack }
 import ./spare { Spare }
 
 pub const dug_cm_a_minute = 8
 pub const open_minutes = 4  // This includes sealing the crate again.
 pub const unpack_minutes = 2
 
+// What a digging trip is for: bringing the snow at one stack down to this depth.
+pub data Digging { stack: Stack, down_to: Depth }
+
 // The steps are small, so that copies with work in common have whole steps in common. A walk is one
-// leg of the way, which ends at its stack going out, and a dig is one layer of snow.
+// leg of the way, which ends at its stack going out, and a dig is one layer of snow. Shoveling is
+// all the work of a digging trip, which can stop between two lids.
 pub type Step =
   | walk_out(Stack)
   | dig(Crate, centimeters: Int)
+  | shovel(Digging, centimeters: Int)
   | open(Crate)
   | unpack(Crate, box: Size)
   | collect(Crate, Spare)
@@ -21,7 +26,7 @@ pub type Step =
 pub fn Step.minutes(self) -> Int {
   match self {
     :walk_out(stack) | :walk_back(stack) => stack.leg_minutes
-    :dig(_, centimeters) => centimeters.ceil_div(dug_cm_a_minute)
+    :dig(_, centimeters) | :shovel(_, centimeters) => centimeters.ceil_div(dug_cm_a_minute)
     :open(_) => open_minutes
     :unpack(_, _) => unpack_minutes
     :collect(_, spare) => spare.sighting().search_minutes
@@ -38,6 +43,7 @@ pub spec fn is_needed(step: Step, spare: Spare, drifts: Drifts) -> Bool {
       and crate.level >= home.level
       and centimeters == drifts.layer_over(crate)
       and centimeters > 0
+    :shovel(_, _) => false
     :open(crate) => crate == home
     :unpack(crate, box) => crate == home and box == spare.box
     :collect(crate, found) => crate == home and found == spare
@@ -54,7 +60,10 @@ pub fn steps_to_fetch(spare: Spare, drifts: Drifts) -> List<Step> {
   in_crate + walk_to(home.stack) + unstack_to(home) + dig_to(home, drifts)
 }
 
-fn walk_to(farthest: Stack) -> List<Step> {
+// The minutes from the door to a stack, and back.
+pub fn walk_minutes(stack: Stack) -> Int { walk_to(stack).sum(step => step.minutes()) }
+
+pub fn walk_to(farthest: Stack) -> List<Step> {
   claim every step: Step {
     result.has(step)
       == (step is :walk_out(stack) | :walk_back(stack) and Int(stack) <= Int(farthest))
@@ -98,6 +107,7 @@ pub fn Step.turn(self) -> (Int, Int, Int, Int, Int) {
   match self {
     :walk_out(stack) => (Int(stack), arriving, 0, 0, 0)
     :dig(crate, _) => (Int(crate.stack), going_down, -crate.level, 0, 0)
+    :shovel(digging, _) => (Int(digging.stack), going_down, 0, 0, 0)
     :open(crate) => (Int(crate.stack), going_down, -crate.level, 1, 0)
     :unpack(crate, box) => (Int(crate.stack), going_down, -crate.level, 2, 2 * box)
     :collect(crate, spare) => (Int(crate.stack), going_down, -crate.level, 2, 2 * spare.box + 1)
@@ -118,7 +128,7 @@ pub table Effort | label: Str {
 pub fn Step.effort(self) -> Effort {
   match self {
     :walk_out(_) | :walk_back(_) => :walking
-    :dig(_, _) => :digging
+    :dig(_, _) | :shovel(_, _) => :digging
     :lift(_) | :put_back(_) => :unstacking
     :open(_) | :unpack(_, _) | :collect(_, _) => :searching
   }
