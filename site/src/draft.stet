@@ -157,7 +157,7 @@ pub fn Draft.without(self, pieces: Int) -> Draft {
 }
 
 // Takes a copy, and leaves it to the caller to put an outdoor one in a load.
-pub fn Draft.add(edit self, choice: Frozen<Choice>) {
+fn Draft.add(edit self, choice: Frozen<Choice>) {
   @taken.push(choice)
   @untimed.warm_at = max(@untimed.warm_at, choice.warm_no_sooner)
   if choice.is_too_cold { @untimed.too_cold += 1 }
@@ -182,6 +182,29 @@ pub fn Draft.each_with(self, choice: Frozen<Choice>, visit: fn(Draft)) {
     if at > 0 { more.loads.swap(at - 1, at) }
   }
 }
+
+pub fn Draft.with_on_new_trip(self, choice: Frozen<Choice>) -> Draft {
+  var more = copy self
+  more.add(choice)
+  if choice.pit is not none { more.loads.push(Frozen.of(Load {}.plus(choice))) }
+  more
+}
+
+pub fn Draft.with_on_last_trip(self, choice: Frozen<Choice>) -> Draft {
+  if choice.pit is none or @loads.is_empty() { return @with_on_new_trip(choice) }
+
+  var more = copy self
+  more.add(choice)
+  more.loads[@loads.size - 1] = Frozen.of(@loads[@loads.size - 1].plus(choice))
+  more
+}
+
+// The serials of all its copies and of each trip's, in an order that doesn't depend on its own.
+pub fn Draft.groups(self) -> List<List<Int>> {
+  ([serials_of(@taken)] + @loads.map(load => serials_of(load.members))).sorted()
+}
+
+pub fn serials_of(choices: Choices) -> List<Int> { choices.map(choice => choice.serial()).sorted() }
 
 pub fn Draft.proposal(self) -> Proposal {
   Proposal {

@@ -1,57 +1,33 @@
 // Searches for the best schedule. It takes the pieces one at a time, and tries each copy on each
-// trip, but gives up on a draft as soon as it can't beat the best so far.
-import ./draft { Choices, Draft, Outset, Rank, Tally, choices_for }
+// trip. For a short list it tries every way, but gives up on a draft as soon as that can't beat the
+// best so far. For a longer one it only goes on with the most promising drafts.
+import ./draft { Draft, Outset, Rank, Tally }
+import ./pieces { Lack, Piece, least_lack, pieces_of, scheduling_order, unmet_by }
 import ./plan { Terms }
+import ./race { race_the_clock }
 import ./records { Records }
 import ./repair { Need }
 import ./schedule { Schedule }
 
+// A list of up to this many pieces gets the best schedule that there is.
+pub const most_pieces_for_best = 5
+
+// How many drafts are kept after each piece: for a long list, and for a short one's first guess.
+const drafts_kept = 300
+const drafts_for_guess = 4
+
 pub fn best_schedule(needs: [Need], records: Records, terms: Terms) -> Schedule {
   outset = Outset(records, terms)
-  search = Search(pieces_of(needs, records, outset), outset)
+  search = Search(scheduling_order(pieces_of(needs, records, terms), outset), outset)
   empty = Draft(records.now)
-  var best = search.ranked(empty.without(search.pieces.size)) else panic("it has no trip to fail")
-  search.explore(empty, at: 0, from: 0, edit best)
-  Schedule.from(best.draft.proposal(), needs, records, terms)
-    else panic("a draft was timed by other rules than its schedule")
-}
-
-// One piece of the list, and the copies for it that are in reach.
-data Piece { need: Need, choices: Choices }
-
-// The part that's slowest to warm decides when a schedule ends, so choosing it first lets the
-// search give up early. A part that can stand in for another chooses just before that one does.
-fn pieces_of(needs: [Need], records: Records, outset: Outset) -> List<Piece> {
-  in_order = needs.sorted_by(need => {
-    stand_in = need.part.alternative()?.part else need.part
-    (-stand_in.inertia, Int(stand_in), need.part != stand_in)
-  })
-
-  in_order.flat_map(need => {
-    choices = choices_for(need, records, outset.terms)
-    in_reach = choices.filter(choice => choice.is_in_reach(outset.clock, outset.terms))
-    List.filled(need.quantity, Piece { need, choices: in_reach })
-  })
-}
-
-// How many pieces have no copy, and how many have one that was stored too cold.
-data Lack { missing: Int = 0, too_cold: Int = 0 }
-
-// The least that these pieces could lack. Each can just take the first copy that's left, since
-// sound ones come first, and a piece that has an alternative chooses after those that need that
-// part.
-fn least_lack(pieces: [Piece]) -> Lack {
-  var lack = Lack {}, taken = Set<Int>()
-  for piece in pieces {
-    if piece.choices.first_where(choice => not taken.has(choice.serial())) is some(choice) {
-      _ = taken.add(choice.serial())
-      if choice.is_too_cold { lack.too_cold += 1 }
-    } else {
-      lack.missing += 1
-    }
+  found = if search.pieces.size <= most_pieces_for_best {
+    search.best_draft(empty)
+  } else {
+    search.good_draft(empty)
   }
 
-  lack
+  Schedule.from(found.draft.proposal(), needs, records, terms)
+    else panic("a draft was timed by other rules than its schedule")
 }
 
 data Ranked { draft: Draft, rank: Rank }
@@ -65,6 +41,22 @@ fn Search.new(take pieces: List<Piece>, take outset: Outset) -> Search {
 
 fn Search.ranked(self, draft: Draft) -> Ranked? {
   Ranked { rank: (try @outset.tally(draft)).rank(@outset.terms.favor), draft }
+}
+
+fn Search.best_draft(self, empty: Draft) -> Ranked {
+  var best = @build_up(empty, drafts_for_guess)
+  @explore(empty, at: 0, from: 0, edit best)
+  best
+}
+
+fn Search.good_draft(self, empty: Draft) -> Ranked {
+  found = @build_up(empty, drafts_kept)
+  Tally { missing, too_cold, .. } = found.draft.untimed
+  if (Lack { missing, too_cold }) == @lacks[0] { return found }
+
+  // It lost a copy to the age of its sighting, which other trips at the start might have saved.
+  raced = @build_up(race_the_clock(@pieces, empty, @outset), drafts_kept)
+  if raced.rank < found.rank { raced } else { found }
 }
 
 // Goes on from a draft of the pieces before `at`, with that piece's choices from `from` on.
@@ -91,4 +83,37 @@ fn Search.explore(self, draft: Draft, at: Size, from: Size, edit best: Ranked) {
   }
 
   @explore(draft.without(1), at + 1, if is_repeated { choices.size } else { 0 }, edit best)
+}
+
+// Adds the other pieces in turn, and keeps only the best few drafts after each. A copy that stays
+// in reach can always have a trip at the end, so the best of them never lacks more than it has to.
+fn Search.build_up(self, start: Draft, kept: Int) -> Ranked {
+  var drafts: List<Ranked> = [@ranked(start) else panic("its trips can be made")]
+  for piece in unmet_by(start, @pieces) {
+    var grown = List<Ranked>()
+    for ranked in drafts {
+      for choice in piece.choices {
+        if ranked.draft.has(choice) { continue }
+        ranked.draft.each_with(choice, more => if @ranked(more) is some(it) { grown.push(it) })
+      }
+
+      grown.push(@ranked(ranked.draft.without(1)) else panic("its trips are the same"))
+    }
+
+    drafts = best_few(grown, kept)
+  }
+
+  drafts[0]
+}
+
+// Drafts that only have the same trips in a worse order would crowd out the rest.
+fn best_few(take drafts: List<Ranked>, count: Int) -> List<Ranked> {
+  var sorted = drafts, best = List<Ranked>(), seen = Set<List<List<Int>>>()
+  sorted.sort_by(ranked => ranked.rank)
+  for ranked in take sorted {
+    if best.size == count { break }
+    if seen.add(ranked.draft.groups()) { best.push(ranked) }
+  }
+
+  best
 }

@@ -1,3 +1,4 @@
+import random
 import ./berm { Crate, Depth, Drifts, Place, Stack }
 import ./logbook
 import ./parts { Part }
@@ -284,4 +285,58 @@ test "each fault of four pieces gets the best schedule from the opening stock" {
   fault = each(Fault.cryostat_warms, Fault.timing_lost, Fault.cabin_freezes)
   terms = Terms { favor: each(Favor.all), limit_minutes: each(30, 50) }
   compare_with_every_schedule(fault.repair().needs, opening_records(), terms)
+}
+
+test "ten pieces are all had, none of them too cold, in three trips at most" {
+  (needs, records) = (drive + cryostat + [Need { part: :gps_clock }], opening_records())
+  schedule = best_schedule(needs, records, Terms {})
+  expect merit_of(schedule)[..2] == [-10, 0] and schedule.itinerary.outings.size <= 3
+  follow(schedule, needs, records, Terms {})
+}
+
+const top_crates: List<Crate> = [:a3, :a2, :b4, :b3, :c2, :d3, :e2, :b2]
+
+const hardy_parts: List<Part> = [
+  :bearing, :grease, :glass_fuse, :ceramic_fuse, :adsorber, :heater_tape, :patch_cable, :fan,
+]
+
+// Seven pieces on a short limit, late on a day at whose end most sightings age.
+fn late_evening(seed: u64) -> (List<Need>, Records, Terms) {
+  var draws = random.new(seed)
+  opening = opening_at(138, 24, -1 - draws.below(240))
+  limit_minutes = 15 + draws.below(20)
+  var records = Records(opening.now, opening.drifts)
+  for _ in 0..14 {
+    (crate, part) = (top_crates[draws.below(8)], hardy_parts[draws.below(8)])
+    records.add_box("Box", :crate(crate), [part], [90, 90, 365, 0][draws.below(4)])
+  }
+
+  if draws.below(2) == 0 {
+    for stack in Stack.all { records.set_drift(stack, Depth(draws.below(351))) }
+  }
+
+  (favor, rest_minutes) = (Favor.all[draws.below(3)], 5 * draws.below(13))
+  terms = Terms { limit_minutes, favor, rest_minutes, allows_too_cold: draws.below(2) == 0 }
+  (needs_for(List.filled_by(7, _ => records.entries[draws.below(14)].part)), records, terms)
+}
+
+// The slow model is too slow for seven pieces, so this goes by the search that it checks on five.
+fn expect_least_lack(seed: u64) {
+  (needs, records, terms) = late_evening(seed)
+  search = Search(pieces_of(needs, records, terms), Outset(records, terms))
+  best = search.best_draft(Draft(records.now)).draft.untimed
+  schedule = best_schedule(needs, records, terms)
+  expect merit_of(schedule)[..2] == [best.missing - 7, best.too_cold]
+  follow(schedule, needs, records, terms)
+}
+
+test "a long list lacks no more than it must, though sightings age under it" (seed: u64) {
+  set_time_limit(120s)
+  expect_least_lack(seed)
+}
+
+// On these evenings, the most promising drafts all lose a piece or a sound copy.
+test "a long list's first trips are for the copies that can't wait" {
+  set_time_limit(120s)
+  expect_least_lack(u64(each(7, 367, 679, 745)))
 }
