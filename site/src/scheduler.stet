@@ -8,6 +8,7 @@ import ./race { race_the_clock }
 import ./records { Records }
 import ./repair { Need }
 import ./schedule { Schedule }
+import ./trip_by_trip { trip_by_trip }
 
 // A list of up to this many pieces gets the best schedule that there is.
 pub const most_pieces_for_best = 5
@@ -23,7 +24,7 @@ pub fn best_schedule(needs: [Need], records: Records, terms: Terms) -> Schedule 
   found = if search.pieces.size <= most_pieces_for_best {
     search.best_draft(empty)
   } else {
-    search.good_draft(empty)
+    better(search.good_draft(empty), search.ranked(trip_by_trip(needs, records, terms)))
   }
 
   Schedule.from(found.draft.proposal(), needs, records, terms)
@@ -31,6 +32,10 @@ pub fn best_schedule(needs: [Need], records: Records, terms: Terms) -> Schedule 
 }
 
 data Ranked { draft: Draft, rank: Rank }
+
+fn better(one: Ranked, other: Ranked?) -> Ranked {
+  if other is some(rival) and rival.rank < one.rank { rival } else { one }
+}
 
 // `lacks` has the least that the pieces from each one on could lack.
 type Search { pieces: List<Piece>, lacks: List<Lack>, outset: Outset }
@@ -55,8 +60,7 @@ fn Search.good_draft(self, empty: Draft) -> Ranked {
   if (Lack { missing, too_cold }) == @lacks[0] { return found }
 
   // It lost a copy to the age of its sighting, which other trips at the start might have saved.
-  raced = @build_up(race_the_clock(@pieces, empty, @outset), drafts_kept)
-  if raced.rank < found.rank { raced } else { found }
+  better(found, @build_up(race_the_clock(@pieces, empty, @outset), drafts_kept))
 }
 
 // Goes on from a draft of the pieces before `at`, with that piece's choices from `from` on.

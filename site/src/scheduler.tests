@@ -1,5 +1,6 @@
 import random
 import ./berm { Crate, Depth, Drifts, Place, Stack }
+import ./card { Card }
 import ./logbook
 import ./parts { Part }
 import ./plan { Favor, Pick, Rest }
@@ -339,4 +340,75 @@ test "a long list lacks no more than it must, though sightings age under it" (se
 test "a long list's first trips are for the copies that can't wait" {
   set_time_limit(120s)
   expect_least_lack(u64(each(7, 367, 679, 745)))
+}
+
+// She rests, heads out on the real shortlist's first trip and logs it, until that has her stay in.
+fn merit_by_shortlist(needs: [Need], start: Records, terms: Terms) -> List<Int> {
+  var records = start, made = Made { warm_at: start.now }
+  loop {
+    records.pass_time(records.rest_owed(terms.rest_minutes))
+    plan = planner.shortlist(needs, records.spares(), records.drifts, terms).first() else break
+    if plan.stays_indoors() { break }
+    expect logbook.log_card(edit records, Card(plan))
+    made.trips += 1
+    made.openings += plan.trip.opened().size
+    made.outside += plan.trip.outside_minutes
+  }
+
+  picks = planner.without_going_out(needs, records.spares(), terms).picks
+  for entry in records.entries {
+    if picks.any(pick => pick.spare.serial == entry.serial) {
+      made.warm_at = max(made.warm_at, entry.warm_at)
+    }
+  }
+
+  merit(
+    picks.map(pick => Pick { ..pick, spare: Spare { ..pick.spare, warm_minutes: 0 } }),
+    made,
+    start,
+    terms.favor,
+  )
+}
+
+test "a long list is no worse off than by the shortlist, and lacks only what's out of reach" (
+  parts: [Part; 10],
+  fewer: OneOfFive,
+  moves: List<(u8, Place)>,
+  situation: Situation,
+) {
+  set_time_limit(120s)
+  var records = opening_at(138, 9, 0)
+  for (box, place) in moves {
+    records.move_box(1 + Int(box) % (records.boxes.size - 1), place)
+  }
+
+  situation.bring_about(edit records)
+  (needs, terms) = (needs_for(parts[fewer..]), situation.terms())
+  schedule = best_schedule(needs, records, terms)
+  expect merit_of(schedule) <= merit_by_shortlist(needs, records, terms)
+  follow(schedule, needs, records, terms)
+
+  // No copy that's left could be fetched afterward, for a piece that's missing or too cold.
+  end = schedule.itinerary.end
+  for need in needs {
+    picks = schedule.picks.filter(pick => pick.need == need)
+    for spare in end.spares() {
+      if not need.accepts(spare.part) or not terms.allows(spare) { continue }
+      if schedule.picks.any(pick => pick.spare.serial == spare.serial) { continue }
+      is_sounder = spare.verdict() != :too_cold and picks.any(it => it.spare.verdict() == :too_cold)
+      if picks.size < need.quantity or is_sounder {
+        expect spare.place != :indoors and make_trips([[spare]], end, terms) is none
+      }
+    }
+  }
+}
+
+// There are 1,024 ways to get the first five from A3, which all look better until the last piece.
+test "a long list takes the shortlist's trip, where its most promising drafts all miss that" {
+  near: List<Part> = [:adsorber, :bearing, :long_hose, :grease, :heater_tape]
+  var records = Records(0, Drifts {})
+  for _ in 0..4 { records.add_box("Near", :crate(:a3), near, days_unseen: 0) }
+  records.add_box("All", :crate(:e2), near + [Part.glass_fuse], days_unseen: 0)
+  expect summary(needs_for(near + [Part.glass_fuse]), records, Terms {})
+    == ["00:00 28 #121 #122 #123 #124 #125 #126", "warm at 05:16"]
 }
