@@ -10,6 +10,7 @@ import ./copies_panel { CopiesPanel }
 import ./place_sheet { PlaceSheet }
 import ./planning
 import ./repair_panel { RepairPanel }
+import ./schedule_panel { SchedulePanel }
 import ./station
 import ./stock_table { StockTable }
 import ./terms_panel { TermsPanel }
@@ -75,7 +76,7 @@ view Toolbar() {
     <span
       class="clock"
       tabindex="0"
-      data-tip="The station's clock moves when you log a trip or wait for a part."
+      data-tip="The station's clock moves when you log a trip, rest or wait for a part."
     >
       {words.clock(station.records.now)}
     </span>
@@ -134,6 +135,7 @@ view Planner() {
     <aside><RepairPanel/><TermsPanel/></aside>
     <div>
       <Theater/>
+      if not station.repair.needs.is_empty() { <SchedulePanel/> }
       <TripsPanel/>
       if not station.repair.needs.is_empty() { <CopiesPanel/> }
     </div>

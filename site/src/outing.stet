@@ -1,9 +1,9 @@
-// One trip of a schedule. It's timed by logging its card in a copy of the records, so that it goes by
-// the same rules as the trip that she'll really log.
+// One trip of a schedule. It's timed by logging its card in a copy of the records, so that it goes
+// by the same rules as the trip that she'll really log.
 import ./berm { Depth, Drifts }
 import ./card { Card }
 import ./logbook { log_card, trip_on }
-import ./plan { Limit }
+import ./plan { Limit, Pick }
 import ./records { Records }
 import ./trip { Trip }
 import ./work { Digging, dug_cm_a_minute, walk_minutes }
@@ -39,8 +39,13 @@ pub fn Outing.starts_at(self) -> Int { @before.now }
 
 pub fn Outing.ends_at(self) -> Int { @after.now }
 
-// The digging trip that would bring this trip nearer to the limit. There's none if the trip works on
-// several stacks, or if she can't dig any more for it.
+// Its copies, with their sightings as they'll be when it starts.
+pub fn Outing.picks(self) -> List<Pick> {
+  List.filled_by(@trip.spares.size, at => Pick { ..@card.copies[at].pick, spare: @trip.spares[at] })
+}
+
+// The digging trip that would bring this trip nearer to the limit. There's none if the trip works
+// on several stacks, or if she can't dig any more for it.
 pub fn digging_for(trip: Trip, drifts: Drifts, limit: Limit) -> Digging? {
   claim if result is some(digging) {
     digging.down_to < drifts.at(digging.stack)

@@ -1,5 +1,6 @@
-// The pieces of a repair as the scheduler sees them: which copies each could take, and for how long.
-import ./draft { Choices, Draft, Outset, choices_for }
+// The pieces of a repair as the scheduler sees them: which copies each could take, and for how
+// long.
+import ./draft { Choice, Choices, Draft, Outset, choices_for }
 import ./parts { Part }
 import ./plan { Terms }
 import ./records { Records, minutes_a_day }
@@ -12,9 +13,11 @@ pub const most_days = 7
 pub data Piece { need: Need, choices: Choices }
 
 pub fn pieces_of(needs: [Need], records: Records, terms: Terms) -> List<Piece> {
-  pieces = needs.flat_map(
-    need => List.filled(need.quantity, Piece { need, choices: choices_for(need, records, terms) })
-  )
+  pieces = needs.flat_map(need => List.filled(need.quantity, Piece {
+    need,
+    choices: choices_for(need, records, terms),
+  }))
+
   days_later(pieces, 0, Outset(records, terms))
 }
 
@@ -73,7 +76,7 @@ pub Lack is Ordered
 // The least that these pieces could lack, along with the copies that others have taken. Each can
 // take the first copy that's left, since sound ones come first, so long as a piece that has an
 // alternative chooses after those that need that very part.
-pub fn least_lack(pieces: [Piece], taken: Choices = []) -> Lack {
+pub fn least_lack(pieces: [Piece], taken: [Frozen<Choice>] = []) -> Lack {
   var lack = Lack { too_cold: taken.count(choice => choice.is_too_cold) }
   var serials = taken.map(choice => choice.serial())
   for has_alternative in [false, true] {

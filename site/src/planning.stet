@@ -1,7 +1,9 @@
-// Her terms for going outside, the shortlist that they give, and the plan that she's looking at.
+// Her terms for going outside, the schedule and the shortlist that they give, and the trip that
+// she's looking at.
 import storage
 import ./plan { Favor, Limit, Plan, Rest, Terms }
 import ./planner
+import ./scheduler
 import ./station
 
 live saved_terms = storage.slot("terms", Terms {})
@@ -9,6 +11,8 @@ var chosen: Plan? = none
 
 pub live terms = @saved_terms.value
 pub live is_unreadable = @saved_terms.is_unreadable
+
+pub live schedule = scheduler.best_schedule(station.repair.needs, station.records, @terms)
 
 pub live plans =
   planner.shortlist(station.repair.needs, station.spares, station.records.drifts, @terms)

@@ -36,10 +36,11 @@ fn one_copy_further(
     others = waiting[..at] + waiting[at + 1..]
     for choice in piece.choices {
       if start.draft.has(choice) or waiting[at].choices.has(choice) { continue }
-      lack = least_lack(others, taken: start.draft.taken + [choice])
+      alone = start.draft.with_on_new_trip(choice)
+      lack = least_lack(others, taken: alone.taken)
       if lack >= start.lack { continue }
 
-      for draft in [start.draft.with_on_last_trip(choice), start.draft.with_on_new_trip(choice)] {
+      for draft in [start.draft.with_on_last_trip(choice), alone] {
         tally = outset.tally(draft) else continue
         minutes = tally.outside + tally.trips * outset.terms.rest_minutes
         longer.push(Start { draft, lack, minutes })
@@ -50,7 +51,8 @@ fn one_copy_further(
   longer
 }
 
-// Trips for the same copies leave the same snow, so of those that end alike only the quickest counts.
+// Trips for the same copies leave the same snow, so of those that end alike only the quickest
+// counts.
 fn quickest(take starts: List<Start>) -> List<Start> {
   var sorted = starts, kept = List<Start>(), seen = Set<(List<Int>, List<Int>)>()
   sorted.sort_by(start => (start.lack, start.minutes))

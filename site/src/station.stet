@@ -171,6 +171,11 @@ fn result_of(card: Card) -> Text {
 
 pub fn wait(minutes: Int) { change(desk => desk.records.pass_time(minutes)) }
 
+// It goes by the newest records, in case she has rested in another tab.
+pub fn rest(rest_minutes: Int) {
+  change(desk => desk.records.pass_time(desk.records.rest_owed(rest_minutes)))
+}
+
 pub fn fit(plan: Plan) {
   is_done = change(desk => {
     if logbook.fit(edit desk.records, plan, desk.repair.needs) { desk.repair = Repair.empty() }

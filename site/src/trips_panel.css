@@ -1,7 +1,10 @@
 .trips { display: grid; grid-template-columns: repeat(auto-fill, minmax(max(17.5rem, 30%), 1fr)); gap: 0.75rem; outline: none; }
 /* Four cards go two by two, so that the last isn't left in a row by itself. */
 .trips:has(.trip:nth-of-type(4)) { grid-template-columns: repeat(auto-fill, minmax(max(17.5rem, 40%), 1fr)); }
-.empty, .no-trip { grid-column: 1 / -1; margin: 0; }
+.heading, .empty, .no-trip { grid-column: 1 / -1; margin: 0; }
+.heading { display: flex; flex-wrap: wrap; align-items: baseline; gap: 0 0.8rem; padding-inline: 1rem; }
+.heading h2 { margin: 0; font-size: 1.02rem; }
+.heading p { margin: 0; font-size: 0.85rem; }
 
 .trip {
   display: flex;
@@ -30,29 +33,6 @@
 .ready { color: var(--warming); font-size: 0.9rem; }
 
 .finish { display: flex; gap: 0.4rem; }
-.warming { margin-inline-start: auto; color: var(--warming); white-space: nowrap; }
-
-.haul { display: grid; gap: 0.4rem; margin: 0.15rem 0 0; font-size: 0.85rem; }
-.haul > div { display: grid; grid-template-columns: 1.9rem minmax(0, 1fr); gap: 0.15rem 0.5rem; }
-.haul dd { display: flex; grid-column: 2; align-items: center; justify-content: space-between; gap: 0.4rem; margin: 0; color: var(--foreground); line-height: 1.25; }
-
-.part.alternative::after { content: " alt." / " (an alternative)"; font-size: 0.75rem; font-style: italic; }
-
-.haul dd :global(.verdict) { padding: 0.05rem 0.3rem; font-size: 0.72rem; }
-
-.haul dt {
-  display: grid;
-  align-self: start;
-  height: 1.25rem;
-  place-items: center;
-  margin: 0;
-  border-radius: 3px;
-  background: var(--searching);
-  color: #2b1c00;
-  font: 700 0.8rem var(--font-mono, monospace);
-}
-
-.haul dt.indoors { background: var(--warming); }
 
 .shortfalls { display: grid; gap: 0.25rem; margin: 0; padding: 0; list-style: none; font-size: 0.85rem; color: var(--muted-foreground); }
 .shortfalls:empty { display: none; }

@@ -1,18 +1,24 @@
-// The shortlist of trips.
+// The shortlist of single trips.
 import icons { Icon }
-import ./berm { Place }
 import ./card { Card }
 import ./checklist { OpenCard }
+import ./haul { Haul }
 import ./logbook
-import ./marks { EffortBar, VerdictBadge }
-import ./plan { Pick, Plan, Shortfall }
+import ./marks { EffortBar }
+import ./plan { Plan }
 import ./planner
 import ./planning
 import ./station
 import ./words
 
 pub view TripsPanel() {
-  <section class="trips" aria-label="Shortlisted trips" tabindex="-1">
+  <section class="trips" aria-label="Shortlist of single trips" tabindex="-1">
+    if not station.repair.needs.is_empty() {
+      <header class="heading">
+        <h2>"Single trips"</h2>
+        <p class="muted">"Each is planned by itself, as if you left now, rested or not."</p>
+      </header>
+    }
     if station.repair.needs.is_empty() {
       <p class="empty">
         "Add the parts that the repair needs, or start from a fault, to get a shortlist of trips."
@@ -69,10 +75,7 @@ view TripCard(plan: Plan, number: Int) {
         if saved > 0 { " Sharing the work saves {words.duration(saved)}." }
       </p>
     }
-    <dl class="haul">
-      for crate in trip.opened() { <Haul place={:crate(crate)} picks={plan.picks}/> }
-      <Haul place={:indoors} picks={plan.picks}/>
-    </dl>
+    <Haul crates={trip.opened()} picks={plan.picks}/>
     <Shortfalls plan={plan}/>
     <footer>
       <span class="ready">
@@ -124,32 +127,7 @@ view Finish(plan: Plan) {
 }
 
 fn title(plan: Plan) -> Text {
-  crates = plan.trip.opened().map(crate => crate.label())
-  if crates.is_empty() { "Stay indoors" } else { "Open {words.series(crates)}" }
-}
-
-// The copies that come from one place.
-view Haul(place: Place, picks: [Pick]) {
-  here = picks.filter(pick => pick.spare.place == place)
-
-  if here.is_empty() { return }
-
-  <div>
-    <dt class.indoors={place == :indoors}>
-      if place is :crate(crate) { {crate.label()} } else { "In" }
-    </dt>
-    for pick in here key pick.spare.serial {
-      <dd>
-        <span class="part" class.alternative={pick.spare.part != pick.need.part}>
-          {pick.spare.part.label}
-        </span>
-        if place == :indoors and pick.spare.warm_minutes > 0 {
-          <span class="warming">{words.duration(pick.spare.warm_minutes)}</span>
-        }
-        <VerdictBadge spare={pick.spare}/>
-      </dd>
-    }
-  </div>
+  if plan.stays_indoors() { "Stay indoors" } else { words.openings(plan.trip) }
 }
 
 view Shortfalls(plan: Plan) {
@@ -158,23 +136,7 @@ view Shortfalls(plan: Plan) {
 
   <ul class="shortfalls">
     for i, shortfall in shortfalls key i {
-      <li><Icon name={icons.circle_dashed}/><span>{explain(shortfall)}</span></li>
+      <li><Icon name={icons.circle_dashed}/><span>{words.shortfall(shortfall)}</span></li>
     }
   </ul>
-}
-
-fn explain(shortfall: Shortfall) -> Text {
-  Shortfall { need, pieces, reason } = shortfall
-  why = match reason {
-    :none_left => "no more on record"
-    :only_too_cold => "all that's left was stored too cold"
-    :over_limit(minutes) => "takes at least {minutes} min outside"
-    :another_trip => "left for another trip"
-  }
-
-  if need.quantity == 1 {
-    "{need.part.label}: {why}"
-  } else {
-    "{pieces} × {need.part.label}: {why}"
-  }
 }

@@ -1,5 +1,6 @@
 // How times, places and temperatures are written on the page.
 import ./berm { Place }
+import ./plan { Shortfall }
 import ./records { Records, minutes_a_day }
 import ./spare { Spare }
 import ./trip { Trip }
@@ -42,6 +43,24 @@ pub fn cold_history(spare: Spare) -> Text {
 pub fn series(names: [Text]) -> Text {
   last = names.last() else return ""
   if names.size == 1 { last } else { "{names[..names.size - 1].join(", ")} and {last}" }
+}
+
+pub fn openings(trip: Trip) -> Text { "Open {series(trip.opened().map(crate => crate.label()))}" }
+
+pub fn shortfall(missing: Shortfall) -> Text {
+  Shortfall { need, pieces, reason } = missing
+  why = match reason {
+    :none_left => "no more on record"
+    :only_too_cold => "all that's left was stored too cold"
+    :over_limit(minutes) => "takes at least {minutes} min outside"
+    :another_trip => "left for another trip"
+  }
+
+  if need.quantity == 1 {
+    "{need.part.label}: {why}"
+  } else {
+    "{pieces} × {need.part.label}: {why}"
+  }
 }
 
 // What stands between her and a trip's crates, such as "Dig 40 cm, move B4 and B3".
