@@ -50,9 +50,9 @@ pub view Panorama(trip: Trip, scene: Scene) {
 }
 
 view Route(trip: Trip) {
-  farthest = trip.opened().last() else return
+  farthest = trip.opened().last()?.stack else trip.digging()?.stack else return
 
-  <path class="route" d="M{door_x + 8} {ground + 4}q8 8 30 8H{stack_x(farthest.stack)}"/>
+  <path class="route" d="M{door_x + 8} {ground + 4}q8 8 30 8H{stack_x(farthest)}"/>
 }
 
 view StackFoot(stack: Stack, depth: Int) {
@@ -61,8 +61,8 @@ view StackFoot(stack: Stack, depth: Int) {
 
 // The outline of the snow that the trip digs out of one stack.
 view Pit(stack: Stack, trip: Trip, drifts: Drifts) {
-  lowest = trip.opened().last_where(crate => crate.stack == stack) else return
-  (top, bottom) = (height_y(drifts.at(stack)), height_y(lowest.lid_height_cm()))
+  floor = dug_down_to(trip, stack) else return
+  (top, bottom) = (height_y(drifts.at(stack)), height_y(floor))
 
   if top < bottom {
     <rect
@@ -74,6 +74,11 @@ view Pit(stack: Stack, trip: Trip, drifts: Drifts) {
       rx="3"
     />
   }
+}
+
+fn dug_down_to(trip: Trip, stack: Stack) -> Int? {
+  if trip.digging() is some(digging) and digging.stack == stack { return digging.down_to }
+  trip.opened().last_where(crate => crate.stack == stack)?.lid_height_cm()
 }
 
 view CrateShape(crate: Crate, trip: Trip, scene: Scene) {

@@ -1,6 +1,7 @@
 // Her terms for going outside, the schedule and the shortlist that they give, and the trip that
 // she's looking at.
 import storage
+import ./outing { Outing }
 import ./plan { Favor, Limit, Plan, Rest, Terms }
 import ./planner
 import ./scheduler
@@ -8,6 +9,7 @@ import ./station
 
 live saved_terms = storage.slot("terms", Terms {})
 var chosen: Plan? = none
+var chosen_outing: Outing? = none
 
 pub live terms = @saved_terms.value
 pub live is_unreadable = @saved_terms.is_unreadable
@@ -17,14 +19,24 @@ pub live schedule = scheduler.best_schedule(station.repair.needs, station.record
 pub live plans =
   planner.shortlist(station.repair.needs, station.spares, station.records.drifts, @terms)
 
-// Her choice stands for as long as it's on the shortlist.
-pub live selected: Plan? = if @chosen is some(plan) and @plans.has(plan) {
+// Her choice stands for as long as it's in the schedule, or on the shortlist.
+pub live selected_outing: Outing? =
+  if @chosen_outing is some(outing) and @schedule.itinerary.outings.has(outing) { outing } else { none }
+
+pub live selected: Plan? = if @selected_outing is not none {
+  none
+} else if @chosen is some(plan) and @plans.has(plan) {
   plan
 } else {
   @plans.first()
 }
 
-pub fn select(plan: Plan) { @chosen = plan }
+pub fn select(plan: Plan) {
+  @chosen = plan
+  @chosen_outing = none
+}
+
+pub fn select_outing(outing: Outing) { @chosen_outing = outing }
 
 pub fn set_limit(minutes: Limit) { @saved_terms.change(terms => terms.limit_minutes = minutes) }
 
@@ -33,6 +45,7 @@ pub fn set_rest(minutes: Rest) { @saved_terms.change(terms => terms.rest_minutes
 pub fn set_favor(favor: Favor) {
   @saved_terms.change(terms => terms.favor = favor)
   @chosen = none
+  @chosen_outing = none
 }
 
 pub fn allow_too_cold(is_allowed: Bool) {

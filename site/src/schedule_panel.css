@@ -18,6 +18,7 @@ ol > li {
 }
 
 ol > .rest { padding-block: 0.05rem; border-inline-start: 3px dotted var(--walking); background: none; color: var(--muted-foreground); font-size: 0.85rem; }
+.showing { box-shadow: 0 0 0 1px var(--primary-text); }
 .when { font-size: 0.9rem; white-space: nowrap; }
 h3 { margin: 0; font-size: 0.98rem; line-height: 1.35; }
 .job p { font-size: 0.82rem; line-height: 1.35; }

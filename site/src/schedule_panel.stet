@@ -7,6 +7,7 @@ import ./planning
 import ./schedule { LeftOut, Schedule }
 import ./scheduler { most_pieces_for_best }
 import ./station
+import ./theater
 import ./words
 
 pub view SchedulePanel() {
@@ -54,7 +55,7 @@ pub view SchedulePanel() {
 view ScheduledTrip(outing: Outing, number: Int) {
   trip = outing.trip
 
-  <li class="outing" data-effort={if trip.spares.is_empty() { "digging" } else { "searching" }}>
+  <li class="outing" class.showing={planning.selected_outing == outing} data-effort={if trip.spares.is_empty() { "digging" } else { "searching" }}>
     <span class="when number">{words.clock(outing.starts_at())}</span>
     <div class="job">
       <h3>
@@ -75,6 +76,9 @@ view ScheduledTrip(outing: Outing, number: Int) {
       </div>
     }
     <div class="actions">
+      <button class="small" aria-label="Rehearse scheduled trip {number}" on.click={theater.rehearse(outing)}>
+        <Icon name={icons.play}/>"Rehearse"
+      </button>
       if number == 1 { <Begin outing={outing}/> }
     </div>
   </li>

@@ -1,5 +1,6 @@
 // The picture of the berm, with the controls that act the selected trip out on it.
 import icons { Icon }
+import ./outing { Outing }
 import ./panorama { Panorama, PanoramaKey }
 import ./planning
 import ./scene { scene_at }
@@ -9,21 +10,36 @@ import ./words
 
 const time_per_minute = 400ms
 
+// A rehearsal that has been asked for, and hasn't begun yet.
+var is_cued = false
+var cues = 0
+
+// Brings a scheduled trip into the picture, and plays it from the start.
+pub fn rehearse(outing: Outing) {
+  planning.select_outing(outing)
+  @is_cued = true
+  @cues += 1
+  Window.scroll_into_view("theater")
+}
+
 pub view Theater() {
   var minute = 0
   var is_playing = false
-  live trip = planning.selected?.trip else Trip([], station.records.drifts)
-  live scene = scene_at(@trip, station.records.drifts, @minute)
+  live drifts = planning.selected_outing?.before.drifts else station.records.drifts
+  live trip = planning.selected_outing?.trip else planning.selected?.trip else Trip([], @drifts)
+  live scene = scene_at(@trip, @drifts, @minute)
 
   task rewind {
-    restart on @trip
+    restart on @trip, @cues
 
-    (@minute, @is_playing) = (0, false)
+    (@minute, @is_playing) = (0, @is_cued)
+    @is_cued = false
   }
 
   // It ends back at minute 0, where the picture shows the whole trip's work at once.
   task play {
     run while @is_playing
+    restart on @cues
 
     while @minute < @trip.outside_minutes {
       @minute += 1
@@ -34,7 +50,7 @@ pub view Theater() {
     (@minute, @is_playing) = (0, false)
   }
 
-  <section class="theater" class.playing={@is_playing} aria-label="The selected trip">
+  <section id="theater" class="theater" class.playing={@is_playing} aria-label="The selected trip">
     <Panorama trip={@trip} scene={@scene}/>
     <footer>
       if not @trip.steps.is_empty() {
@@ -43,6 +59,7 @@ pub view Theater() {
             <Icon name={if @is_playing { icons.pause } else { icons.play }}/>
             if @is_playing { "Pause" } else { "Rehearse" }
           </button>
+          <Subject/>
           <Timeline
             trip={@trip}
             minute={@minute}
@@ -61,6 +78,17 @@ pub view Theater() {
       <PanoramaKey/>
     </footer>
   </section>
+}
+
+// Which trip is in the picture, since the schedule and the shortlist both put theirs there.
+view Subject() {
+  <span class="subject badge">
+    if planning.selected_outing is some(outing) {
+      "The trip on {words.clock(outing.starts_at())}"
+    } else {
+      "A single trip"
+    }
+  </span>
 }
 
 view Timeline(trip: Trip, minute: Int, on.seek: Int) {

@@ -1,5 +1,6 @@
-import test_tabs { BrowserTab, css, open_tab, wait }
+import test_tabs { BrowserTab, becomes_true, css, open_tab, wait }
 import ./helpers { open_with, style_of }
+import ./schedule_panel { open_snowed_in }
 
 with test_tabs
 
@@ -68,4 +69,54 @@ test "each step of the timeline is as wide as it's long" {
   for i, minutes in [3, 1, 1, 4, 2, 1, 1, 1, 3] {
     expect style_of(tab, ".steps span:nth-child({i + 1})").contains("flex-grow: {minutes}")
   }
+}
+
+fn snow_at_d(tab: BrowserTab) -> Text { tab.texts(css(".depth"))[3] }
+
+test "each scheduled trip is rehearsed through the snow that it will meet" {
+  tab = open_snowed_in()
+  desk = tab.stored(:local, "desk")
+  tab.click("Rehearse scheduled trip 2")
+  expect tab.texts(css(".subject")) == ["The trip on Day 129, 09:50"]
+  expect snow_at_d(tab) == "222 cm of snow"
+  expect [".pit", ".route", ".crate.opened"].map(mark => tab.count(css(mark))) == [1, 1, 0]
+  wait(3s)
+  expect caption(tab) == "Min 8 · Dig 62 cm, until the snow is 160 cm deep"
+  expect snow_at_d(tab) == "160 cm of snow"
+
+  tab.click("Rehearse scheduled trip 3")
+  expect snow_at_d(tab) == "160 cm of snow" and tab.texts(css(".crate.opened")) == ["D2"]
+  wait(3s)
+  expect caption(tab) == "Min 8 · Lift off D3"
+
+  // That one has now ended, and is about to rewind, which mustn't stop the next.
+  wait(8s)
+  expect caption(tab).starts_with("Min 27 ")
+  tab.click("Rehearse scheduled trip 1")
+  expect snow_at_d(tab) == "350 cm of snow"
+  wait(3s)
+  expect caption(tab).starts_with("Min 8 ") and tab.stored(:local, "desk") == desk
+}
+
+test "the picture goes back to the shortlist when she picks from that, or the trip is rescheduled" {
+  tab = open_tab("/")
+  tab.click("Cryostat warms")
+  tab.click("Rehearse scheduled trip 1")
+  expect tab.texts(css(".crate.opened")) == ["D3"] and tab.count(css(".selected")) == 0
+  tab.click("Trip 1")
+  expect tab.texts(css(".crate.opened, .subject")) == ["C1", "A single trip"]
+  expect caption(tab) == "Watch the trip, or drag through it"
+
+  tab.click("Rehearse scheduled trip 2")
+  tab.type("Rest between trips", "30")
+  expect tab.texts(css(".selected h2")) == ["Open C1"] and tab.is_visible("A single trip")
+}
+
+test "on a phone, rehearsing a scheduled trip brings the picture into view" {
+  tab = open_snowed_in()
+  tab.resize(360, 640)
+  expect tab.bounding_box("Rehearse scheduled trip 3").y
+    > tab.bounding_box(css(".theater")).y + 640.0
+  tab.click("Rehearse scheduled trip 3")
+  expect becomes_true(5s, () => -1.0 <= tab.bounding_box(css(".theater")).y < 300.0)
 }

@@ -125,6 +125,11 @@ pub fn Trip.lifted(self) -> List<Crate> {
   @steps.filter_map(step => if step is :lift(crate) { crate } else { none })
 }
 
+// What it's for, if it's a digging trip.
+pub fn Trip.digging(self) -> Digging? {
+  @steps.filter_map(step => if step is :shovel(digging, _) { digging } else { none }).first()
+}
+
 pub fn Trip.dug_cm(self) -> Int {
   @steps.sum(step => if step is :dig(_, centimeters) | :shovel(_, centimeters) {
     centimeters
