@@ -1,6 +1,7 @@
 // Explains the figures, and offers a fresh start.
 import widgets/dialog { Dialog }
 import ./parts { service_celsius }
+import ./scheduler { most_pieces_for_best }
 import ./spare { Sighting, aging_days, fresh_days }
 import ./station
 import ./words
@@ -15,7 +16,7 @@ pub view About(on.close) {
     <h2 tabindex="-1" autofocus>"How it works"</h2>
     <p>
       "It's winter at the South Pole, and the telescope is broken. Its spares are in boxes, in crates, under the snow. "
-      "List what the repair needs and how long you can stay out, and pick a trip. "
+      "List what the repair needs and how long you can stay out, and follow the schedule or pick a single trip. "
       "Click any crate, or the station, to see what's inside."
     </p>
     <dl>
@@ -42,6 +43,24 @@ pub view About(on.close) {
       <strong>"dependable"</strong>
       " only if it has never been stored below its rating, and has been seen within {aging_days} days."
     </p>
+    <p>
+      <strong>"The whole repair"</strong>
+      " is one schedule of all the trips, judged in the same way, with fewer trips counting before fewer crates. "
+      "For up to {most_pieces_for_best} pieces it's the best schedule there is. "
+      "It's made again whenever anything changes."
+    </p>
+    <dl>
+      <dt data-effort="walking">"Rests"</dt>
+      <dd>
+        "Each scheduled trip starts as soon as you've rested from the one before, or from the last that you logged. "
+        "Parts go on warming meanwhile. The single trips below the schedule don't wait for a rest."
+      </dd>
+      <dt data-effort="digging">"Digging trips"</dt>
+      <dd>
+        "If snow puts a trip to one stack over your limit, you first go out just to dig, as few times as it takes. "
+        "You dig for as long as the limit allows, but no lower than the lid that you'll open. Dug snow stays dug."
+      </dd>
+    </dl>
     <p class="muted">"The stock and the times are made up. Your changes stay in this browser."</p>
     <footer>
       <button class="ghost" on.click={await start_over()}>"Reset the station"</button>

@@ -167,3 +167,10 @@ test "clicking and typing at random breaks nothing" {
   tab.run_random_steps(150)
   expect tab.count(css(".masthead")) == 1
 }
+
+test "“How it works” explains rests and digging trips" {
+  tab = open_tab("/")
+  tab.click("How it works")
+  expect tab.texts(css(".about dt"))[5..] == ["Rests", "Digging trips"]
+  expect tab.has_text(css(".about"), "For up to 5 pieces it's the best schedule there is.")
+}
