@@ -57,7 +57,7 @@ pub fn choices_for(need: Need, records: Records, terms: Terms) -> Choices {
 
 pub fn Choice.serial(self) -> Int { @pick.spare.serial }
 
-fn Choice.search_minutes(self, clock: Int) -> Int {
+pub fn Choice.search_minutes(self, clock: Int) -> Int {
   if clock < @fresh_until { return Sighting.fresh.search_minutes }
   if clock < @aging_until { Sighting.aging.search_minutes } else { Sighting.stale.search_minutes }
 }
@@ -129,6 +129,15 @@ pub data Tally {
   alternatives: Int = 0,
 }
 
+// Adds what a copy counts for, whichever trip fetches it.
+pub fn Tally.with_copy(self, choice: Choice) -> Tally {
+  var more = self
+  more.warm_at = max(@warm_at, choice.warm_no_sooner)
+  if choice.is_too_cold { more.too_cold += 1 }
+  if choice.pick.spare.part != choice.pick.need.part { more.alternatives += 1 }
+  more
+}
+
 pub type Rank = (Int, Int, Int, Int, Int, Int, Int)
 
 // This is the shortlist's order, with trips and then openings in place of its crates.
@@ -159,9 +168,7 @@ pub fn Draft.without(self, pieces: Int) -> Draft {
 // Takes a copy, and leaves it to the caller to put an outdoor one in a load.
 fn Draft.add(edit self, choice: Frozen<Choice>) {
   @taken.push(choice)
-  @untimed.warm_at = max(@untimed.warm_at, choice.warm_no_sooner)
-  if choice.is_too_cold { @untimed.too_cold += 1 }
-  if choice.pick.spare.part != choice.pick.need.part { @untimed.alternatives += 1 }
+  @untimed = @untimed.with_copy(choice)
 }
 
 // Visits each draft that has this copy as well: on any of its trips, or on a new one at any point.

@@ -42,7 +42,7 @@ pub fn unmet_by(draft: Draft, pieces: [Piece]) -> List<Piece> {
 }
 
 // Pieces can only want the same copy if they have the same family.
-fn Piece.family(self) -> Part { @need.part.alternative()?.part else @need.part }
+pub fn Piece.family(self) -> Part { @need.part.alternative()?.part else @need.part }
 
 fn Piece.has_alternative(self) -> Bool { @need.part != @family() }
 

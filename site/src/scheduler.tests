@@ -412,3 +412,27 @@ test "a long list takes the shortlist's trip, where its most promising drafts al
   expect summary(needs_for(near + [Part.glass_fuse]), records, Terms {})
     == ["00:00 28 #121 #122 #123 #124 #125 #126", "warm at 05:16"]
 }
+
+// These are hard cases for the search for the shortlist's first trip, since so many plans tie.
+test "a full list is scheduled even with the stock in one crate, and one part far off or gone" {
+  var records = opening_records()
+  for box in 1..records.boxes.size { records.move_box(box, :crate(:a3)) }
+  records.set_drift(:f, 350)
+  for entry in opening_records().entries {
+    if entry.part is :glass_fuse | :ceramic_fuse { records.strike(entry.serial) }
+  }
+
+  is_far = each(true, false)
+  if is_far {
+    records.add_box("Far", :crate(:f1), List.filled(9, Part.glass_fuse), days_unseen: 0)
+  }
+
+  needs = needs_for([
+    :servo_20, :rubber_belt, :encoder, :glass_fuse, :short_hose, :viton_seal, :board_c, :supply_600,
+    :thermostat, :transceiver,
+  ])
+  terms = Terms { limit_minutes: 80, favor: each(Favor.all), allows_too_cold: true }
+  schedule = best_schedule(needs, records, terms)
+  expect schedule.picks.size == if is_far { 10 } else { 9 }
+  follow(schedule, needs, records, terms)
+}

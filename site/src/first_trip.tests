@@ -1,4 +1,4 @@
-import ./berm { Depth, Place, Stack }
+import ./berm { Depth, Place }
 import ./parts { Part }
 import ./planner
 import ./repair { Repair }
@@ -6,6 +6,7 @@ import ./stock { opening_records }
 
 test "its first trip has the very copies of the shortlist's first" (
   pieces: [(Part, Bool); 7],
+  heap: Crate?,
   moves: List<(u8, Place, u8)>,
   depths: List<(Stack, Depth)>,
   terms: Terms,
@@ -15,6 +16,11 @@ test "its first trip has the very copies of the shortlist's first" (
   for (part, takes_alternative) in pieces {
     repair.add_one(part)
     repair.allow_alternative(part, takes_alternative)
+  }
+
+  // With most of the stock in one crate, many plans tie.
+  if heap is some(crate) {
+    for box in 1..records.boxes.size { records.move_box(box, :crate(crate)) }
   }
 
   for (box, place, minutes) in moves {
