@@ -29,7 +29,7 @@ pub fn Card.new(plan: Plan) -> Card {
     pick => plan.picks.count(other => other.spare.serial == pick.spare.serial) == 1
   )
   claim result.copies.map(sought => sought.pick.spare) == plan.trip.fetched()
-  claim every sought in result.copies { sought.is_found }
+  claim every sought in result.copies { sought.is_found and plan.picks.has(sought.pick) }
   claim result.digging is none
 
   outdoors = plan.picks.filter(pick => pick.spare.place != :indoors)

@@ -194,10 +194,24 @@ pub fn trip_on(card: Card, records: Records) -> Trip? {
   bring_up_to_date(card.trip(records.drifts), records)
 }
 
+// Whether each of the card's copies was still to be fetched and no longer is, and no copy has gone
+// anywhere but to the workbench.
+pub spec fn has_fetched(card: Card, before: Records, after: Records) -> Bool {
+  every sought in card.copies {
+    not is_on_bench(sought.pick.spare.serial, before)
+      and is_on_bench(sought.pick.spare.serial, after)
+  } and every entry in after.entries { entry.box == bench or before.entries.has(entry) }
+}
+
+// A copy that has been struck off counts too.
+pub spec fn is_on_bench(serial: Int, records: Records) -> Bool {
+  every entry in records.entries { entry.serial != serial or entry.box == bench }
+}
+
 pub fn log_card(edit records: Records, card: Card) -> Bool {
   spec before = old records
   claim result == (trip_on(card, before) is not none)
-  claim result or identical(records, before)
+  claim if result { has_fetched(card, before, records) } else { identical(records, before) }
 
   // It takes just the minutes that the card shows, and then her rest begins.
   claim if trip_on(card, before) is some(trip) {

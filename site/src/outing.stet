@@ -2,7 +2,7 @@
 // by the same rules as the trip that she'll really log.
 import ./berm { Depth, Drifts }
 import ./card { Card }
-import ./logbook { log_card, trip_on }
+import ./logbook { has_fetched, log_card, trip_on }
 import ./plan { Limit, Pick }
 import ./records { Records }
 import ./trip { Trip }
@@ -18,6 +18,7 @@ pub type Outing {
 }
   claim trip_on(@card, @before) == @trip and identical(@after, logged(@before, @card))
   claim @after.now == @before.now + @trip.outside_minutes and @after.came_in_at == @after.now
+  claim has_fetched(@card, @before, @after)
 
 // There's none if the card couldn't be logged.
 pub fn Outing.on(take card: Card, take before: Records) -> Outing? {

@@ -20,8 +20,12 @@ pub live plans =
   planner.shortlist(station.repair.needs, station.spares, station.records.drifts, @terms)
 
 // Her choice stands for as long as it's in the schedule, or on the shortlist.
-pub live selected_outing: Outing? =
-  if @chosen_outing is some(outing) and @schedule.itinerary.outings.has(outing) { outing } else { none }
+pub live selected_outing: Outing? = if @chosen_outing is some(outing)
+    and @schedule.itinerary.outings.has(outing) {
+  outing
+} else {
+  none
+}
 
 pub live selected: Plan? = if @selected_outing is not none {
   none

@@ -2,9 +2,10 @@
 // together, and in what order. This adds the rests and the digging, and gives all the times.
 import ./berm { Drifts }
 import ./card { Card }
+import ./logbook { is_on_bench }
 import ./outing { Outing, digging_for }
 import ./plan { Pick, Plan, Shortfall, Terms }
-import ./records { Records, bench }
+import ./records { Records }
 import ./repair { Need }
 import ./spare { Spare, aging_days, fresh_days }
 import ./trip { Trip }
@@ -51,8 +52,10 @@ pub type Itinerary {
     every earlier in 0..later { are_apart(@outings[earlier].card, @outings[later].card) }
   }
 
-spec fn is_on_bench(serial: Int, records: Records) -> Bool {
-  every entry in records.entries { entry.serial != serial or entry.box == bench }
+spec fn Itinerary.fetches_only(self, picks: [Pick]) -> Bool {
+  every outing in @outings {
+    every sought in outing.card.copies { picks.has(sought.pick) }
+  }
 }
 
 spec fn are_apart(one: Card, other: Card) -> Bool {
@@ -63,6 +66,9 @@ spec fn are_apart(one: Card, other: Card) -> Bool {
 
 // Adds a trip, unless it couldn't be logged or would be over her limit.
 fn Itinerary.add(edit self, card: Card) -> Bool {
+  claim identical(@start, old @start) and @terms == old @terms
+  claim every outing in @outings { outing.card == card or (old @outings).has(outing) }
+
   outing = Outing.on(card, rested(@end, @terms)) else return false
   if outing.trip.outside_minutes > @terms.limit_minutes { return false }
   @end = outing.after
@@ -73,6 +79,11 @@ fn Itinerary.add(edit self, card: Card) -> Bool {
 // Adds a trip for these copies, after as few digging trips as bring it within her limit. It returns
 // false if no digging would.
 fn Itinerary.fetch(edit self, load: [Pick]) -> Bool {
+  claim identical(@start, old @start) and @terms == old @terms
+  claim every outing in @outings {
+    (old @outings).has(outing) or every sought in outing.card.copies { load.has(sought.pick) }
+  }
+
   plan = Plan(load, @end.drifts)
   card = Card(plan)
   while not @add(card) {
@@ -89,13 +100,16 @@ pub type Schedule {
   pub readonly picks: List<Pick>,
   pub readonly warm_at: Int,
 }
-  claim every pick in @picks {
-    any entry in @itinerary.end.entries {
-      entry.serial == pick.spare.serial
-        and @itinerary.end.boxes[entry.box].place == :indoors
-        and @itinerary.end.now + @itinerary.end.warming_left(entry) <= @warm_at
-    }
+  claim every pick in @picks { is_warm_by(@warm_at, pick.spare.serial, @itinerary.end) }
+  claim @itinerary.fetches_only(@picks)
+
+spec fn is_warm_by(time: Int, serial: Int, records: Records) -> Bool {
+  any entry in records.entries {
+    entry.serial == serial
+      and records.boxes[entry.box].place == :indoors
+      and records.now + records.warming_left(entry) <= time
   }
+}
 
 // There's none if the proposal breaks her terms, or has a trip that can't be made.
 pub fn Schedule.from(
@@ -115,6 +129,9 @@ pub fn Schedule.from(
 
   var itinerary = Itinerary { start: records, terms, end: records }
   for load in proposal.loads {
+    invariant itinerary.fetches_only(picks)
+
+    prove every pick in load { picks.has(pick) }
     if not itinerary.fetch(load) { return none }
   }
 
@@ -123,7 +140,7 @@ pub fn Schedule.from(
 }
 
 // Whether these are all copies that she asked for and allows, each of them once.
-fn are_wanted(picks: [Pick], needs: [Need], spares: [Spare], terms: Terms) -> Bool {
+pub fn are_wanted(picks: [Pick], needs: [Need], spares: [Spare], terms: Terms) -> Bool {
   picks.all(pick => {
     needs.has(pick.need)
       and spares.has(pick.spare)
@@ -136,6 +153,10 @@ fn are_wanted(picks: [Pick], needs: [Need], spares: [Spare], terms: Terms) -> Bo
 
 // There's no such time unless they're all indoors.
 fn all_warm_at(picks: [Pick], records: Records) -> Int? {
+  claim if result is some(time) {
+    every pick in picks { is_warm_by(time, pick.spare.serial, records) }
+  }
+
   inside = records.spares().filter(spare => spare.place == :indoors)
   var latest = records.now
   for pick in picks {

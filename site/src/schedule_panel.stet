@@ -55,7 +55,11 @@ pub view SchedulePanel() {
 view ScheduledTrip(outing: Outing, number: Int) {
   trip = outing.trip
 
-  <li class="outing" class.showing={planning.selected_outing == outing} data-effort={if trip.spares.is_empty() { "digging" } else { "searching" }}>
+  <li
+    class="outing"
+    class.showing={planning.selected_outing == outing}
+    data-effort={if trip.spares.is_empty() { "digging" } else { "searching" }}
+  >
     <span class="when number">{words.clock(outing.starts_at())}</span>
     <div class="job">
       <h3>
@@ -76,7 +80,11 @@ view ScheduledTrip(outing: Outing, number: Int) {
       </div>
     }
     <div class="actions">
-      <button class="small" aria-label="Rehearse scheduled trip {number}" on.click={theater.rehearse(outing)}>
+      <button
+        class="small"
+        aria-label="Rehearse scheduled trip {number}"
+        on.click={theater.rehearse(outing)}
+      >
         <Icon name={icons.play}/>"Rehearse"
       </button>
       if number == 1 { <Begin outing={outing}/> }

@@ -7,7 +7,7 @@ import ./plan { Terms }
 import ./race { race_the_clock }
 import ./records { Records }
 import ./repair { Need }
-import ./schedule { Schedule }
+import ./schedule { Schedule, are_wanted }
 import ./trip_by_trip { trip_by_trip }
 
 // A list of up to this many pieces gets the best schedule that there is.
@@ -18,6 +18,16 @@ const drafts_kept = 300
 const drafts_for_guess = 4
 
 pub fn best_schedule(needs: [Need], records: Records, terms: Terms) -> Schedule {
+  claim identical(result.itinerary.start, records) and result.itinerary.terms == terms
+  claim are_wanted(result.picks, needs, records.spares(), terms)
+
+  // She's never sent for a frozen part unless she agreed.
+  claim every outing in result.itinerary.outings {
+    every sought in outing.card.copies {
+      terms.allows_too_cold or sought.pick.spare.coldest >= sought.pick.spare.part.rating
+    }
+  }
+
   outset = Outset(records, terms)
   search = Search(scheduling_order(pieces_of(needs, records, terms), outset), outset)
   empty = Draft(records.now)
