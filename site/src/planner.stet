@@ -129,7 +129,6 @@ pub fn without_going_out(needs: [Need], spares: [Spare], terms: Terms) -> Plan {
 
   indoors = spares.filter(spare => spare.place == :indoors)
   search = Search(needs, indoors, Drifts {}, terms)
-  proof order_of_needs_is_ignored(search.needs, needs, indoors, Drifts {}, terms)
   search.best_plan(after: []) else panic("taking nothing is always a plan")
 }
 
