@@ -2,7 +2,8 @@
 
 At the South Pole, a telescope's spare parts sit in boxes, inside crates, under the snow. This page
 ranks the copies of a part by the digging, unstacking and warming that it takes to get one into
-service, and shortlists trips that fit a limit on time outside. The stock and the times are made up.
+service, schedules the whole repair, and shortlists single trips that fit a limit on time outside.
+The stock and the times are made up.
 
 It's written in Stet and has no server. Stet's pages are experimental, and this one has been tried
 only in Chromium.
@@ -11,13 +12,25 @@ only in Chromium.
     stet prove --thorough
     stet test --thorough --scripts
 
+## A question for the owner
+
+**Should the trip that a digging trip was for stay fixed?** Logging any trip schedules again, as
+asked. A trip to several stacks may not follow digging trips in a schedule, but once the digging is
+logged it's an ordinary trip, and her favor can prefer it though it ends later. At a limit of 40,
+list one each of both drive belts, "Power supply, 1 kW", "Fiber transceiver" and "Thermostat,
+digital". It says 12:40, and after the digging trip 12:47, for 2 minutes less outside. The first
+schedule's time would still have held. We met this in 4 of 1,400 random lists, and never under
+"Ready soonest".
+
 ## Using it
 
 1. **List what the repair needs,** or start from a fault. Untick any alternative that won't do.
-2. **Set your limit,** and compare up to three trips, and "Stay indoors" if the whole list is
-   inside. Below them, every copy is ranked, with its serial.
+2. **Set your limit and your rest.** "The whole repair" schedules every trip, and says when the
+   telescope is back in service. Below it are up to three single trips, and "Stay indoors" if the
+   whole list is inside. Below those, every copy is ranked, with its serial.
 3. **Rehearse** a trip to watch it in the picture. **Head out** gives a card to print, on which you
-   log what you found. What wasn't there is struck off, and the page plans again.
+   log what you found. What wasn't there is struck off, and the page plans again. **Rest** moves the
+   clock to the start of the next scheduled trip.
 4. **Wait** for the parts to warm, and **fit** them.
 
 Click a crate or the station to move a box, record a sighting or correct the depth of the snow.
@@ -37,7 +50,11 @@ the records and the list can be undone, until you reload or another tab changes 
 | A shortlisted trip fits her terms. | Its steps, through the snow on record, fit the limit. It has only acceptable copies, none twice, and no more than the list asks for. It has none that was stored too cold unless she allowed that. | planner.stet |
 | The shortlist has the best trips. | No trip that fits her terms beats the first, in the order that's given below. The second and third are each the best that doesn't open all the crates of one above it. There are fewer than three only if what's left is no better than staying in. So if one trip could finish the repair, the first does. The search always ends. | planner.stet, planner_spec.stet |
 | She can stay in if it's all inside. | If the indoor copies that her terms allow cover the list, the shortlist has a plan that stays in and has every piece, and no other indoor copies would beat it. If it isn't among the three best, it's a fourth, and there's no other fourth. | planner.stet |
-| Logging a trip records what she did. | It's refused, and changes nothing, just when the records no longer have its outdoor copies in the same place and with the same coldest figure. Otherwise the clock moves by the trip's time, through the snow and by the sightings that are then on record, and the snow is down to the lowest lid that she opened. What she found is on the workbench, seen today and with all its warming to do. What she didn't find is gone, and no other copy or box has changed. The records would then refuse the same trip. | logbook.stet |
+| A scheduled trip fits her limit and her rest. | None is over the limit. Each starts just when she has rested from the one before, or from the last that she logged, or now if that's later. | schedule.stet, scheduler.stet |
+| A schedule's times are those that she'll log. | Each trip's minutes are what logging its card would take, after the trips and rests before it, if she finds everything. After the last, each copy that it fetches or uses is indoors, and is warm by the time given. | outing.stet, schedule.stet, logbook.stet |
+| No copy is scheduled twice. | No two trips go for the same copy. | schedule.stet |
+| A digging trip only digs. | It walks to one stack, digs to its depth and walks back. Logging it moves the clock by its minutes and brings that snow to that depth, and no copy, box or other snow changes. It's refused, and changes nothing, just when the snow is that low already. | trip.stet, logbook.stet |
+| Logging a fetching trip records what she did. | It's refused, and changes nothing, just when the records no longer have its outdoor copies in the same place and with the same coldest figure. Otherwise the clock moves by the trip's time, through the snow and by the sightings that are then on record, her rest begins, and the snow is down to the lowest lid that she opened. What she found is on the workbench, seen today and with all its warming to do. What she didn't find is gone, and no other copy or box has changed. The records would then refuse the same trip. | logbook.stet |
 | A part is warm when its trip said. | After a trip is logged, each of its copies that's left has just the warming that was forecast for a trip of that length, if its record hadn't changed since it was planned. | logbook.stet, trip.stet |
 | A trip card follows the records. | The trip that's worked out for a card has the same outdoor copies, with every figure as the records have it now, and digs through the snow that's now on record. There's none just when logging it would be refused. | logbook.stet |
 | A trip card has what she marked. | It begins with just its trip's outdoor copies, all ticked. A tick changes one copy, and those that count as not found are just the unticked ones. | card.stet |
@@ -51,11 +68,16 @@ she has agreed. Redoing a reset doesn't ask again. An open trip card can grow pa
 snow or the limit changes. It then warns her, and can still be logged, since she may have been out
 already. The proof that Undo and resetting ask first rests on Stet's experimental model of a page.
 
+**Checked on every call:** the search for a schedule isn't proved. It only proposes copies and their
+order, and the proved code lays those out. That refuses a trip which is over the limit, and copies
+that she didn't ask for or allow, or more than the list needs. The page would then show no schedule.
+
 **Checked as saved data is read:** serials are distinct, each copy is in a box and is on record as
 at least as cold as its place, and the list has at most ten pieces and no part twice. Data that
 fails gives way to the opening stock. The page says so until her next change, which keeps the old
-text in the browser under "desk.unread". A trip card has to have outdoor copies, and none twice. One
-that fails is dropped, which the page says until her next change, and the records are untouched.
+text in the browser under "desk.unread". A trip card has to have either outdoor copies, none twice,
+or a depth to dig to. One that fails is dropped, which the page says until her next change, and the
+records are untouched.
 
 **Only tested:**
 
@@ -63,6 +85,14 @@ that fails is dropped, which the page says until her next change, and the record
 - That she's at the right stack for each step, and rebuilds it from the bottom up. A test acts out
   generated trips.
 - The reason that's given for each piece that a trip leaves out, and the minutes that sharing saves.
+- That a schedule is the best, for up to five pieces. It's compared with a list of every schedule,
+  for five pieces from small generated stocks, and for three or four from the whole stock.
+- That digging trips are as few and as deep as the rules say, that the time given is no later than
+  it need be, and the reason and minutes for each piece that a schedule leaves out.
+- That a longer list lacks no more than it must, and is no worse off than by the shortlist. Its
+  search is cut short, so two things could defeat it, though no generated test has: a great many
+  copies that age out of reach on one night, or a shortlist that digs usefully for a copy which it
+  then passes over.
 - The searches for a part and for a copy, and that a toast's Undo takes back only its own change.
 - That Undo checks the very step that it takes back, what its question says, and that it gives up if
   the records change meanwhile.
@@ -87,24 +117,30 @@ the whole stock, in case its claims say the wrong thing.
 - **The best schedule** follows that order over the whole repair. Minutes outside are added up, and
   "fewest crates" becomes fewest trips, digging ones included, and then fewest openings of a crate.
   For up to five pieces it's the best there is. For more it may not be, and says so. It still leaves
-  out only what it can't reach, takes a too-cold copy only where it must, and is no worse than taking
-  the shortlist's first trip each time. It never fetches a copy that the repair won't use.
-- **A scheduled trip starts as soon as she has rested** from the one before, or from the last that she
-  logged, from any card. The rest is 0 to 60 minutes, in fives, and any wait counts toward it. Records
-  from before there were rests owe none. Each trip is timed through the snow that earlier ones leave,
-  and by the sightings as they'll be when it starts.
-- **Digging trips** come straight before a trip to a single stack that would be over the limit, as few
-  as bring it within the limit. Each digs for as long as the limit allows, but no lower than the
+  out only what it can't reach, takes a too-cold copy only where it must, and is no worse than
+  taking the shortlist's first trip each time. It never fetches a copy that the repair won't use.
+- **A scheduled trip starts as soon as she has rested** from the one before, or from the last that
+  she logged, from any card. The rest is 0 to 60 minutes, in fives, and any wait counts toward it.
+  Records from before there were rests owe none. Each trip is timed through the snow that earlier
+  ones leave, and by the sightings as they'll be when it starts.
+- **Digging trips** come straight before a trip to a single stack that would be over the limit, as
+  few as bring it within the limit. Each digs for as long as the limit allows, but no lower than the
   lowest lid that the fetching trip opens. A digging card keeps its depth if the snow on record
   changes, and can't be logged once the snow is that low.
-- **A piece that's out of reach** is given its fewest minutes outside once it's dug out. The schedule
-  then says when the other pieces are warm, and gives no time for being back in service.
-- **Warming doesn't mend the cold.** A part that has once been below its rating stays marked,
-  even indoors. Exactly at its rating is fine, and the ride home on the sled doesn't count as storage.
+- **A piece that's out of reach** is given its fewest minutes outside once it's dug out. The
+  schedule then says when the other pieces are warm, and gives no time for being back in service. If
+  a copy fits the limit now, but its sighting will have aged before she can go, it says so, with the
+  minutes that the copy will take then.
+- **The picture shows the shortlist's trip** until she rehearses a scheduled one, and goes back to
+  it when that trip is no longer in the schedule. Parts are still waited for and fitted from "Stay
+  indoors".
+- **Warming doesn't mend the cold.** A part that has once been below its rating stays marked, even
+  indoors. Exactly at its rating is fine, and the ride home on the sled doesn't count as storage.
 - **Undo asks before it forgets the cold.** If it would take the "Stored too cold" mark off any
   copy, it names those copies and asks first, from the toolbar or a toast. "Keep the record" and
   Escape change nothing, and the step can still be undone later. If the records change while it's
-  asking, nothing is undone. No other Undo asks, and Redo never does. "Reset the station" always asks.
+  asking, nothing is undone. No other Undo asks, and Redo never does. "Reset the station" always
+  asks.
 - **A search for a part that finds nothing tries again,** ignoring spaces and hyphens in names and
   numbers, and taking a typed word's final "s" as dropped, or its "ies" as "y".
 - **A trip card stays until she ends it,** by logging it, "Not now" or Escape. It's saved with its
@@ -113,14 +149,16 @@ the whole stock, in case its claims say the wrong thing.
 - **A stale sighting costs time.** Finding a copy takes 1 minute if it was seen within 90 days, 3
   within a year, and 6 after that, when it's also marked "Unconfirmed".
 - **Alternatives go one way.** A long hose does for a short one, and not the reverse.
-- **The station has its own clock,** which moves only when you log a trip or wait. Moving a box
-  records something that has been done, and takes no time.
+- **The station has its own clock,** which moves only when you log a trip, rest or wait. Moving a
+  box records something that has been done, and takes no time.
 - **A part warms from its crate's coldest,** once it's indoors. If it has just come from a colder
   crate, the longer wait from there runs down meanwhile, wherever it is.
 - **Crates go back as they were,** but dug snow stays dug.
 - **A list holds ten pieces,** which keeps the search to milliseconds for most lists. The slowest
-  that we've found takes about two seconds, with all the stock in one crate and one need that nothing
-  meets. New stock can't be added, but "How it works" has a button that resets the station.
+  that we've found takes about two seconds, with all the stock in one crate and one need that
+  nothing meets. The schedule adds about 10 ms for each of the four faults and 0.1 s for ten pieces,
+  and the most that we've found it to add is about a second. New stock can't be added, but "How it
+  works" has a button that resets the station.
 - **Saved figures have no bounds.** If they're edited by hand to be enormous, the picture and the
   trips go blank, and "How it works" is still there to reset the station.
 
@@ -129,9 +167,14 @@ the whole stock, in case its claims say the wrong thing.
 It's all in site/src, with each file's tests and styles beside it.
 
 - **The rules** have no vars or views: berm, parts, spare, records, stock, repair, work, trip,
-  ranking, plan, planner, card and logbook. Nor do scene, layout and words, which serve the views.
+  ranking, plan, planner, card, logbook, outing and schedule. Nor do scene, layout and words, which
+  serve the views.
 - **The shortlist's claims** use the words that planner_spec defines, and planner_proofs has the
   lemmas that prove them. Neither runs.
+- **The search for a schedule** is in scheduler. It weighs drafts (draft, pieces), and for a long
+  list also tries the copies that can't wait (race) and the shortlist's trips (trip_by_trip,
+  first_trip). draft repeats the timing of trips, and first_trip the planner's choice, for speed.
+  Tests hold each to its original.
 - **The saved state** is in station and planning. The rest are views, from app down.
 
 The page uses Stet's look, icons, data_table, undo, combobox, dialog, tabs, toasts and tooltips. It
@@ -141,7 +184,9 @@ leaves out these parts, which might have fit:
   that warns of the cold, which dragging would skip.
 - **zoomable:** on a phone the picture scrolls sideways at a readable size and follows the
   technician, where a zoomable one would begin too small to tap.
-- **MultiSelect:** each need has a quantity and an alternative to tick, which want a row, not a chip.
+- **MultiSelect:** each need has a quantity and an alternative to tick, which want a row, not a
+  chip.
 - **data_table, for the ranking:** that's a numbered list whose order is the answer, so it isn't for
   sorting or filtering.
+- **data_table, for the schedule:** likewise, and its trips and rests are rows of different shapes.
 - **relative_time:** it follows the real clock, and sightings age by the station's.
