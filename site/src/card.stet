@@ -33,6 +33,8 @@ pub fn Card.new(plan: Plan) -> Card {
   claim result.digging is none
 
   outdoors = plan.picks.filter(pick => pick.spare.place != :indoors)
+  prove plan.picks.all_distinct(pick => pick.spare.serial)
+  prove outdoors.all_distinct(pick => pick.spare.serial)
   Card { copies: outdoors.map(pick => Sought { pick, is_found: true }) }
 }
 

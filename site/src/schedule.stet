@@ -15,6 +15,15 @@ pub data Proposal { indoors: List<Pick> = [], loads: List<List<Pick>> = [] }
 
 // The records when her next trip can start.
 pub fn rested(take records: Records, terms: Terms) -> Records {
+  claim result.entries == records.entries and result.boxes == records.boxes
+  claim identical(result.drifts, records.drifts) and result.came_in_at == records.came_in_at
+  claim result.now
+    == if records.came_in_at is some(at) {
+      max(records.now, at + terms.rest_minutes)
+    } else {
+      records.now
+    }
+
   var later = records
   later.pass_time(later.rest_owed(terms.rest_minutes))
   later
