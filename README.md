@@ -14,13 +14,12 @@ only in Chromium.
 
 ## A question for the owner
 
-**Should the trip that a digging trip was for stay fixed?** Logging any trip schedules again, as
-asked. A trip to several stacks may not follow digging trips in a schedule, but once the digging is
-logged it's an ordinary trip, and her favor can prefer it though it ends later. At a limit of 40,
-list one each of both drive belts, "Power supply, 1 kW", "Fiber transceiver" and "Thermostat,
-digital". It says 12:40, and after the digging trip 12:47, for 2 minutes less outside. The first
-schedule's time would still have held. We met this in 4 of 1,400 random lists, and never under
-"Ready soonest".
+**Should a copy that turns up share the cold that its box met while it was lost?** The records
+don't say where a lost copy has been, and its warming goes only by the loss and the find, so its
+coldest figure does too. Mark #104 "It isn't there", move "Do not freeze" to A3 and back to A1, and
+record that it turned up in that box. It's "Dependable", though it froze if it lay there all along.
+Counting the box's travels would catch that, but would also mark for good a copy that was put in
+afterward. "How it works" tells her that they aren't counted.
 
 ## Using it
 
@@ -34,8 +33,9 @@ schedule's time would still have held. We met this in 4 of 1,400 random lists, a
 4. **Wait** for the parts to warm, and **fit** them.
 
 Click a crate or the station to move a box, record a sighting or correct the depth of the snow.
-**All stock** is a table of every copy. Changes are saved in the browser. The last 100 changes to
-the records and the list can be undone, until you reload or another tab changes them.
+**All stock** is a table of every copy in stock, under a list of any that are **lost**, where you
+record that one has turned up. Changes are saved in the browser. The last 100 changes to the records
+and the repair's list can be undone, until you reload or another tab changes them.
 
 ## The rules, and what's proved
 
@@ -127,6 +127,8 @@ the whole stock, in case its claims say the wrong thing.
   few as bring it within the limit. Each digs for as long as the limit allows, but no lower than the
   lowest lid that the fetching trip opens. A digging card keeps its depth if the snow on record
   changes, and can't be logged once the snow is that low.
+- **Logging a digging trip schedules afresh,** like any other. A trip to several stacks may then be
+  possible, and her favor can prefer it though the repair ends later.
 - **A piece that's out of reach** is given its fewest minutes outside once it's dug out. The
   schedule then says when the other pieces are warm, and gives no time for being back in service. If
   a copy fits the limit now, but its sighting will have aged before she can go, it says so, with the
@@ -134,13 +136,21 @@ the whole stock, in case its claims say the wrong thing.
 - **The picture shows the shortlist's trip** until she rehearses a scheduled one, and goes back to
   it when that trip is no longer in the schedule. Parts are still waited for and fitted from "Stay
   indoors".
+- **A copy is lost** when it's unticked on a logged card, as of the trip's end, or marked "It isn't
+  there". It then counts for nothing in the table, the ranking and the trips, and doesn't move with
+  its box. The latest loss is listed first, even within one minute, and one trip's go by serial. A
+  fitted copy isn't lost, and nor is one that was struck off before there was a list.
+- **A find** puts a lost copy in any box or on the workbench, under its old serial and seen today.
+  It takes no time. The copy has the warming to do that it had when it was lost, counted from the
+  find, or what its new place calls for if that's longer. It keeps its coldest figure, unless the
+  new place is colder, and she's warned if that would take it below its rating.
 - **Warming doesn't mend the cold.** A part that has once been below its rating stays marked, even
   indoors. Exactly at its rating is fine, and the ride home on the sled doesn't count as storage.
 - **Undo asks before it forgets the cold.** If it would take the "Stored too cold" mark off any
-  copy, it names those copies and asks first, from the toolbar or a toast. "Keep the record" and
-  Escape change nothing, and the step can still be undone later. If the records change while it's
-  asking, nothing is undone. No other Undo asks, and Redo never does. "Reset the station" always
-  asks.
+  copy, it names those copies and asks first, from the toolbar or a toast. That includes putting one
+  back on the "Lost" list without the mark that its find gave it. "Keep the record" and Escape
+  change nothing, and the step can still be undone later. If the records change while it's asking,
+  nothing is undone. No other Undo asks, and Redo never does. "Reset the station" always asks.
 - **A search for a part that finds nothing tries again,** ignoring spaces and hyphens in names and
   numbers, and taking a typed word's final "s" as dropped, or its "ies" as "y".
 - **A trip card stays until she ends it,** by logging it, "Not now" or Escape. It's saved with its
