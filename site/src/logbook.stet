@@ -99,8 +99,17 @@ spec fn is_warm_as_forecast(spare: Spare, before: Records, after: Records) -> Bo
   }
 }
 
-// The copies that she found begin to warm as she comes in, and the others are struck off. The snow
-// that she dug stays dug. This returns false, and changes nothing, if its copies have moved.
+fn missed(fetched: [Spare], not_found: [Int]) -> List<Int> {
+  claim every serial: Int {
+    result.has(serial)
+      == (not_found.has(serial) and any spare in fetched { spare.serial == serial })
+  }
+
+  fetched.map(spare => spare.serial).filter(serial => not_found.has(serial))
+}
+
+// The copies that she found begin to warm as she comes in, and the others are lost. The snow that
+// she dug stays dug. This returns false, and changes nothing, if its copies have moved.
 pub fn log_trip(edit records: Records, trip: Trip, not_found: [Int]) -> Bool {
   spec before = old records
   claim result or identical(records, before)
@@ -133,8 +142,11 @@ pub fn log_trip(edit records: Records, trip: Trip, not_found: [Int]) -> Bool {
   // The snow is down to the lowest lid that she opened, and no further.
   claim if result { is_dug_to(trip.opened(), before.drifts, records.drifts) }
 
-  // What she didn't find is gone. What she found is on the bench, and the rest is as it was.
+  // What she didn't find is lost. What she found is on the bench, and the rest is as it was.
   claim if result { is_logged(trip.fetched(), not_found, before, records) }
+  claim if result {
+    records.has_just_lost(missed(trip.fetched(), not_found), before)
+  }
 
   // Each copy is warm just when the page said that it would be.
   claim if result {
@@ -148,14 +160,9 @@ pub fn log_trip(edit records: Records, trip: Trip, not_found: [Int]) -> Bool {
   for crate in trip.opened() { records.dig_to(crate) }
 
   fetched = trip.fetched()
-  for at, spare in fetched {
-    invariant is_logged(fetched[..at], not_found, before, records)
-
-    if not_found.has(spare.serial) {
-      records.strike(spare.serial)
-    } else {
-      records.bring_in(spare.serial)
-    }
+  records.lose(missed(fetched, not_found))
+  for spare in fetched {
+    if not not_found.has(spare.serial) { records.bring_in(spare.serial) }
   }
 
   // This follows from what the loop has logged. The prover needs it stated before the return.
@@ -172,6 +179,7 @@ pub fn log_digging(edit records: Records, digging: Digging) -> Bool {
   claim result == (before.drifts.at(digging.stack) > digging.down_to)
   claim result or identical(records, before)
   claim records.entries == before.entries and records.boxes == before.boxes
+  claim records.lost == before.lost
   claim if Trip.to_dig(digging, before.drifts) is some(trip) {
     records.now == before.now + trip.outside_minutes and records.came_in_at == records.now
   }
@@ -203,7 +211,7 @@ pub spec fn has_fetched(card: Card, before: Records, after: Records) -> Bool {
   } and every entry in after.entries { entry.box == bench or before.entries.has(entry) }
 }
 
-// A copy that has been struck off counts too.
+// A copy that has been lost or fitted counts too.
 pub spec fn is_on_bench(serial: Int, records: Records) -> Bool {
   every entry in records.entries { entry.serial != serial or entry.box == bench }
 }
@@ -273,6 +281,11 @@ pub fn fit(edit records: Records, plan: Plan, needs: [Need]) -> Bool {
       records.entries.has(entry)
         == (before.entries.has(entry) and not is_among(plan.trip.spares, entry))
     }
+  }
+
+  // Nor are they on the lost list, from which they could turn up.
+  claim if result {
+    every loss in records.lost { not is_among(plan.trip.spares, loss.entry) }
   }
 
   if not can_fit(plan, needs) or not are_in_place(plan.trip.spares, records) { return false }

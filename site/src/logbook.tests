@@ -24,6 +24,15 @@ test "a logged trip moves the clock, the snow and just the copies that it was fo
     == [(101, :indoors, 0, 59), (103, :crate(:c1), 10, 59)]
 }
 
+test "what a trip didn't find is lost as she comes in, by serial and with its warming to do" {
+  var records = one_box()
+  expect log_trip(edit records, Trip(one_box().spares()[1..].reversed(), records.drifts), [
+    103, 101, 102,
+  ])
+  expect records.lost.map(it => (it.entry.serial, it.entry.box, it.lost_at, it.warm_minutes))
+    == [(102, 1, 33, 59), (103, 1, 33, 59)]
+}
+
 test "a trip can't be logged twice, or after its box has moved" {
   trip = trip_for_two(one_box())
   var logged = one_box(), moved = one_box()
@@ -44,7 +53,7 @@ test "a part is fitted only once it's indoors and warm, and only with the rest o
   warm = plan_for_first(records)
   expect not fit(edit records, warm, [Need { part: :fan }, Need { part: :grease }])
   expect fit(edit records, warm, needs)
-  expect records.entries.map(entry => entry.serial) == [102, 103]
+  expect records.entries.map(entry => entry.serial) == [102, 103] and records.lost.is_empty()
   expect not fit(edit records, warm, needs)
 }
 

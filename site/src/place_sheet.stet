@@ -117,7 +117,7 @@ view SpareRow(spare: Spare) {
         class="ghost icon small"
         aria-label="#{spare.serial} isn't there"
         data-tip="It isn't there"
-        on.click={station.strike(spare.serial)}
+        on.click={station.lose(spare.serial)}
       >
         <Icon name={icons.search_x}/>
       </button>

@@ -1,4 +1,4 @@
-// The station's records: where each box is, what's in it, and how deep the snow lies.
+// The station's records: where each box is, what's in it, what's lost, and how deep the snow lies.
 import json { Json }
 import ./berm { Crate, Depth, Drifts, Place, Stack }
 import ./parts { Part }
@@ -15,14 +15,20 @@ pub data StockBox { label: Text, place: Place }
 // does. It can't be warm before `warm_at`, because of the places that it has come from.
 pub data Entry { serial: Int, part: Part, box: Size, seen_on: Int, coldest: Int, warm_at: Int = 0 }
 
+// A copy that wasn't where the records said. It keeps its line as that was, and the warming that it
+// had still to do.
+pub data Loss { entry: Entry, lost_at: Int, warm_minutes: Int }
+
 // `now` is the station's clock, in minutes since the winter began. `came_in_at` is what it said at
-// the end of the last trip that she logged.
+// the end of the last trip that she logged. `entries` is the stock, and `lost` has the latest loss
+// first.
 pub type Records {
   pub readonly now: Int,
   pub readonly drifts: Drifts,
   pub readonly boxes: List<StockBox>,
   pub readonly entries: List<Entry>,
   pub readonly came_in_at: Int? = none,
+  pub readonly lost: List<Loss> = [],
 }
   claim @boxes.size > bench and @boxes[bench].place == :indoors
   // Every copy is in a box, and is on record as having been at least as cold as that box's place.
@@ -34,18 +40,33 @@ pub type Records {
   claim every later in 0..@entries.size {
     every earlier in 0..later { @entries[earlier].serial != @entries[later].serial }
   }
+  // A lost copy went missing from one of the boxes. It isn't in stock too, or lost twice.
+  claim every loss in @lost { loss.entry.box < @boxes.size }
+  claim every loss in @lost {
+    every entry in @entries { entry.serial != loss.entry.serial }
+  }
+  claim every later in 0..@lost.size {
+    every earlier in 0..later { @lost[earlier].entry.serial != @lost[later].entry.serial }
+  }
   // This goes for every change, including any that's added later.
   claim every method except [add_box] { @remembers_cold(old self) }
 
 pub Records is Json
 
-// Every copy was on record before, as the same part, and its coldest figure hasn't risen since.
+// Every copy, in stock or lost, was on record before as the same part, and its coldest figure
+// hasn't risen since. So one that has left the records never comes back.
 pub spec fn Records.remembers_cold(self, before: Records) -> Bool {
-  every entry in @entries {
-    any was in before.entries {
-      was.serial == entry.serial and was.part == entry.part and entry.coldest <= was.coldest
-    }
-  }
+  every entry in @entries { before.has_no_colder(entry) }
+    and every loss in @lost { before.has_no_colder(loss.entry) }
+}
+
+spec fn Records.has_no_colder(self, entry: Entry) -> Bool {
+  any was in @entries { is_no_colder(was, entry) }
+    or any loss in @lost { is_no_colder(loss.entry, entry) }
+}
+
+spec fn is_no_colder(was: Entry, entry: Entry) -> Bool {
+  was.serial == entry.serial and was.part == entry.part and entry.coldest <= was.coldest
 }
 
 pub fn Records.new(now: Int, take drifts: Drifts) -> Records {
@@ -85,6 +106,9 @@ pub spec fn Records.describes(self, spare: Spare) -> Bool {
   }
 }
 
+// The line of every copy, whether it's in stock or lost.
+fn Records.all_entries(self) -> List<Entry> { @entries + @lost.map(loss => loss.entry) }
+
 // Adds a box of new parts, and numbers them on from the highest serial.
 pub fn Records.add_box(edit self, label: Str, place: Place, contents: [Part], days_unseen: Int) {
   claim @entries.size == old @entries.size + contents.size
@@ -93,7 +117,7 @@ pub fn Records.add_box(edit self, label: Str, place: Place, contents: [Part], da
   (box, seen_on) = (@boxes.size, @today() - days_unseen)
   @boxes.push(StockBox { label, place })
   for part in contents {
-    serial = (@entries.map(entry => entry.serial).max() else 100) + 1
+    serial = (@all_entries().map(entry => entry.serial).max() else 100) + 1
     @entries.push(Entry { serial, part, box, seen_on, coldest: place.low() })
   }
 }
@@ -159,6 +183,7 @@ fn Entry.carried(self, from: Place, to: Place, now: Int) -> Entry {
 pub fn Records.move_box(edit self, box: Size, to: Place) {
   require bench < box < @boxes.size
   claim @entries.size == old @entries.size and @boxes.size == old @boxes.size
+  claim @lost == old @lost
 
   // It takes no time and shifts no snow. Just this box moves, even if it's empty.
   claim @now == old @now and @came_in_at == old @came_in_at and identical(@drifts, old @drifts)
@@ -196,6 +221,10 @@ pub fn Records.move_box(edit self, box: Size, to: Place) {
 }
 
 pub spec fn Records.has_only_changed_entries(self, was: Records) -> Bool {
+  @has_only_changed_copies(was) and @lost == was.lost
+}
+
+spec fn Records.has_only_changed_copies(self, was: Records) -> Bool {
   @now == was.now
     and @came_in_at == was.came_in_at
     and identical(@drifts, was.drifts)
@@ -233,12 +262,46 @@ pub fn Records.mark_seen(edit self, serial: Int) {
   }
 }
 
-// Removes a copy that has been fitted, or that wasn't where the records said.
+// Removes a copy for good, once it has been fitted.
 pub fn Records.strike(edit self, serial: Int) {
   claim @has_only_changed_entries(old self)
   claim @entries == (old @entries).filter(entry => entry.serial != serial)
 
   @entries.retain(entry => entry.serial != serial)
+}
+
+// Moves these copies from the stock to the head of the lost list, in order of serial.
+pub fn Records.lose(edit self, serials: [Int]) {
+  claim @has_only_changed_copies(old self)
+  claim @entries == (old @entries).filter(entry => not serials.has(entry.serial))
+  claim @has_just_lost(serials, old self)
+
+  gone = @entries.filter(entry => serials.has(entry.serial)).sorted_by(entry => entry.serial)
+  losses = gone.map(entry => Loss {
+    entry,
+    lost_at: @now,
+    warm_minutes: entry.warm_minutes(@boxes[entry.box].place, @now),
+  })
+
+  @entries.retain(entry => not serials.has(entry.serial))
+  @lost = losses + @lost
+}
+
+// Whether the lost list has gained just these copies of the stock that was, at its head and in
+// order of serial. Each was lost at this minute, with the warming that it would have left by now.
+pub spec fn Records.has_just_lost(self, serials: [Int], before: Records) -> Bool {
+  added = @lost.size - before.lost.size
+  added >= 0
+    and @lost[added..] == before.lost
+    and every i in 1..added { @lost[i - 1].entry.serial < @lost[i].entry.serial }
+    and every was in before.entries {
+      serials.has(was.serial) == any loss in @lost { loss.entry == was }
+    }
+    and every loss in @lost[..added] {
+      before.entries.has(loss.entry)
+        and loss.lost_at == @now
+        and loss.warm_minutes == @warming_left(loss.entry)
+    }
 }
 
 pub fn Records.pass_time(edit self, minutes: Int) {

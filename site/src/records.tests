@@ -124,6 +124,38 @@ test "a new copy gets a serial of its own, whatever order the saved ones are in"
   expect records.entries.map(entry => entry.serial) == [104, 102, 103, 105]
 }
 
+test "a new copy doesn't get the serial of one that's lost" {
+  var records = two_boxes()
+  records.lose([103])
+  records.add_box("Fans", :indoors, [:fan], days_unseen: 0)
+  expect records.entries.map(entry => entry.serial) == [101, 102, 104]
+}
+
+fn lost_serials(records: Records) -> List<Int> { records.lost.map(loss => loss.entry.serial) }
+
+test "the latest loss is first, even within a minute, and copies lost together go by serial" {
+  var records = two_boxes()
+  records.lose([102, 101])
+  records.lose([103])
+  records.lose([101, 999])
+  expect lost_serials(records) == [103, 101, 102] and records.spares().is_empty()
+}
+
+test "saved losses read back, unless a copy is in stock too, lost twice or from no box" {
+  var records = two_boxes()
+  records.lose([102, 103])
+  saved = json.encode(records)
+  expect json.try_decode<Records>(saved) == records
+  expect json.try_decode<Records>(saved.replace(`"serial":103`, `"serial":101`)) is none
+  expect json.try_decode<Records>(saved.replace(`"serial":103`, `"serial":102`)) is none
+  expect json.try_decode<Records>(saved.replace(`"box":2`, `"box":3`)) is none
+}
+
+test "records from before there was a lost list load with all that they had, and nothing lost" {
+  older = json.encode(two_boxes()).replace(`,"lost":[]`, "")
+  expect not older.contains("lost") and json.try_decode<Records>(older) == two_boxes()
+}
+
 test "a mark is missing only from a copy that's still there, and within its rating" {
   var frozen = two_boxes(), colder = two_boxes(), struck = two_boxes()
   frozen.move_box(1, :crate(:b2))

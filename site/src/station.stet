@@ -195,8 +195,8 @@ pub fn move_box(box: Size, to: Place) {
 
 pub fn mark_seen(serial: Int) { change(desk => desk.records.mark_seen(serial)) }
 
-pub fn strike(serial: Int) {
-  if change(desk => desk.records.strike(serial)) {
+pub fn lose(serial: Int) {
+  if change(desk => desk.records.lose([serial])) {
     offer_undo("#{serial} was struck from the records.")
   }
 }
