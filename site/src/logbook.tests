@@ -26,9 +26,8 @@ test "a logged trip moves the clock, the snow and just the copies that it was fo
 
 test "what a trip didn't find is lost as she comes in, by serial and with its warming to do" {
   var records = one_box()
-  expect log_trip(edit records, Trip(one_box().spares()[1..].reversed(), records.drifts), [
-    103, 101, 102,
-  ])
+  trip = Trip(one_box().spares()[1..].reversed(), records.drifts)
+  expect log_trip(edit records, trip, not_found: [103, 101, 102])
   expect records.lost.map(it => (it.entry.serial, it.entry.box, it.lost_at, it.warm_minutes))
     == [(102, 1, 33, 59), (103, 1, 33, 59)]
 }

@@ -42,9 +42,11 @@ pub type Records {
   }
   // A lost copy went missing from one of the boxes. It isn't in stock too, or lost twice.
   claim every loss in @lost { loss.entry.box < @boxes.size }
+  // allow(slow-guard): Those 83 are all that can be lost.
   claim every loss in @lost {
     every entry in @entries { entry.serial != loss.entry.serial }
   }
+  // allow(slow-guard): The same goes here.
   claim every later in 0..@lost.size {
     every earlier in 0..later { @lost[earlier].entry.serial != @lost[later].entry.serial }
   }
@@ -302,6 +304,59 @@ pub spec fn Records.has_just_lost(self, serials: [Int], before: Records) -> Bool
         and loss.lost_at == @now
         and loss.warm_minutes == @warming_left(loss.entry)
     }
+}
+
+// Puts a lost copy back in stock, in this box. Nothing happens unless it's lost.
+pub fn Records.find(edit self, serial: Int, box: Size) {
+  require box < @boxes.size
+  claim @has_only_changed_copies(old self)
+  claim @lost == (old @lost).filter(loss => loss.entry.serial != serial)
+
+  // It adds just that copy to the stock, and changes no other.
+  spec is_lost = any loss in old @lost { loss.entry.serial == serial }
+  claim old @entries
+    == if is_lost { @entries.filter(entry => entry.serial != serial) } else { @entries }
+
+  claim every loss in old @lost {
+    if loss.entry.serial == serial {
+      any entry in @entries { @is_found(loss, entry, box) }
+    }
+  }
+
+  // Losing a copy and finding it doesn't make a frozen one sound.
+  claim every loss in old @lost {
+    every entry in @entries {
+      if entry.serial == loss.entry.serial and loss.entry.coldest < loss.entry.part.rating {
+        entry.coldest < entry.part.rating
+      }
+    }
+  }
+
+  loss = copy @lost.first_where(loss => loss.entry.serial == serial) else return
+  found = Entry {
+    ..loss.entry,
+    box,
+    seen_on: @today(),
+    coldest: min(loss.entry.coldest, @boxes[box].place.low()),
+    warm_at: @now + loss.warm_minutes,
+  }
+
+  @lost.retain(other => other.entry.serial != serial)
+
+  // It takes its old place in the stock's order, which settles ties between copies.
+  @entries.insert(@entries.count(entry => entry.serial < serial), found)
+}
+
+// Whether `entry` is the lost copy, just found in this box. Its warming hasn't run down meanwhile.
+spec fn Records.is_found(self, loss: Loss, entry: Entry, box: Size) -> Bool {
+  place = @boxes[box].place
+  entry.serial == loss.entry.serial
+    and entry.part == loss.entry.part
+    and entry.box == box
+    and entry.seen_on == @today()
+    and entry.coldest == min(loss.entry.coldest, place.low())
+    and entry.warm_at == @now + loss.warm_minutes
+    and @warming_left(entry) == max(loss.warm_minutes, entry.part.warm_minutes(place))
 }
 
 pub fn Records.pass_time(edit self, minutes: Int) {

@@ -165,3 +165,118 @@ test "a mark is missing only from a copy that's still there, and within its rati
   expect cases.map(((now, other)) => now.marks_missing_from(other).map(entry => entry.serial))
     == [[101, 102], [102], [102], []]
 }
+
+test "a find has the warming that the copy had when lost, or its new place's if that's longer" {
+  var records = two_boxes()
+  records.add_box("Bare", :crate(:a2), [], days_unseen: 0)
+  records.move_box(1, :indoors)
+  records.pass_time(25)
+  records.lose([101, 102])
+  records.pass_time(minutes_a_day)
+  records.find(101, bench)
+  records.find(102, 3)
+  expect warming(records) == [35, 192, 3]
+  records.pass_time(30)
+  expect warming(records) == [5, 192, 3]
+}
+
+test "a copy keeps its mark while it's lost, and gets one if it turns up in the cold" {
+  var records = two_boxes()
+  records.move_box(1, :crate(:b2))
+  records.lose([101, 102, 103])
+  records.move_box(2, :crate(:a2))
+  for (serial, box) in [(101, bench), (102, 2), (103, 2)] { records.find(serial, box) }
+  expect verdicts(records) == ["too_cold", "too_cold", "dependable"]
+}
+
+test "a copy that's in stock, or has been fitted, can't be found" {
+  var records = two_boxes()
+  records.strike(101)
+  before = copy records
+  records.lose([101])
+  for serial in [101, 102] { records.find(serial, bench) }
+  expect records == before
+}
+
+type Turn = move(Bool, Place) | lose(Pick, Pick) | find(Pick, Pick) | fit(Pick) | wait(u8) | sleep
+type Fate = stocked | lost(turn: Int, at: Int) | fitted
+
+data Tracked {
+  part: Part,
+  box: Int,
+  days_unseen: Int,
+  been: List<Place>,
+  owed: Int,
+  fate: Fate = :stocked,
+}
+
+// The model counts each copy's warming down as time passes, and stops counting while it's lost.
+test "losses and finds agree with a plain model" (turns: List<Turn>) {
+  var records = two_boxes(), now = records.now
+  var places = [Place.indoors, :crate(:a1), :crate(:a1)]
+  var copies = [(Part.servo_20, 1, 20), (:servo_30, 1, 20), (:glass_fuse, 2, 400)].map(
+    ((part, box, days_unseen)) => Tracked {
+      part,
+      box,
+      days_unseen,
+      been: [:crate(:a1)],
+      owed: part.warm_minutes(:crate(:a1)),
+    }
+  )
+
+  for number, turn in turns {
+    var minutes = 0
+    match turn {
+      :move(is_first, place) => {
+        box = if is_first { 1 } else { 2 }
+        records.move_box(box, place)
+        places[box] = place
+      }
+      :lose(one, other) => {
+        records.lose([101 + one, 101 + other])
+        for i in [one, other] {
+          if copies[i].fate == :stocked { copies[i].fate = :lost(number, now) }
+        }
+      }
+      :find(i, box) => {
+        records.find(101 + i, box)
+        if copies[i].fate is :lost(_, _) {
+          copies[i] = Tracked { ..copies[i], box, days_unseen: 0, fate: :stocked }
+        }
+      }
+      :fit(i) => {
+        records.strike(101 + i)
+        if copies[i].fate == :stocked { copies[i].fate = :fitted }
+      }
+      :wait(short) => minutes = short
+      :sleep => minutes = 1440
+    }
+
+    records.pass_time(minutes)
+    var stock = List<Spare>(), lost = List<(Int, Int, Int, Int)>()
+    for i in 0..3 {
+      edit it = copies[i]
+      place = places[it.box]
+      if it.fate is :lost(at_turn, at) { lost.push((-at_turn, 101 + i, it.box, at)) }
+      if it.fate != :stocked { continue }
+
+      it.been.push(place)
+      it.days_unseen += (now + minutes) / 1440 - now / 1440
+      it.owed = max(it.owed - minutes, it.part.warm_minutes(place))
+      stock.push(Spare {
+        serial: 101 + i,
+        part: it.part,
+        box: it.box,
+        place,
+        coldest: it.been.map(was => was.low()).min() else panic("it has been somewhere"),
+        days_unseen: it.days_unseen,
+        warm_minutes: it.owed,
+      })
+    }
+
+    now += minutes
+    expect records.spares() == stock and records.now == now
+    expect records.lost.map(loss => (loss.entry.serial, Int(loss.entry.box), loss.lost_at))
+      == lost.sorted().map(row => (row.1, row.2, row.3))
+  }
+}
