@@ -7,6 +7,7 @@ import widgets/tooltips { Tooltips }
 import ./about { About }
 import ./checklist { OpenCard }
 import ./copies_panel { CopiesPanel }
+import ./lost_list { LostList }
 import ./place_sheet { PlaceSheet }
 import ./planning
 import ./repair_panel { RepairPanel }
@@ -56,6 +57,7 @@ view Page() {
         match @screen {
           :plan => <Planner/>
           :stock => {
+            <LostList/>
             <StockTable/>
             <OpenCard/>
           }
