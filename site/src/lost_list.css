@@ -5,3 +5,4 @@ li { display: grid; grid-template-columns: minmax(0, 1fr) auto; align-items: cen
 .what { display: grid; line-height: 1.35; }
 .serial { margin-inline-start: 0.25rem; font-size: 0.875em; }
 .when { white-space: nowrap; }
+.finding { grid-column: 1 / -1; max-width: 28rem; padding-bottom: 0.3rem; }

@@ -1,4 +1,5 @@
-// The copies that weren't where the records said.
+// The copies that weren't where the records said, any of which may turn up again.
+import ./find_form { FindForm }
 import ./records { Loss }
 import ./station
 import ./words
@@ -15,9 +16,11 @@ pub view LostList() {
 }
 
 view LostCopy(loss: Loss) {
+  var is_finding = false
+
   entry = loss.entry
 
-  <li>
+  <li tabindex="-1">
     <div class="what">
       <span>{entry.part.label}" "<span class="serial muted">"#{entry.serial}"</span></span>
       <small class="muted">
@@ -25,5 +28,16 @@ view LostCopy(loss: Loss) {
         <span class="when">{words.clock(loss.lost_at)}</span>
       </small>
     </div>
+    if @is_finding {
+      <div class="finding"><FindForm loss={loss} on.close={@is_finding = false}/></div>
+    } else {
+      <button
+        class="small"
+        aria-label="It turned up… #{entry.serial}"
+        on.click={@is_finding = true}
+      >
+        "It turned up…"
+      </button>
+    }
   </li>
 }

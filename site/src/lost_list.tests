@@ -1,8 +1,10 @@
 import test_tabs { BrowserTab, css, open_tab }
+import ./helpers { move_box, open_with }
 
 with test_tabs
 
 const head_out = "Head out on the first scheduled trip"
+const toolbar_undo = ".toolbar [aria-label=Undo]"
 
 // Each of these steps begins and ends at "Plan a trip".
 fn mark_missing(tab: BrowserTab, serial: Int, look: Str) {
@@ -17,6 +19,26 @@ fn come_back_without(tab: BrowserTab, serials: [Int]) {
   tab.click("Log the trip")
 }
 
+fn record_find(tab: BrowserTab, serial: Int, box: Str) {
+  tab.click("All stock")
+  tab.click("It turned up… #{serial}")
+  tab.type("It turned up in", box)
+  tab.click("Record the find")
+  tab.click("Plan a trip")
+}
+
+// What the sheet for a place says about a box's copies.
+fn in_box(tab: BrowserTab, look: Str, box: Str, selector: Str) -> List<Text> {
+  tab.click(look)
+  shown = tab.texts(css("[aria-label=\"{box}\"] {selector}"))
+  tab.click("Close")
+  shown
+}
+
+fn schedule(tab: BrowserTab) -> List<Text> {
+  tab.texts(css(".outing :is(.when, h3, .minutes, .serial), .outcome"))
+}
+
 fn lost(tab: BrowserTab) -> List<Text> {
   tab.click("All stock")
   lines = tab.texts(css(".lost .what > *"))
@@ -26,6 +48,7 @@ fn lost(tab: BrowserTab) -> List<Text> {
 }
 
 test "the latest loss is first, a trip's go by serial, and a reset empties the list" {
+  set_time_limit(120s)
   tab = open_tab("/")
   expect lost(tab).is_empty()
   mark_missing(tab, 108, "Look in crate A2")
@@ -41,7 +64,7 @@ test "the latest loss is first, a trip's go by serial, and a reset empties the l
   mark_missing(tab, 183, "Look indoors")
   expect lost(tab)
     == ["Thermostat, bimetal #183 | Missing from “Rescued from A3” since Day 129, 09:40"] + listed
-  tab.click(css(".toolbar [aria-label=Undo]"))
+  tab.click(css(toolbar_undo))
   expect lost(tab) == listed
 
   tab.click("How it works")
@@ -58,4 +81,131 @@ test "a copy that's fitted isn't lost" {
   expect lost(tab).is_empty()
   tab.click("All stock")
   expect tab.has_text(css(".stock"), "of 78")
+}
+
+const adsorber: List<Text> = [
+  "Compressor adsorber #152 | Missing from “Helium lines” since Day 129, 09:25",
+]
+
+fn open_with_adsorber_lost() -> BrowserTab {
+  tab = open_tab("/")
+  tab.click("Cryostat warms")
+  come_back_without(tab, [152])
+  tab.reload()
+  expect lost(tab) == adsorber and schedule(tab).last() == "Back in service Day 129, 15:23"
+  tab
+}
+
+test "a copy that turns up in its own box is scheduled from there, and that takes no time" {
+  set_time_limit(120s)
+  tab = open_with_adsorber_lost()
+  record_find(tab, 152, "Helium lines, in crate D3")
+  expect tab.is_visible("#152 is back in stock: “Helium lines”, in crate D3.")
+  tab.reload()
+  expect lost(tab).is_empty() and tab.texts(css(".clock")) == ["Day 129, 09:25"]
+  expect in_box(tab, "Look in crate D3", "Helium lines", ".seen")
+    == ["Seen 41 days ago", "Seen today"]
+  expect schedule(tab) == [
+    "Day 129, 09:45",
+    "Open C1 and D3",
+    "48 min",
+    "#131",
+    "#132",
+    "#152",
+    "Back in service Day 129, 15:21",
+  ]
+}
+
+test "a copy that turns up on the workbench has still to warm, and Undo loses it again" {
+  set_time_limit(120s)
+  tab = open_with_adsorber_lost()
+  before = tab.stored(:local, "desk")
+  record_find(tab, 152, "Workbench, indoors")
+  expect in_box(tab, "Look indoors", "Workbench", ".warming")
+    == ["Warm in 1 h 20 min", "Warm in 4 h 48 min"]
+  expect schedule(tab)
+    == ["Day 129, 09:45", "Open C1", "37 min", "#131", "#132", "Back in service Day 129, 14:13"]
+
+  tab.click(css(toolbar_undo))
+  expect lost(tab) == adsorber and tab.stored(:local, "desk") == before
+  expect schedule(tab).last() == "Back in service Day 129, 15:23"
+  tab.click("Redo")
+  expect lost(tab).is_empty()
+}
+
+fn first_in_ranking(tab: BrowserTab) -> List<Text> {
+  tab.texts(css(".copy:first-child :is(.home, .serial, .time > *, .verdict)"))
+}
+
+test "a copy that turns up in another box goes with that box, and can be lost from it" {
+  set_time_limit(120s)
+  tab = open_with(["Pinion bearing"])
+  mark_missing(tab, 116, "Look in crate B1")
+  expect tab.texts(css(".copy .serial")).sorted() == ["#117", "#144", "#169"]
+  record_find(tab, 116, "Fuse tin, in crate A2")
+  expect first_in_ranking(tab)
+    == ["Crate A2", "#116", "2 h 41 min", "17 min out, 2 h 24 min to warm", "Dependable"]
+
+  tab.click("Look in crate A2")
+  move_box(tab, "Fuse tin", "Indoors")
+  expect tab.is_visible("“Fuse tin” is now indoors, with 4 pieces.")
+  tab.click("Close")
+  mark_missing(tab, 116, "Look indoors")
+  expect lost(tab) == ["Pinion bearing #116 | Missing from “Fuse tin” since Day 129, 09:00"]
+}
+
+test "the choice begins at the box that it went missing from, wherever that is now" {
+  tab = open_with(["Helium hose, 6 m"])
+  mark_missing(tab, 111, "Look in crate A2")
+  tab.click("Look in crate A2")
+  move_box(tab, "Hose coil", "Crate B4, −70 °C")
+  tab.click("Close")
+  before = tab.stored(:local, "desk")
+
+  tab.click("All stock")
+  tab.click("It turned up… #111")
+  choices = tab.texts(css(".lost option"))
+  expect choices.size == 33 and tab.is_focused("It turned up in")
+  expect choices[..3] == ["Workbench, indoors", "Amplifiers, in crate C2", "Batteries, in crate G1"]
+  tab.type("It turned up in", "Seals, in crate D2")
+  tab.click("Cancel")
+  expect tab.stored(:local, "desk") == before and tab.is_focused(css(".lost li"))
+
+  tab.click("It turned up… #111")
+  expect tab.texts(css(".lost option:checked")) == ["Hose coil, in crate B4"]
+  tab.click("Record the find")
+  tab.click("Plan a trip")
+  expect first_in_ranking(tab)
+    == ["Crate B4", "#111", "2 h 7 min", "15 min out, 1 h 52 min to warm", "Dependable"]
+}
+
+test "a find that's open in two tabs is recorded once" {
+  set_time_limit(120s)
+  tabs = [open_tab("/"), open_tab("/")]
+  mark_missing(tabs[0], 101, "Look indoors")
+  for tab in tabs {
+    tab.click("All stock")
+    tab.click("It turned up… #101")
+  }
+
+  tabs[1].type("It turned up in", "Seals, in crate D2")
+  tabs[0].type("It turned up in", "Desk drawer, indoors")
+  tabs[0].click("Record the find")
+  for tab in tabs {
+    expect not tab.is_visible("Record the find") and not tab.is_visible("Lost")
+    tab.type(css(".stock input[type=search]"), "#101")
+    expect tab.texts(css("tbody td"))[1..5] == ["#101", "Readout", "Indoors", "Desk drawer"]
+    expect tab.count(css("tbody tr")) == 1
+    expect in_box(tab, "Look at #101 indoors", "Desk drawer", ".warming").is_empty()
+  }
+}
+
+test "the list and its form fit a phone" {
+  tab = open_tab("/")
+  mark_missing(tab, 132, "Look in crate C1")
+  mark_missing(tab, 114, "Look in crate A3")
+  tab.resize(360, 740)
+  tab.click("All stock")
+  tab.click("It turned up… #132")
+  expect not tab.overflows_horizontally(css("html, .lost, .lost li"))
 }

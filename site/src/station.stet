@@ -201,6 +201,14 @@ pub fn lose(serial: Int) {
   }
 }
 
+// This does nothing if another tab has only just recorded the find.
+pub fn find(serial: Int, box: Size) {
+  if not change(desk => desk.records.find(serial, box)) { return }
+
+  home = @records.boxes[box]
+  toasts.show("#{serial} is back in stock: “{home.label}”, {words.in_place(home.place)}.")
+}
+
 pub fn set_drift(stack: Stack, depth: Depth) {
   change(desk => desk.records.set_drift(stack, depth))
 }
