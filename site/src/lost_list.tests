@@ -200,6 +200,46 @@ test "a find that's open in two tabs is recorded once" {
   }
 }
 
+test "a find in the cold is warned of, and Undo asks before it takes that mark off" {
+  set_time_limit(120s)
+  tab = open_tab("/")
+  mark_missing(tab, 104, "Look in crate A1")
+  before = tab.stored(:local, "desk")
+  tab.click("All stock")
+  tab.click("It turned up… #104")
+
+  // This box is at just its rating.
+  expect tab.count(css(".lost .alert")) == 0
+  tab.type("It turned up in", "Hose coil, in crate A2")
+  expect tab.texts(css(".lost .alert"))
+    == ["That's too cold for #104, which would never count as dependable again."]
+  tab.click("Record the find")
+  tab.click("Plan a trip")
+
+  tab.click(css(toolbar_undo))
+  expect tab.texts(css("[role=alertdialog] :is(h2, p)")) == [
+    "Undo a find in the cold?",
+    "That would take the “Stored too cold” mark off #104 (GPS clock module).",
+  ]
+  tab.click("Keep the record")
+  expect in_box(tab, "Look in crate A2", "Hose coil", ".verdict")
+    == ["Stored too cold", "Dependable"]
+
+  tab.click(css(toolbar_undo))
+  tab.click("It was never there")
+  expect tab.stored(:local, "desk") == before
+}
+
+test "a copy that was stored too cold turns up marked, and undoing that doesn't ask" {
+  tab = open_tab("/")
+  mark_missing(tab, 112, "Look in crate A3")
+  before = tab.stored(:local, "desk")
+  record_find(tab, 112, "Workbench, indoors")
+  expect in_box(tab, "Look indoors", "Workbench", ".verdict") == ["Stored too cold"]
+  tab.click(css(toolbar_undo))
+  expect tab.stored(:local, "desk") == before
+}
+
 test "the list and its form fit a phone" {
   tab = open_tab("/")
   mark_missing(tab, 132, "Look in crate C1")

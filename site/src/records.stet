@@ -109,7 +109,13 @@ pub spec fn Records.describes(self, spare: Spare) -> Bool {
 }
 
 // The line of every copy, whether it's in stock or lost.
-fn Records.all_entries(self) -> List<Entry> { @entries + @lost.map(loss => loss.entry) }
+fn Records.all_entries(self) -> List<Entry> {
+  claim every entry: Entry {
+    result.has(entry) == (@entries.has(entry) or any loss in @lost { loss.entry == entry })
+  }
+
+  @entries + @lost.map(loss => loss.entry)
+}
 
 // Adds a box of new parts, and numbers them on from the highest serial.
 pub fn Records.add_box(edit self, label: Str, place: Place, contents: [Part], days_unseen: Int) {
@@ -152,19 +158,21 @@ pub fn Records.spares(self) -> List<Spare> {
   })
 }
 
-// The copies that are marked as stored too cold, and that `other` has without the mark.
+// The copies that are marked as stored too cold, and that `other` has without the mark. Either may
+// have them in stock or lost.
 pub fn Records.marks_missing_from(self, other: Records) -> List<Entry> {
   claim every entry: Entry {
     result.has(entry)
-      == (@entries.has(entry) and entry.coldest < entry.part.rating and any same in other.entries {
-        same.serial == entry.serial and same.coldest >= same.part.rating
-      })
+      == (@all_entries().has(entry)
+        and entry.coldest < entry.part.rating
+        and any same in other.all_entries() {
+          same.serial == entry.serial and same.coldest >= same.part.rating
+        })
   }
 
-  @entries.filter(entry => {
-    entry.is_too_cold()
-      and other.entries.any(same => same.serial == entry.serial and not same.is_too_cold())
-  })
+  sound = other.all_entries().filter(same => not same.is_too_cold())
+  @all_entries()
+    .filter(entry => entry.is_too_cold() and sound.any(same => same.serial == entry.serial))
 }
 
 fn Entry.is_too_cold(self) -> Bool { @coldest < @part.rating }

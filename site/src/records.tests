@@ -166,6 +166,16 @@ test "a mark is missing only from a copy that's still there, and within its rati
     == [[101, 102], [102], [102], []]
 }
 
+test "a mark is missing from a copy whether it's in stock or lost" {
+  var sound = two_boxes(), frozen = two_boxes()
+  frozen.move_box(1, :crate(:b2))
+  if each(true, false) { sound.lose([101]) }
+  if each(true, false) { frozen.lose([101]) }
+  expect frozen.marks_missing_from(sound).map(entry => entry.serial) == [101]
+  expect frozen.marks_missing_from(frozen).is_empty()
+    and sound.marks_missing_from(frozen).is_empty()
+}
+
 test "a find has the warming that the copy had when lost, or its new place's if that's longer" {
   var records = two_boxes()
   records.add_box("Bare", :crate(:a2), [], days_unseen: 0)

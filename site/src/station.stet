@@ -87,18 +87,21 @@ pub action undo() {
   }
 }
 
-fn marks_that_undo_takes_off() -> List<Entry> {
+fn records_after_undo() -> Records {
   var steps = copy @history, earlier = copy @desk.value
   steps.undo(edit earlier)
-  @records.marks_missing_from(earlier.records)
+  earlier.records
 }
+
+fn marks_that_undo_takes_off() -> List<Entry> { @records.marks_missing_from(records_after_undo()) }
 
 fn ask_to_forget(marked: [Entry]) -> Bool {
   copies = words.series(marked.map(entry => "#{entry.serial} ({entry.part.label})"))
+  is_find = records_after_undo().lost.size > @records.lost.size
   await dialog.confirm(
-    "Undo a move into the cold?",
+    if is_find { "Undo a find in the cold?" } else { "Undo a move into the cold?" },
     detail: "That would take the “Stored too cold” mark off {copies}.",
-    accept: "That move never happened",
+    accept: if is_find { "It was never there" } else { "That move never happened" },
     decline: "Keep the record",
     is_destructive: true,
   )
