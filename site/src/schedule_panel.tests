@@ -167,6 +167,16 @@ test "a digging card keeps its depth as the snow changes, until the snow is that
     == ["The snow on record is that low already, so this trip can't be logged."]
 }
 
+test "logging a digging trip schedules afresh, though her favor then prefers a later finish" {
+  tab = open_with(["DR-310", "DR-311", "RO-290", "RO-310", "CA-210"])
+  tab.type("Minutes outside", "40")
+  expect rows(tab).last() == "Back in service Day 129, 12:40"
+  expect tab.texts(css(".outing h3"))[0].starts_with("Dig stack")
+  tab.click(head_out)
+  tab.click("Log the trip")
+  expect rows(tab).last() == "Back in service Day 129, 12:47"
+}
+
 test "her favor and her rest schedule it again" {
   tab = open_tab("/")
   expect rows(tab) == [
