@@ -61,6 +61,14 @@ pub view About(on.close) {
         "You dig for as long as the limit allows, but no lower than the lid that you'll open. Dug snow stays dug."
       </dd>
     </dl>
+    <p>
+      <strong>"Lost"</strong>
+      " copies are those that you unticked on a trip card or marked “It isn't there”. "
+      "They're listed in “All stock”, and count for nothing until you record the box that one turned up in. "
+      "That takes no time, and the copy is back under its old serial, seen today. "
+      "It has the warming to do that it had when it was lost, or what its new place calls for if that's longer. "
+      "It keeps its record of the cold, but where its box went in the meantime isn't counted."
+    </p>
     <p class="muted">"The stock and the times are made up. Your changes stay in this browser."</p>
     <footer>
       <button class="ghost" on.click={await start_over()}>"Reset the station"</button>

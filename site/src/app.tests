@@ -174,3 +174,9 @@ test "“How it works” explains rests and digging trips" {
   expect tab.texts(css(".about dt"))[5..] == ["Rests", "Digging trips"]
   expect tab.has_text(css(".about"), "For up to 5 pieces it's the best schedule there is.")
 }
+
+test "“How it works” explains lost copies" {
+  tab = open_tab("/")
+  tab.click("How it works")
+  expect tab.has_text(css(".about"), "Lost copies are those that you unticked on a trip card")
+}
