@@ -160,12 +160,16 @@ pub fn log_trip(edit records: Records, trip: Trip, not_found: [Int]) -> Bool {
   for crate in trip.opened() { records.dig_to(crate) }
 
   fetched = trip.fetched()
-  records.lose(missed(fetched, not_found))
-  for spare in fetched {
-    if not not_found.has(spare.serial) { records.bring_in(spare.serial) }
+  found = fetched.filter(spare => not not_found.has(spare.serial))
+  for at, spare in found {
+    invariant is_logged(found[..at], [], before, records)
+
+    records.bring_in(spare.serial)
   }
 
-  // This follows from what the loop has logged. The prover needs it stated before the return.
+  records.lose(missed(fetched, not_found))
+
+  // This follows from what has been logged. The prover needs it stated before the return.
   prove every spare in trip.spares {
     if before.describes(spare) { is_warm_as_forecast(spare, before, records) }
   }
