@@ -44,8 +44,8 @@ and the repair's list can be undone, until you reload or another tab changes the
 | A crate is opened only after everything on top of it has been moved. | In every trip, a crate is opened or lifted only while all the crates above it are off the stack, and after the digging over it. The layers that are dug add up to the snow above its lid. Nothing is taken from a crate that hasn't been opened, and each crate that's lifted is put back. | trip.stet, berm.stet |
 | Shared work is counted once per trip. | A trip has each step that any of its copies needs, has no other, and has none twice. Its time is the sum of those steps. | trip.stet, work.stet |
 | Moving a box moves all its contents. | After a move, the box and every copy in it are at the new place, and no copy is lost or added. No other box or copy has changed, and nor has the clock, the snow or any sighting. No copy is warm any sooner. | records.stet |
-| A part stored below its cold rating is never shown as dependable. | Each copy is on record as having been at least as cold as its place. No change to the records raises that figure, including logging a trip and fitting parts. A copy's verdict is "dependable" just when that figure is within its rating and its recorded sighting is at most 365 days old. | records.stet, logbook.stet, spare.stet |
-| The cold isn't forgotten unasked. | The station is reset only after a yes. A step is undone only after a yes, or after a comparison of two sets of records that found no mark to lose. That comparison finds just the copies that are marked in one, and are in the other without the mark. | app.stet, records.stet |
+| A part stored below its cold rating is never shown as dependable. | Each copy is on record as having been at least as cold as its place. No change to the records raises that figure, including logging a trip, fitting parts, and losing or finding a copy. A copy's verdict is "dependable" just when that figure is within its rating and its recorded sighting is at most 365 days old. | records.stet, logbook.stet, spare.stet |
+| The cold isn't forgotten unasked. | The station is reset only after a yes. A step is undone only after a yes, or after a comparison of two sets of records that found no mark to lose. That comparison finds just the copies that are marked in one, and are in the other without the mark, whether in stock or lost. | app.stet, records.stet |
 | Copies are ranked by time to service. | A need's ranking has each copy that it accepts, once, and no other. Those stored too cold come last, and otherwise the quickest is first. A copy's time is that of its own trip, through the snow on record, and the warming that it will have left after that. | ranking.stet, records.stet |
 | A shortlisted trip fits her terms. | Its steps, through the snow on record, fit the limit. It has only acceptable copies, none twice, and no more than the list asks for. It has none that was stored too cold unless she allowed that. | planner.stet |
 | The shortlist has the best trips. | No trip that fits her terms beats the first, in the order that's given below. The second and third are each the best that doesn't open all the crates of one above it. There are fewer than three only if what's left is no better than staying in. So if one trip could finish the repair, the first does. The search always ends. | planner.stet, planner_spec.stet |
@@ -54,30 +54,34 @@ and the repair's list can be undone, until you reload or another tab changes the
 | A schedule's times are those that she'll log. | Each trip's minutes are what logging its card would take, after the trips and rests before it, if she finds everything. After the last, each copy that it fetches or uses is indoors, and is warm by the time given. | outing.stet, schedule.stet, logbook.stet |
 | No copy is scheduled twice. | No two trips go for the same copy. | schedule.stet |
 | A digging trip only digs. | It walks to one stack, digs to its depth and walks back. Logging it moves the clock by its minutes and brings that snow to that depth, and no copy, box or other snow changes. It's refused, and changes nothing, just when the snow is that low already. | trip.stet, logbook.stet |
-| Logging a fetching trip records what she did. | It's refused, and changes nothing, just when the records no longer have its outdoor copies in the same place and with the same coldest figure. Otherwise the clock moves by the trip's time, through the snow and by the sightings that are then on record, her rest begins, and the snow is down to the lowest lid that she opened. What she found is on the workbench, seen today and with all its warming to do. What she didn't find is gone, and no other copy or box has changed. The records would then refuse the same trip. | logbook.stet |
+| Logging a fetching trip records what she did. | It's refused, and changes nothing, just when the records no longer have its outdoor copies in the same place and with the same coldest figure. Otherwise the clock moves by the trip's time, through the snow and by the sightings that are then on record, her rest begins, and the snow is down to the lowest lid that she opened. What she found is on the workbench, seen today and with all its warming to do. What she didn't find is lost as she comes in, and no other copy or box has changed. The records would then refuse the same trip. | logbook.stet |
 | A part is warm when its trip said. | After a trip is logged, each of its copies that's left has just the warming that was forecast for a trip of that length, if its record hadn't changed since it was planned. | logbook.stet, trip.stet |
 | A trip card follows the records. | The trip that's worked out for a card has the same outdoor copies, with every figure as the records have it now, and digs through the snow that's now on record. There's none just when logging it would be refused. | logbook.stet |
 | A trip card has what she marked. | It begins with just its trip's outdoor copies, all ticked. A tick changes one copy, and those that count as not found are just the unticked ones. | card.stet |
-| Only warm parts are fitted. | Fitting succeeds only if there's a different, acceptable copy for each piece on the list, and the records have each indoors and warm at that moment. Then just those copies are gone. A refusal changes nothing. | logbook.stet |
-| A serial names one copy. | No change gives two copies the same serial. | records.stet |
+| Only warm parts are fitted. | Fitting succeeds only if there's a different, acceptable copy for each piece on the list, and the records have each indoors and warm at that moment. Then just those copies are gone, and they aren't on the lost list. A refusal changes nothing. | logbook.stet |
+| A serial names one copy. | No change gives two copies the same serial. So none is both in stock and lost, or twice in either. | records.stet |
+| A fitted copy never comes back. | After any change but adding new stock, which the page can't do, each copy in stock or lost was in one or the other before. | records.stet |
+| A loss is kept as it happened. | Just the copies named leave the stock. They go to the head of the list in order of serial, each with its box, the time and the warming that it had left. The rest of the list is as it was. | records.stet |
+| A find changes just that copy. | It comes off the list and into the chosen box, with its old serial and part, seen today. Its warming is the longer of what it had when lost and what its new place calls for, and its coldest figure is the lower of its own and that place's. No other copy or loss changes, and no box, snow, clock or rest. Finding a copy that isn't lost changes nothing. | records.stet |
 
 **Where the proofs stop.** They're about the rules' functions, in calls that return. It isn't proved
 that those never panic, as they could on saved figures that were edited to be enormous. Undo, Redo
-and resetting the station replace the records whole, so they can take back a move into the cold once
-she has agreed. Redoing a reset doesn't ask again. An open trip card can grow past the limit, if the
-snow or the limit changes. It then warns her, and can still be logged, since she may have been out
-already. The proof that Undo and resetting ask first rests on Stet's experimental model of a page.
+and resetting the station replace the records whole, so they can take back a fitting, or a move or a
+find in the cold once she has agreed. Redoing a reset doesn't ask again. An open trip card can grow
+past the limit, if the snow or the limit changes. It then warns her, and can still be logged, since
+she may have been out already. The proof that Undo and resetting ask first rests on Stet's
+experimental model of a page.
 
 **Checked on every call:** the search for a schedule isn't proved. It only proposes copies and their
 order, and the proved code lays those out. That refuses a trip which is over the limit, and copies
 that she didn't ask for or allow, or more than the list needs. The page would then show no schedule.
 
-**Checked as saved data is read:** serials are distinct, each copy is in a box and is on record as
-at least as cold as its place, and the list has at most ten pieces and no part twice. Data that
-fails gives way to the opening stock. The page says so until her next change, which keeps the old
-text in the browser under "desk.unread". A trip card has to have either outdoor copies, none twice,
-or a depth to dig to. One that fails is dropped, which the page says until her next change, and the
-records are untouched.
+**Checked as saved data is read:** serials are distinct across the stock and what's lost, each copy
+in stock is in a box and is on record as at least as cold as its place, each lost one names a box,
+and the list has at most ten pieces and no part twice. Data that fails gives way to the opening
+stock. The page says so until her next change, which keeps the old text in the browser under
+"desk.unread". A trip card has to have either outdoor copies, none twice, or a depth to dig to. One
+that fails is dropped, which the page says until her next change, and the records are untouched.
 
 **Only tested:**
 
@@ -98,6 +102,8 @@ records are untouched.
   the records change meanwhile.
 - That "Stay indoors" can be fitted after one Wait.
 - That a trip card and its ticks are saved, shared by the tabs, and stay until she ends it.
+- That the "Lost" list is saved, undone, shared by the tabs and reset with the records, that older
+  records load, and the warning before a find in the cold.
 - That the page hands the rules the current records, list and terms, and saves what they return.
 - All that the page draws and says, including that each badge shows its copy's verdict, and the
   card's warning about the limit.
@@ -105,7 +111,8 @@ records are untouched.
   see colors or where a sheet ends.
 
 The shortlist is also compared with a list of every possible plan, on small generated stocks and on
-the whole stock, in case its claims say the wrong thing.
+the whole stock, in case its claims say the wrong thing. Losses and finds are likewise compared with a
+plain model.
 
 ## What the brief left open
 
@@ -199,4 +206,7 @@ leaves out these parts, which might have fit:
 - **data_table, for the ranking:** that's a numbered list whose order is the answer, so it isn't for
   sorting or filtering.
 - **data_table, for the schedule:** likewise, and its trips and rests are rows of different shapes.
+- **data_table, for the lost list:** its order is given, and a row opens into a form.
+- **combobox, for the box of a find:** the choice begins at one of 33 boxes, few enough for a plain
+  select like the one for a move.
 - **relative_time:** it follows the real clock, and sightings age by the station's.
