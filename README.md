@@ -44,7 +44,7 @@ and the repair's list can be undone, until you reload or another tab changes the
 | A crate is opened only after everything on top of it has been moved. | In every trip, a crate is opened or lifted only while all the crates above it are off the stack, and after the digging over it. The layers that are dug add up to the snow above its lid. Nothing is taken from a crate that hasn't been opened, and each crate that's lifted is put back. | trip.stet, berm.stet |
 | Shared work is counted once per trip. | A trip has each step that any of its copies needs, has no other, and has none twice. Its time is the sum of those steps. | trip.stet, work.stet |
 | Moving a box moves all its contents. | After a move, the box and every copy in it are at the new place, and no copy is lost or added. No other box or copy has changed, and nor has the clock, the snow or any sighting. No copy is warm any sooner. | records.stet |
-| A part stored below its cold rating is never shown as dependable. | Each copy is on record as having been at least as cold as its place. No change to the records raises that figure, including logging a trip, fitting parts, and losing or finding a copy. A copy's verdict is "dependable" just when that figure is within its rating and its recorded sighting is at most 365 days old. | records.stet, logbook.stet, spare.stet |
+| A part stored below its cold rating is never shown as dependable. | Each copy in stock is on record as having been at least as cold as its place. No change to the records raises that figure, including logging a trip, fitting parts, and losing or finding a copy. A copy's verdict is "dependable" just when that figure is within its rating and its recorded sighting is at most 365 days old. | records.stet, logbook.stet, spare.stet |
 | The cold isn't forgotten unasked. | The station is reset only after a yes. A step is undone only after a yes, or after a comparison of two sets of records that found no mark to lose. That comparison finds just the copies that are marked in one, and are in the other without the mark, whether in stock or lost. | app.stet, records.stet |
 | Copies are ranked by time to service. | A need's ranking has each copy that it accepts, once, and no other. Those stored too cold come last, and otherwise the quickest is first. A copy's time is that of its own trip, through the snow on record, and the warming that it will have left after that. | ranking.stet, records.stet |
 | A shortlisted trip fits her terms. | Its steps, through the snow on record, fit the limit. It has only acceptable copies, none twice, and no more than the list asks for. It has none that was stored too cold unless she allowed that. | planner.stet |
@@ -66,11 +66,11 @@ and the repair's list can be undone, until you reload or another tab changes the
 
 **Where the proofs stop.** They're about the rules' functions, in calls that return. It isn't proved
 that those never panic, as they could on saved figures that were edited to be enormous. Undo, Redo
-and resetting the station replace the records whole, so they can take back a fitting, or a move or a
-find in the cold once she has agreed. Redoing a reset doesn't ask again. An open trip card can grow
-past the limit, if the snow or the limit changes. It then warns her, and can still be logged, since
-she may have been out already. The proof that Undo and resetting ask first rests on Stet's
-experimental model of a page.
+and resetting the station replace the records whole, so they can take back a fitting. Once she has
+agreed, they can also take back a move or a find in the cold. Redoing a reset doesn't ask again. An
+open trip card can grow past the limit, if the snow or the limit changes. It then warns her, and can
+still be logged, since she may have been out already. The proof that Undo and resetting ask first
+rests on Stet's experimental model of a page.
 
 **Checked on every call:** the search for a schedule isn't proved. It only proposes copies and their
 order, and the proved code lays those out. That refuses a trip which is over the limit, and copies
@@ -111,8 +111,8 @@ that fails is dropped, which the page says until her next change, and the record
   see colors or where a sheet ends.
 
 The shortlist is also compared with a list of every possible plan, on small generated stocks and on
-the whole stock, in case its claims say the wrong thing. Losses and finds are likewise compared with a
-plain model.
+the whole stock, in case its claims say the wrong thing. Losses and finds are likewise compared with
+a plain model.
 
 ## What the brief left open
 
