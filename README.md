@@ -39,42 +39,51 @@ and the repair's list can be undone, until you reload or another tab changes the
 
 ## The rules, and what's proved
 
+"She" is the technician. A *copy* is one physical spare, and its *coldest figure* is the lowest
+temperature that the records have for it. If that's below the part's rating, the copy is marked
+"Stored too cold". Her *terms* are her limit, her rest, what she favors, and whether she'll risk
+such copies. A *step* is one job in a trip, such as lifting a crate.
+
 | Rule | Proved | Where |
 |-|-|-|
 | A crate is opened only after everything on top of it has been moved. | In every trip, a crate is opened or lifted only while all the crates above it are off the stack, and after the digging over it. The layers that are dug add up to the snow above its lid. Nothing is taken from a crate that hasn't been opened, and each crate that's lifted is put back. | trip.stet, berm.stet |
 | Shared work is counted once per trip. | A trip has each step that any of its copies needs, has no other, and has none twice. Its time is the sum of those steps. | trip.stet, work.stet |
 | Moving a box moves all its contents. | After a move, the box and every copy in it are at the new place, and no copy is lost or added. No other box or copy has changed, and nor has the clock, the snow or any sighting. No copy is warm any sooner. | records.stet |
-| A part stored below its cold rating is never shown as dependable. | Each copy in stock is on record as having been at least as cold as its place. No change to the records raises that figure, including logging a trip, fitting parts, and losing or finding a copy. A copy's verdict is "dependable" just when that figure is within its rating and its recorded sighting is at most 365 days old. | records.stet, logbook.stet, spare.stet |
-| The cold isn't forgotten unasked. | The station is reset only after a yes. A step is undone only after a yes, or after a comparison of two sets of records that found no mark to lose. That comparison finds just the copies that are marked in one, and are in the other without the mark, whether in stock or lost. | app.stet, records.stet |
+| A part stored below its cold rating is never shown as dependable. | A copy is judged "dependable" just when its coldest figure is within its rating and it was seen in the last 365 days. For a copy in stock, that figure is at least as cold as the place where it's kept. No move, trip, fitting, loss or find raises it. This covers only the cold that's on record, and none is recorded while a copy is lost. | records.stet, logbook.stet, spare.stet |
+| The cold isn't forgotten unasked. | The station is reset only after she says yes. Undo goes ahead only after she says yes, or after a check finds that no copy would lose its "Stored too cold" mark. That check misses no copy, in stock or lost, and names no other. | app.stet, records.stet |
 | Copies are ranked by time to service. | A need's ranking has each copy that it accepts, once, and no other. Those stored too cold come last, and otherwise the quickest is first. A copy's time is that of its own trip, through the snow on record, and the warming that it will have left after that. | ranking.stet, records.stet |
 | A shortlisted trip fits her terms. | Its steps, through the snow on record, fit the limit. It has only acceptable copies, none twice, and no more than the list asks for. It has none that was stored too cold unless she allowed that. | planner.stet |
-| The shortlist has the best trips. | No trip that fits her terms beats the first, in the order that's given below. The second and third are each the best that doesn't open all the crates of one above it. There are fewer than three only if what's left is no better than staying in. So if one trip could finish the repair, the first does. The search always ends. | planner.stet, planner_spec.stet |
-| She can stay in if it's all inside. | If the indoor copies that her terms allow cover the list, the shortlist has a plan that stays in and has every piece, and no other indoor copies would beat it. If it isn't among the three best, it's a fourth, and there's no other fourth. | planner.stet |
+| The shortlist has the best trips. | No trip that fits her terms beats the first, in "The order of trips" below. So if one trip could finish the repair, the first does. The second and third are each the best of the trips that don't open all the crates of one listed above. There are fewer than three only if what's left is no better than staying in. The search always ends. | planner.stet, planner_spec.stet |
+| She can stay in if it's all inside. | If the whole list is indoors, in copies that her terms allow, the shortlist offers "Stay indoors" with the best of those copies. If that isn't among the three best plans, it's added as a fourth. Nothing else is ever a fourth. | planner.stet |
 | A scheduled trip fits her limit and her rest. | None is over the limit. Each starts just when she has rested from the one before, or from the last that she logged, or now if that's later. | schedule.stet, scheduler.stet |
 | A schedule's times are those that she'll log. | Each trip's minutes are what logging its card would take, after the trips and rests before it, if she finds everything. After the last, each copy that it fetches or uses is indoors, and is warm by the time given. | outing.stet, schedule.stet, logbook.stet |
 | No copy is scheduled twice. | No two trips go for the same copy. | schedule.stet |
 | A digging trip only digs. | It walks to one stack, digs to its depth and walks back. Logging it moves the clock by its minutes and brings that snow to that depth, and no copy, box or other snow changes. It's refused, and changes nothing, just when the snow is that low already. | trip.stet, logbook.stet |
-| Logging a fetching trip records what she did. | It's refused, and changes nothing, just when the records no longer have its outdoor copies in the same place and with the same coldest figure. Otherwise the clock moves by the trip's time, through the snow and by the sightings that are then on record, her rest begins, and the snow is down to the lowest lid that she opened. What she found is on the workbench, seen today and with all its warming to do. What she didn't find is lost as she comes in, and no other copy or box has changed. The records would then refuse the same trip. | logbook.stet |
-| A part is warm when its trip said. | After a trip is logged, each of its copies that's left has just the warming that was forecast for a trip of that length, if its record hadn't changed since it was planned. | logbook.stet, trip.stet |
-| A trip card follows the records. | The trip that's worked out for a card has the same outdoor copies, with every figure as the records have it now, and digs through the snow that's now on record. There's none just when logging it would be refused. | logbook.stet |
-| A trip card has what she marked. | It begins with just its trip's outdoor copies, all ticked. A tick changes one copy, and those that count as not found are just the unticked ones. | card.stet |
+| Logging a fetching trip records what she did. | The clock moves by the trip's time, going by the snow and sightings on record when it's logged. Her rest begins, and the snow is down to the lowest lid that she opened. What she found is on the workbench, seen today and with all its warming to do. What she didn't find is lost, and no other copy or box changes. It's refused, and changes nothing, just when a copy that it fetches has left the stock, or has a different place or coldest figure. So it can't be logged twice in a row. | logbook.stet |
+| A part is warm when its trip said. | Once a trip is logged, each copy that she has from it needs just the warming that was forecast for a trip of that length. That holds if the copy's record hasn't changed since the trip was planned. | logbook.stet, trip.stet |
+| A trip card follows the records. | A card keeps the same copies, but its trip goes by the snow, sightings and cold that are on record now. It has no trip just when logging it would be refused. | logbook.stet |
+| A trip card has what she marked. | It begins with just the copies that its trip fetches, all ticked. A tick changes one copy, and the card lists just the unticked ones as not found. | card.stet |
 | Only warm parts are fitted. | Fitting succeeds only if there's a different, acceptable copy for each piece on the list, and the records have each indoors and warm at that moment. Then just those copies are gone, and they aren't on the lost list. A refusal changes nothing. | logbook.stet |
 | A serial names one copy. | No change gives two copies the same serial. So none is both in stock and lost, or twice in either. | records.stet |
-| A fitted copy never comes back. | After any change but adding new stock, which the page can't do, each copy in stock or lost was in one or the other before. | records.stet |
+| A fitted copy never comes back. | Nothing that she records brings in a copy that wasn't already in stock or on the lost list. | records.stet |
 | A loss is kept as it happened. | Just the copies named leave the stock. They go to the head of the list in order of serial, each with its box, the time and the warming that it had left. The rest of the list is as it was. | records.stet |
 | A find changes just that copy. | It comes off the list and into the chosen box, with its old serial and part, seen today. Its warming is the longer of what it had when lost and what its new place calls for, and its coldest figure is the lower of its own and that place's. No other copy or loss changes, and no box, snow, clock or rest. Finding a copy that isn't lost changes nothing. | records.stet |
 
-**Where the proofs stop.** They're about the rules' functions, in calls that return. It isn't proved
-that those never panic, as they could on saved figures that were edited to be enormous. Undo, Redo
-and resetting the station replace the records whole, so they can take back a fitting. Once she has
-agreed, they can also take back a move or a find in the cold. Redoing a reset doesn't ask again. An
-open trip card can grow past the limit, if the snow or the limit changes. It then warns her, and can
-still be logged, since she may have been out already. The proof that Undo and resetting ask first
-rests on Stet's experimental model of a page.
+**Where the proofs stop:**
 
-**Checked on every call:** the search for a schedule isn't proved. It only proposes copies and their
-order, and the proved code lays those out. That refuses a trip which is over the limit, and copies
-that she didn't ask for or allow, or more than the list needs. The page would then show no schedule.
+- They're about the code that works out the answers, and not what the page draws. They don't show
+  that this code never crashes, as it could on saved figures that were edited to be enormous.
+- Undo, Redo and resetting the station replace the records whole, so they can take back a fitting.
+  Once she has agreed, they can also take back a move or a find in the cold. Redoing a reset doesn't
+  ask again.
+- An open trip card can grow past the limit, if the snow or the limit changes. It then warns her,
+  and can still be logged, since she may have been out already.
+- The proof that Undo and resetting ask first rests on Stet's experimental model of a page.
+
+**Checked on every call:** the search for a schedule isn't proved, so proved code checks each
+schedule that it proposes. No trip may be over the limit, and every copy must end up indoors. There
+may be no copy that she didn't ask for or allow, and no more than the list needs. If that check
+failed, the page would show no schedule. It doesn't check that the schedule gets all that it could.
 
 **Checked as saved data is read:** serials are distinct across the stock and what's lost, each copy
 in stock is in a box and is on record as at least as cold as its place, each lost one names a box,
@@ -89,21 +98,24 @@ that fails is dropped, which the page says until her next change, and the record
 - That she's at the right stack for each step, and rebuilds it from the bottom up. A test acts out
   generated trips.
 - The reason that's given for each piece that a trip leaves out, and the minutes that sharing saves.
+- That "Back in service" is shown only when the schedule has every piece on the list.
 - That a schedule is the best, for up to five pieces. It's compared with a list of every schedule,
   for five pieces from small generated stocks, and for three or four from the whole stock.
 - That digging trips are as few and as deep as the rules say, that the time given is no later than
   it need be, and the reason and minutes for each piece that a schedule leaves out.
-- That a longer list lacks no more than it must, and is no worse off than by the shortlist. Its
-  search is cut short, so two things could defeat it, though no generated test has: a great many
-  copies that age out of reach on one night, or a shortlist that digs usefully for a copy which it
-  then passes over.
+- That a longer list's schedule leaves out no more than it must. Its search is cut short, so a great
+  many sightings that age on one night could defeat it, though no generated test has.
+- That a longer list's schedule is no worse than taking the shortlist's first trip each time. This
+  is known to fail now and then, and REVIEWS.md has an example.
 - The searches for a part and for a copy, and that a toast's Undo takes back only its own change.
-- That Undo checks the very step that it takes back, what its question says, and that it gives up if
-  the records change meanwhile.
+- That Undo checks the very change that it takes back, what its question says, and that it gives up
+  if the records change meanwhile.
 - That "Stay indoors" can be fitted after one Wait.
 - That a trip card and its ticks are saved, shared by the tabs, and stay until she ends it.
 - That the "Lost" list is saved, undone, shared by the tabs and reset with the records, that older
   records load, and the warning before a find in the cold.
+- That "Log the trip" goes by the card's ticks, or by its depth to dig to. The proofs about logging
+  begin once those have been handed over.
 - That the page hands the rules the current records, list and terms, and saves what they return.
 - All that the page draws and says, including that each badge shows its copy's verdict, and the
   card's warning about the limit.
