@@ -59,3 +59,46 @@ Each of these was tried, and could hurt a user.
   the cold marks again. A reload then makes that final.
 - **With storage full, logging a trip can lose the card too.** The page says that the change wasn't
   saved, but the card is cleared. After a reload there's neither the trip nor the card and its ticks.
+
+## 2027-01-09, second review, at a4c1dee
+
+This one looked where the first didn't. The code is the same, so all that's above still stands.
+
+**Tried in Chromium, on the built page:** some 1,600 random steps in two tabs, with 88 logged cards
+and 35 fittings. After each, the records, the ranking and the shortlist's first trip were compared
+with a model written for this review. Also double taps, a doubled or held Enter, small phones,
+rehearsals that are interrupted, the table's search, sorting and filters, blocked storage, enormous
+saved figures, a card as a real PDF, and ten pieces on rearranged stock (1.3 s at worst).
+**Tried on the rules:** 6,000 repairs followed to the end, scheduling afresh after each rest and
+trip. None ended worse than its first schedule, and whenever the whole list was in, "Stay indoors"
+had the copies that the schedule named. On 1,126 long lists with every sighting aging on one night,
+no schedule left out more than a full search did. No proved rule failed.
+
+### Bug
+
+It's small, and loses no data.
+
+1. **Following the schedule can fetch a copy that the repair never uses.**
+   - Input: from the opening station, move "Pointing spares" indoors and "Consumables" to F3. Clear
+     the list, and add two of CR-300, three of CA-211, DR-901 and two of DR-130. Set a limit of 45.
+     Rest and log each scheduled trip, finding everything, and then wait and fit.
+   - Right: each copy that she's sent for is fitted. README.md says that a schedule "never fetches a
+     copy that the repair won't use".
+   - Seen: the first trip opens F3 just for fuse #162, though fuse #135 is indoors. As soon as that
+     trip is logged, the schedule has #135 in its place. #162 is left on the workbench at the end.
+   - It was 1 of those 6,000, and none of 60,000 shorter lists on the opening stock. The repair ends
+     when it said, and the snow that's dug for #162 shortens the later digging at F. So, as with the
+     first review's bug 1, the owner may prefer to change the rule.
+
+### Gaps, for the owner to decide
+
+- **Resetting doesn't end the warning about unreadable records.** Cut the saved "desk" short, reload,
+  and choose "Reset the station" and "Forget it all". The red warning stays, even after a reload. So
+  does the one for an unreadable card. README.md says that they last "until her next change".
+- **Undo takes back a fitting without asking.** Fit "Drive stalls", and press Undo once. The five
+  parts that are in the telescope are "Already inside" and "Dependable". README.md names this gap.
+- **Escape throws away a card's ticks without asking.** Head out, untick #125 and press Escape. The
+  card is gone, and Undo can't bring it back. She has to head out again and remember what was missing.
+- **The table's search is stricter than "Add a part".** In "All stock", `DR120` and `oring` find
+  nothing. `fuses` finds five rows by their boxes' names, one of them a belt, and misses five of the
+  nine fuses. She could take that to be all the stock.
