@@ -19,12 +19,21 @@ fn come_back_without(tab: BrowserTab, serials: [Int]) {
   tab.click("Log the trip")
 }
 
-fn record_find(tab: BrowserTab, serial: Int, box: Str) {
+fn move(tab: BrowserTab, box: Str, look: Str, to: Str) {
+  tab.click(look)
+  move_box(tab, box, to)
+  tab.click("Close")
+}
+
+// This returns the warnings that she had first.
+fn record_find(tab: BrowserTab, serial: Int, box: Str) -> ignorable List<Text> {
   tab.click("All stock")
   tab.click("It turned up… #{serial}")
   tab.type("It turned up in", box)
+  warnings = tab.texts(css(".lost .alert"))
   tab.click("Record the find")
   tab.click("Plan a trip")
+  warnings
 }
 
 // What the sheet for a place says about a box's copies.
@@ -157,9 +166,7 @@ test "a copy that turns up in another box goes with that box, and can be lost fr
 test "the choice begins at the box that it went missing from, wherever that is now" {
   tab = open_with(["Helium hose, 6 m"])
   mark_missing(tab, 111, "Look in crate A2")
-  tab.click("Look in crate A2")
-  move_box(tab, "Hose coil", "Crate B4, −70 °C")
-  tab.click("Close")
+  move(tab, "Hose coil", "Look in crate A2", "Crate B4, −70 °C")
   before = tab.stored(:local, "desk")
 
   tab.click("All stock")
@@ -238,6 +245,118 @@ test "a copy that was stored too cold turns up marked, and undoing that doesn't 
   expect in_box(tab, "Look indoors", "Workbench", ".verdict") == ["Stored too cold"]
   tab.click(css(toolbar_undo))
   expect tab.stored(:local, "desk") == before
+}
+
+// Its verdict, its coldest figure and any warming, as the sheet for its place has them.
+fn state_of(tab: BrowserTab, serial: Int, look: Str) -> List<Text> {
+  row = "li:has([aria-label='Saw #{serial} today'])"
+  tab.click(look)
+  shown = tab.texts(css("{row} :is(.verdict, .history, .warming)"))
+  tab.click("Close")
+  shown
+}
+
+fn times_in_ranking(tab: BrowserTab, serial: Int) -> List<Text> {
+  at = tab.texts(css(".copy .serial")).find("#{serial}") else panic("it isn't ranked")
+  tab.texts(css(".copy .time > *"))[2 * at..2 * at + 2]
+}
+
+fn open_with_amplifier_lost() -> BrowserTab {
+  tab = open_tab("/")
+  mark_missing(tab, 137, "Look in crate C2")
+  tab
+}
+
+fn been_too_cold(crate: Str) -> Text {
+  "That box has been too cold for #137, which would never count as dependable again. "
+    + "It was in crate {crate} while the copy was lost."
+}
+
+const stored_to_20 = "Rated to −40 °C, stored down to −20 °C"
+const stored_to_70 = "Rated to −40 °C, stored down to −70 °C"
+
+test "a find shares the cold that its box met meanwhile, with a warning, and Undo asks" {
+  set_time_limit(120s)
+  tab = open_with_amplifier_lost()
+  move(tab, "Amplifiers", "Look in crate C2", "Crate A3, −70 °C")
+  move(tab, "Amplifiers", "Look in crate A3", "Crate C2, −20 °C")
+  tab.reload()
+  warnings = record_find(tab, 137, "Amplifiers, in crate C2")
+  expect state_of(tab, 137, "Look in crate C2") == ["Stored too cold", stored_to_70]
+  expect warnings == [been_too_cold("A3")]
+  expect times_in_ranking(tab, 137) == ["2 h 40 min", "17 min out, 2 h 23 min to warm"]
+
+  tab.click(css(toolbar_undo))
+  expect tab.texts(css("[role=alertdialog] :is(h2, p)")) == [
+    "Undo a find in the cold?",
+    "That would take the “Stored too cold” mark off #137 (Servo amplifier, 20 A).",
+  ]
+}
+
+test "a box that comes in from the cold after the loss marks a copy that turns up in it" {
+  tab = open_with_amplifier_lost()
+  move(tab, "Fuse tin", "Look in crate A2", "Indoors")
+  expect record_find(tab, 137, "Fuse tin, indoors") == [been_too_cold("A2")]
+  expect state_of(tab, 137, "Look indoors")
+    == ["Stored too cold", stored_to_70, "Warm in 2 h 40 min"]
+}
+
+test "a box that came in before the loss doesn't, though it was in the same minute" {
+  tab = open_tab("/")
+  move(tab, "Fuse tin", "Look in crate A2", "Indoors")
+  mark_missing(tab, 137, "Look in crate C2")
+  expect record_find(tab, 137, "Fuse tin, indoors").is_empty()
+  expect state_of(tab, 137, "Look indoors") == ["Dependable", stored_to_20, "Warm in 1 h"]
+}
+
+test "the box that a copy went missing from doesn't count if it turns up elsewhere" {
+  tab = open_with_amplifier_lost()
+  move(tab, "Amplifiers", "Look in crate C2", "Crate A3, −70 °C")
+  expect record_find(tab, 137, "Workbench, indoors").is_empty()
+  expect state_of(tab, 137, "Look indoors") == ["Dependable", stored_to_20, "Warm in 1 h"]
+}
+
+test "a move that was undone doesn't count against a find" {
+  tab = open_with_amplifier_lost()
+  move(tab, "Amplifiers", "Look in crate C2", "Crate A3, −70 °C")
+  tab.click(css(toolbar_undo))
+  tab.click("That move never happened")
+  expect record_find(tab, 137, "Amplifiers, in crate C2").is_empty()
+  expect state_of(tab, 137, "Look in crate C2") == ["Dependable", stored_to_20]
+  expect times_in_ranking(tab, 137) == ["1 h 17 min", "17 min out, 1 h to warm"]
+}
+
+test "a box that has been at just a copy's rating leaves it dependable" {
+  tab = open_tab("/")
+  mark_missing(tab, 121, "Look in crate B2")
+  move(tab, "Drive electronics", "Look in crate B2", "Crate C1, −55 °C")
+  move(tab, "Drive electronics", "Look in crate C1", "Indoors")
+  expect record_find(tab, 121, "Drive electronics, indoors").is_empty()
+  expect state_of(tab, 121, "Look indoors")
+    == ["Dependable", "Rated to −55 °C, stored down to −55 °C", "Warm in 2 h 36 min"]
+}
+
+// The list as the page saved it before a loss kept track of the boxes.
+const older_list = `[{"entry":{"serial":137,"part":"servo_20","box":15,"seen_on":48,"coldest":-20,"warm_at":0},"lost_at":186300,"warm_minutes":60}]`
+
+test "a loss that was saved without its boxes' past counts from where the records have them" {
+  set_time_limit(120s)
+  (box, look, verdict) = each(
+    ("Fuse tin, indoors", "Look indoors", "Stored too cold"),
+    ("Amplifiers, in crate C2", "Look in crate C2", "Dependable"),
+  )
+  tab = open_with_amplifier_lost()
+  saved = tab.stored(:local, "desk") else panic("the loss wasn't saved")
+  stock = saved.cut_text(`,"lost":`).0
+  tab.store(:local, "desk", stock + `,"lost":` + older_list + `},"repair":{"needs":[]}}`)
+  tab.reload()
+  expect tab.count(css("main .alert")) == 0
+  expect lost(tab)
+    == ["Servo amplifier, 20 A #137 | Missing from “Amplifiers” since Day 129, 09:00"]
+
+  move(tab, "Fuse tin", "Look in crate A2", "Indoors")
+  record_find(tab, 137, box)
+  expect state_of(tab, 137, look)[0] == verdict
 }
 
 test "the list and its form fit a phone" {
