@@ -50,8 +50,9 @@ pub type Records {
   claim every later in 0..@lost.size {
     every earlier in 0..later { @lost[earlier].entry.serial != @lost[later].entry.serial }
   }
-  // This goes for every change, including any that's added later.
+  // These go for every change, including any that's added later.
   claim every method except [add_box] { @remembers_cold(old self) }
+  claim every method { @remembers_boxes_cold(old self) }
 
 pub Records is Json
 
@@ -69,6 +70,27 @@ spec fn Records.has_no_colder(self, entry: Entry) -> Bool {
 
 spec fn is_no_colder(was: Entry, entry: Entry) -> Bool {
   was.serial == entry.serial and was.part == entry.part and entry.coldest <= was.coldest
+}
+
+// For as long as a copy is lost, no box gets over the cold that it has met since that loss.
+spec fn Records.remembers_boxes_cold(self, before: Records) -> Bool {
+  @boxes.size >= before.boxes.size and every loss in @lost {
+    every was in before.lost {
+      if was.entry.serial == loss.entry.serial {
+        every box in 0..before.boxes.size {
+          @coldest_since(loss, box).low() <= before.coldest_since(was, box).low()
+        }
+      }
+    }
+  }
+}
+
+// The coldest place that a box has been in from a loss until now, both included.
+pub fn Records.coldest_since(self, loss: Loss, box: Size) -> Place {
+  require box < @boxes.size
+  claim result.low() <= @boxes[box].place.low()
+
+  @boxes[box].place
 }
 
 pub fn Records.new(now: Int, take drifts: Drifts) -> Records {
@@ -340,6 +362,16 @@ pub fn Records.find(edit self, serial: Int, box: Size) {
   claim every loss in old @lost {
     every entry in @entries {
       if entry.serial == loss.entry.serial and loss.entry.coldest < loss.entry.part.rating {
+        entry.coldest < entry.part.rating
+      }
+    }
+  }
+
+  // Nor is it sound if that box has been below its rating at any time since the loss.
+  claim every loss in old @lost {
+    every entry in @entries {
+      if entry.serial == loss.entry.serial
+          and (old self).coldest_since(loss, box).low() < loss.entry.part.rating {
         entry.coldest < entry.part.rating
       }
     }

@@ -220,10 +220,12 @@ data Tracked {
   fate: Fate = :stocked,
 }
 
-// The model counts each copy's warming down as time passes, and stops counting while it's lost.
+// The model counts each copy's warming down as time passes, and stops counting while it's lost. It
+// keeps where each box was after every turn, and a copy that turns up has been wherever its box
+// has.
 test "losses and finds agree with a plain model" (turns: List<Turn>) {
   var records = two_boxes(), now = records.now
-  var places = [Place.indoors, :crate(:a1), :crate(:a1)]
+  var places = [Place.indoors, :crate(:a1), :crate(:a1)], past = List<List<Place>>()
   var copies = [(Part.servo_20, 1, 20), (:servo_30, 1, 20), (:glass_fuse, 2, 400)].map(
     ((part, box, days_unseen)) => Tracked {
       part,
@@ -250,8 +252,12 @@ test "losses and finds agree with a plain model" (turns: List<Turn>) {
       }
       :find(i, box) => {
         records.find(101 + i, box)
-        if copies[i].fate is :lost(_, _) {
+        if copy copies[i].fate is :lost(at_turn, _) {
           copies[i] = Tracked { ..copies[i], box, days_unseen: 0, fate: :stocked }
+          for then in past[at_turn..] {
+            copies[i].been.push(then[box])
+            copies[i].owed = max(copies[i].owed, copies[i].part.warm_minutes(then[box]))
+          }
         }
       }
       :fit(i) => {
@@ -263,6 +269,7 @@ test "losses and finds agree with a plain model" (turns: List<Turn>) {
     }
 
     records.pass_time(minutes)
+    past.push(places)
     var stock = List<Spare>(), lost = List<(Int, Int, Int, Int)>()
     for i in 0..3 {
       edit it = copies[i]
