@@ -12,15 +12,6 @@ only in Chromium.
     stet prove --thorough
     stet test --thorough --scripts
 
-## A question for the owner
-
-**Should a copy that turns up share the cold that its box met while it was lost?** The records
-don't say where a lost copy has been, and its warming goes only by the loss and the find, so its
-coldest figure does too. Mark #104 "It isn't there", move "Do not freeze" to A3 and back to A1, and
-record that it turned up in that box. It's "Dependable", though it froze if it lay there all along.
-Counting the box's travels would catch that, but would also mark for good a copy that was put in
-afterward. "How it works" tells her that they aren't counted.
-
 ## Using it
 
 1. **List what the repair needs,** or start from a fault. Untick any alternative that won't do.
@@ -49,7 +40,7 @@ such copies. A *step* is one job in a trip, such as lifting a crate.
 | A crate is opened only after everything on top of it has been moved. | In every trip, a crate is opened or lifted only while all the crates above it are off the stack, and after the digging over it. The layers that are dug add up to the snow above its lid. Nothing is taken from a crate that hasn't been opened, and each crate that's lifted is put back. | trip.stet, berm.stet |
 | Shared work is counted once per trip. | A trip has each step that any of its copies needs, has no other, and has none twice. Its time is the sum of those steps. | trip.stet, work.stet |
 | Moving a box moves all its contents. | After a move, the box and every copy in it are at the new place, and no copy is lost or added. No other box or copy has changed, and nor has the clock, the snow or any sighting. No copy is warm any sooner. | records.stet |
-| A part stored below its cold rating is never shown as dependable. | A copy is judged "dependable" just when its coldest figure is within its rating and it was seen in the last 365 days. For a copy in stock, that figure is at least as cold as the place where it's kept. No move, trip, fitting, loss or find raises it. This covers only the cold that's on record, and none is recorded while a copy is lost. | records.stet, logbook.stet, spare.stet |
+| A part stored below its cold rating is never shown as dependable. | A copy is judged "dependable" just when its coldest figure is within its rating and it was seen in the last 365 days. For a copy in stock, that figure is at least as cold as the place where it's kept. No move, trip, fitting, loss or find raises it. This covers only the cold that's on record, which for the time that a copy was lost is that of the box where it turned up. | records.stet, logbook.stet, spare.stet |
 | The cold isn't forgotten unasked. | The station is reset only after she says yes. Undo goes ahead only after she says yes, or after a check finds that no copy would lose its "Stored too cold" mark. That check misses no copy, in stock or lost, and names no other. | app.stet, records.stet |
 | Copies are ranked by time to service. | A need's ranking has each copy that it accepts, once, and no other. Those stored too cold come last, and otherwise the quickest is first. A copy's time is that of its own trip, through the snow on record, and the warming that it will have left after that. | ranking.stet, records.stet |
 | A shortlisted trip fits her terms. | Its steps, through the snow on record, fit the limit. It has only acceptable copies, none twice, and no more than the list asks for. It has none that was stored too cold unless she allowed that. | planner.stet |
@@ -67,7 +58,8 @@ such copies. A *step* is one job in a trip, such as lifting a crate.
 | A serial names one copy. | No change gives two copies the same serial. So none is both in stock and lost, or twice in either. | records.stet |
 | A fitted copy never comes back. | Nothing that she records brings in a copy that wasn't already in stock or on the lost list. | records.stet |
 | A loss is kept as it happened. | Just the copies named leave the stock. They go to the head of the list in order of serial, each with its box, the time and the warming that it had left. The rest of the list is as it was. | records.stet |
-| A find changes just that copy. | It comes off the list and into the chosen box, with its old serial and part, seen today. Its warming is the longer of what it had when lost and what its new place calls for, and its coldest figure is the lower of its own and that place's. No other copy or loss changes, and no box, snow, clock or rest. Finding a copy that isn't lost changes nothing. | records.stet |
+| A found copy is never dependable if its box has been below its rating since the loss. | For each loss, a box's coldest place begins as where the box is then. A move makes it the colder of that and the new place, for just that box, and no change makes it warmer. A copy that's found in a box whose coldest place is below its rating is marked. | records.stet |
+| A find changes just that copy. | It comes off the list and into the chosen box, with its old serial and part, seen today. It goes by the coldest place that this box has been in since the loss. Its warming is the longer of what it had when lost and what that place calls for, and its coldest figure is the lower of its own and that place's. No other copy or loss changes, and no box, snow, clock or rest. Finding a copy that isn't lost changes nothing. | records.stet |
 
 **Where the proofs stop:**
 
@@ -160,9 +152,15 @@ a plain model.
   its box. The latest loss is listed first, even within one minute, and one trip's go by serial. A
   fitted copy isn't lost, and nor is one that was struck off before there was a list.
 - **A find** puts a lost copy in any box or on the workbench, under its old serial and seen today.
-  It takes no time. The copy has the warming to do that it had when it was lost, counted from the
-  find, or what its new place calls for if that's longer. It keeps its coldest figure, unless the
-  new place is colder, and she's warned if that would take it below its rating.
+  It takes no time. It counts the coldest place that the chosen box has been in, from the loss to
+  the find, both included. That goes by the order in which things were recorded, even within one
+  minute. The copy keeps its own coldest figure if that's lower. Its warming is what that place
+  calls for or what it had when lost, whichever is longer, counted from the find. She's warned first
+  if the find would take it below its rating, and told when the box's past is the reason.
+- **The records don't say where a lost copy has been,** and marking a sound copy is the safer
+  mistake. So a find can mark for good a copy that was put in its box after the cold. It still
+  misses any cold that the copy met outside that box, even in the one that it went missing from. A
+  loss that was saved before this rule counts from where the saved records have each box.
 - **Warming doesn't mend the cold.** A part that has once been below its rating stays marked, even
   indoors. Exactly at its rating is fine, and the ride home on the sled doesn't count as storage.
 - **Undo asks before it forgets the cold.** If it would take the "Stored too cold" mark off any

@@ -66,8 +66,9 @@ pub view About(on.close) {
       " copies are those that you unticked on a trip card or marked “It isn't there”. "
       "They're listed in “All stock”, and count for nothing until you record the box that one turned up in. "
       "That takes no time, and the copy is back under its old serial, seen today. "
-      "It has the warming to do that it had when it was lost, or what its new place calls for if that's longer. "
-      "It keeps its record of the cold, but where its box went in the meantime isn't counted."
+      "It counts as stored in the coldest place that this box has been in, from the loss to the find, unless its own record is colder. "
+      "It has the warming to do that this place calls for, or what it had when it was lost if that's longer. "
+      "That can mark a sound copy that was put in the box later, and it misses any cold that the copy met outside that box."
     </p>
     <p class="muted">"The stock and the times are made up. Your changes stay in this browser."</p>
     <footer>

@@ -179,4 +179,6 @@ test "“How it works” explains lost copies" {
   tab = open_tab("/")
   tab.click("How it works")
   expect tab.has_text(css(".about"), "Lost copies are those that you unticked on a trip card")
+  expect tab.has_text(css(".about"), "the coldest place that this box has been in, from the loss")
+  expect tab.has_text(css(".about"), "it misses any cold that the copy met outside that box")
 }

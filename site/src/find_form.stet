@@ -1,4 +1,4 @@
-// Records where a lost copy turned up, after saying what that place would do to it.
+// Records where a lost copy turned up, after saying what that box's cold would do to it.
 import ./records { Loss, bench }
 import ./station
 import ./words
@@ -20,10 +20,16 @@ pub view FindForm(loss: Loss, on.close) {
         }
       </select>
     </label>
-    is_harmed = entry.would_be_harmed_at(boxes[@box].place)
+    coldest = station.records.coldest_since(loss, @box)
+    is_harmed = entry.would_be_harmed_at(coldest)
     if is_harmed {
       <p class="alert danger" role="alert">
-        "That's too cold for #{entry.serial}, which would never count as dependable again."
+        if entry.would_be_harmed_at(boxes[@box].place) {
+          "That's too cold for #{entry.serial}, which would never count as dependable again."
+        } else {
+          "That box has been too cold for #{entry.serial}, which would never count as dependable again. "
+          "It was {words.in_place(coldest)} while the copy was lost."
+        }
       </p>
     }
     <div class="row">

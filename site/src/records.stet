@@ -16,8 +16,14 @@ pub data StockBox { label: Text, place: Place }
 pub data Entry { serial: Int, part: Part, box: Size, seen_on: Int, coldest: Int, warm_at: Int = 0 }
 
 // A copy that wasn't where the records said. It keeps its line as that was, and the warming that it
-// had still to do.
-pub data Loss { entry: Entry, lost_at: Int, warm_minutes: Int }
+// had still to do. It could be in any box, so `coldest_left` has the coldest place that each has
+// been moved out of since.
+pub data Loss {
+  entry: Entry,
+  lost_at: Int,
+  warm_minutes: Int,
+  coldest_left: Map<Size, Place> = Map(),
+}
 
 // `now` is the station's clock, in minutes since the winter began. `came_in_at` is what it said at
 // the end of the last trip that she logged. `entries` is the stock, and `lost` has the latest loss
@@ -90,7 +96,8 @@ pub fn Records.coldest_since(self, loss: Loss, box: Size) -> Place {
   require box < @boxes.size
   claim result.low() <= @boxes[box].place.low()
 
-  @boxes[box].place
+  place = @boxes[box].place
+  if loss.coldest_left.get(box) is some(left) and left.low() < place.low() { left } else { place }
 }
 
 pub fn Records.new(now: Int, take drifts: Drifts) -> Records {
@@ -199,7 +206,7 @@ pub fn Records.marks_missing_from(self, other: Records) -> List<Entry> {
 
 fn Entry.is_too_cold(self) -> Bool { @coldest < @part.rating }
 
-// Whether turning up here would take a lost copy below its rating for the first time.
+// Whether having been here would take a lost copy below its rating for the first time.
 pub fn Entry.would_be_harmed_at(self, place: Place) -> Bool {
   not @is_too_cold() and place.low() < @part.rating
 }
@@ -220,7 +227,18 @@ fn Entry.carried(self, from: Place, to: Place, now: Int) -> Entry {
 pub fn Records.move_box(edit self, box: Size, to: Place) {
   require bench < box < @boxes.size
   claim @entries.size == old @entries.size and @boxes.size == old @boxes.size
-  claim @lost == old @lost
+
+  // Each loss is as it was, except that this box has now been at this place too.
+  claim @lost.size == old @lost.size
+  claim every i, was in old @lost {
+    @lost[i].entry == was.entry
+      and @lost[i].lost_at == was.lost_at
+      and @lost[i].warm_minutes == was.warm_minutes
+      and every other in 0..@boxes.size {
+        low = (old self).coldest_since(was, other).low()
+        @coldest_since(@lost[i], other).low() == if other == box { min(low, to.low()) } else { low }
+      }
+  }
 
   // It takes no time and shifts no snow. Just this box moves, even if it's empty.
   claim @now == old @now and @came_in_at == old @came_in_at and identical(@drifts, old @drifts)
@@ -250,6 +268,12 @@ pub fn Records.move_box(edit self, box: Size, to: Place) {
 
   // So no move makes a copy ready any sooner.
   claim every i, was in old @entries { @warming_left(@entries[i]) >= (old self).warming_left(was) }
+
+  @lost = @lost.map(loss => {
+    var noted = loss
+    noted.coldest_left[box] = @coldest_since(loss, box)
+    noted
+  })
 
   (from, now) = (@boxes[box].place, @now)
   @entries =
@@ -325,7 +349,8 @@ pub fn Records.lose(edit self, serials: [Int]) {
 }
 
 // Whether the lost list has gained just these copies of the stock that was, at its head and in
-// order of serial. Each was lost at this minute, with the warming that it would have left by now.
+// order of serial. Each was lost at this minute, with the warming that it would have left by now,
+// and where a box was before then doesn't count against it.
 pub spec fn Records.has_just_lost(self, serials: [Int], before: Records) -> Bool {
   added = @lost.size - before.lost.size
   added >= 0
@@ -338,6 +363,7 @@ pub spec fn Records.has_just_lost(self, serials: [Int], before: Records) -> Bool
       before.entries.has(loss.entry)
         and loss.lost_at == @now
         and loss.warm_minutes == @warming_left(loss.entry)
+        and every box, home in @boxes { @coldest_since(loss, box) == home.place }
     }
 }
 
@@ -378,12 +404,13 @@ pub fn Records.find(edit self, serial: Int, box: Size) {
   }
 
   loss = copy @lost.first_where(loss => loss.entry.serial == serial) else return
+  place = @coldest_since(loss, box)
   found = Entry {
     ..loss.entry,
     box,
     seen_on: @today(),
-    coldest: min(loss.entry.coldest, @boxes[box].place.low()),
-    warm_at: @now + loss.warm_minutes,
+    coldest: min(loss.entry.coldest, place.low()),
+    warm_at: @now + max(loss.warm_minutes, loss.entry.part.warm_minutes(place)),
   }
 
   @lost.retain(other => other.entry.serial != serial)
@@ -392,15 +419,16 @@ pub fn Records.find(edit self, serial: Int, box: Size) {
   @entries.insert(@entries.count(entry => entry.serial < serial), found)
 }
 
-// Whether `entry` is the lost copy, just found in this box. Its warming hasn't run down meanwhile.
+// Whether `entry` is the lost copy, just found in this box. It has met the worst of the box's cold
+// since the loss, and its warming hasn't run down meanwhile.
 spec fn Records.is_found(self, loss: Loss, entry: Entry, box: Size) -> Bool {
-  place = @boxes[box].place
+  place = @coldest_since(loss, box)
   entry.serial == loss.entry.serial
     and entry.part == loss.entry.part
     and entry.box == box
     and entry.seen_on == @today()
     and entry.coldest == min(loss.entry.coldest, place.low())
-    and entry.warm_at == @now + loss.warm_minutes
+    and entry.warm_at == @now + @warming_left(entry)
     and @warming_left(entry) == max(loss.warm_minutes, entry.part.warm_minutes(place))
 }
 

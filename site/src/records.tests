@@ -199,6 +199,19 @@ test "a copy keeps its mark while it's lost, and gets one if it turns up in the 
   expect verdicts(records) == ["too_cold", "too_cold", "dependable"]
 }
 
+test "each loss counts a box's cold from its own moment, and that's saved" {
+  var records = two_boxes()
+  records.lose([101])
+  for place in [Place.crate(:a2), :crate(:b2)] { records.move_box(2, place) }
+  records.lose([102])
+  records.move_box(2, :indoors)
+  records = json.decode<Records>(json.encode(records))
+  records.pass_time(minutes_a_day)
+  for serial in [101, 102] { records.find(serial, 2) }
+  expect records.spares().map(it => it.coldest) == [-70, -55, -70]
+  expect warming(records) == [160, 156, 0]
+}
+
 test "a copy that's in stock, or has been fitted, can't be found" {
   var records = two_boxes()
   records.strike(101)
