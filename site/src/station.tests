@@ -206,3 +206,56 @@ test "Escape at a question that's over the trip card leaves the card open" {
   tab.reload()
   expect tab.texts(css(".checklist h2")) == ["Trip card: 40 min outside"]
 }
+
+fn cut_short(tab: BrowserTab, key: Str) -> ignorable Text {
+  damaged = (tab.stored(:local, key) else panic("nothing was saved")).first_bytes(40)
+  tab.store(:local, key, damaged)
+  damaged
+}
+
+fn is_warned(tab: BrowserTab) -> Bool {
+  tab.has_text(css("main"), "Your saved records couldn't be read")
+}
+
+fn reset(tab: BrowserTab, answer: Str) {
+  tab.click("How it works")
+  tab.click("Reset the station")
+  tab.click(answer)
+  if answer != "Forget it all" { tab.click("Close") }
+}
+
+test "the warning about unreadable records stays in every tab, until she says she understands" {
+  set_time_limit(120s)
+  first = open_with_kit_frozen()
+  damaged = cut_short(first, "desk")
+  first.reload()
+  for step in ["Timing lost", "Undo", "Head out on trip 1", "Log the trip"] {
+    first.click(step)
+    expect is_warned(first)
+  }
+
+  first.reload()
+  second = open_tab("/")
+  expect is_warned(first) and is_warned(second)
+
+  second.click("I understand")
+  expect not is_warned(first) and not is_warned(second)
+  first.reload()
+  expect not is_warned(first) and first.texts(css(".clock")) == ["Day 129, 09:40"]
+  expect first.stored(:local, "desk.unread") == damaged
+}
+
+test "agreeing to a reset ends the warnings about the records and the card, and declining doesn't" {
+  tab = open_with_kit_frozen()
+  tab.click("Head out on trip 1")
+  damaged = cut_short(tab, "desk")
+  cut_short(tab, "card")
+  tab.reload()
+  reset(tab, "Keep the records")
+  expect tab.count(css("main .alert")) == 2
+
+  reset(tab, "Forget it all")
+  expect tab.count(css("main .alert")) == 0
+  tab.reload()
+  expect tab.count(css("main .alert")) == 0 and tab.stored(:local, "desk.unread") == damaged
+}
