@@ -259,3 +259,29 @@ test "agreeing to a reset ends the warnings about the records and the card, and 
   tab.reload()
   expect tab.count(css("main .alert")) == 0 and tab.stored(:local, "desk.unread") == damaged
 }
+
+type Doing = damage | change | undo | redo | reload | understand | reset | decline | change_tab
+
+test "whatever she does, every tab warns from when records can't be read until she answers" {
+  set_time_limit(120s)
+  var draws = random.new(u64(each(1..=6))), is_owed = false
+  var (tab, other) = (open_tab("/"), open_tab("/"))
+  kinds = Doing.all[..] + [Doing.damage, :change, :change, :undo, :undo, :redo]
+  for turn in 0..25 {
+    doing = if turn == 0 { Doing.damage } else { kinds[draws.below(kinds.size)] }
+    match doing {
+      :damage => tab.store(:local, "desk", "\{\"records\":{turn}")
+      :change => tab.click(["Drive stalls", "Timing lost"][draws.below(2)])
+      :undo => if tab.is_enabled(css(toolbar_undo)) { tab.click(css(toolbar_undo)) }
+      :redo => if tab.is_enabled("Redo") { tab.click("Redo") }
+      :reload => tab.reload()
+      :understand => if is_owed { tab.click("I understand") }
+      :reset => reset(tab, "Forget it all")
+      :decline => reset(tab, "Keep the records")
+      :change_tab => (tab, other) = (other, tab)
+    }
+
+    is_owed = doing == :damage or (is_owed and doing is not :understand | :reset)
+    expect is_warned(tab) == is_owed and is_warned(other) == is_owed
+  }
+}
