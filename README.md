@@ -80,9 +80,12 @@ failed, the page would show no schedule. It doesn't check that the schedule gets
 **Checked as saved data is read:** serials are distinct across the stock and what's lost, each copy
 in stock is in a box and is on record as at least as cold as its place, each lost one names a box,
 and the list has at most ten pieces and no part twice. Data that fails gives way to the opening
-stock. The page says so until her next change, which keeps the old text in the browser under
+stock, though a tab that's already open keeps what it had. A red warning says so in every tab,
+through changes, Undo and reloads, until she presses "I understand" or agrees to a reset. Undo
+doesn't bring it back. Her next change or her answer keeps the old text in the browser under
 "desk.unread". A trip card has to have either outdoor copies, none twice, or a depth to dig to. One
-that fails is dropped, which the page says until her next change, and the records are untouched.
+that fails is dropped, which the page says until her next change or a reset, and the records are
+untouched.
 
 **Only tested:**
 
@@ -102,6 +105,7 @@ that fails is dropped, which the page says until her next change, and the record
 - The searches for a part and for a copy, and that a toast's Undo takes back only its own change.
 - That Undo checks the very change that it takes back, what its question says, and that it gives up
   if the records change meanwhile.
+- That the warning about unreadable records stays until she answers it.
 - That "Stay indoors" can be fitted after one Wait.
 - That a trip card and its ticks are saved, shared by the tabs, and stay until she ends it.
 - That the "Lost" list is saved, undone, shared by the tabs and reset with the records, that older

@@ -46,6 +46,7 @@
 .toolbar { display: flex; align-items: center; gap: 0.15rem; margin-inline-start: auto; }
 .clock { margin-inline-end: 0.75rem; color: var(--muted-foreground); font-variant-numeric: tabular-nums; }
 
+main { outline: none; }
 main > .alert { margin: 0 0 1rem; }
 
 .planner { display: grid; grid-template-columns: 19.5rem minmax(0, 1fr); align-items: start; gap: 1rem; }

@@ -51,7 +51,7 @@ view Page() {
       <p class="tagline">"Which of the telescope's spares take the least digging?"</p>
       <Toolbar/>
     </header>
-    <main>
+    <main tabindex="-1">
       <UnreadableNotices/>
       <tabs.Panel id="screens">
         match @screen {
@@ -112,13 +112,16 @@ view Toolbar() {
   </div>
 }
 
-// Each stays until her next change replaces what couldn't be read.
+// The first stays until she answers it. The others stay until a change replaces what couldn't be read.
 view UnreadableNotices() {
-  if station.is_unreadable {
-    <p class="alert danger" role="alert">
-      "Your saved records couldn't be read, so this is the opening stock. "
-      "It doesn't know what you've moved, used or let freeze."
-    </p>
+  if station.is_warning_owed {
+    <div class="alert danger row" role="alert">
+      <p>
+        "Your saved records couldn't be read, so this is the opening stock. "
+        "It doesn't know what you've moved, used or let freeze."
+      </p>
+      <button class="small end" on.click={station.answer_warning()}>"I understand"</button>
+    </div>
   }
   if station.is_card_unreadable {
     <p class="alert warning" role="alert">

@@ -123,7 +123,7 @@ test "the page says so when it has set her records aside, and keeps their text" 
   damaged = (tab.stored(:local, "desk") else panic("the move wasn't saved")).first_bytes(1000)
   tab.store(:local, "desk", damaged)
   tab.reload()
-  expect tab.texts(css("main .alert")) == [
+  expect tab.texts(css("main .alert p")) == [
     "Your saved records couldn't be read, so this is the opening stock. It doesn't know what you've moved, used or let freeze.",
   ]
 

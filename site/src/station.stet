@@ -14,8 +14,10 @@ import ./repair { Fault, Repair }
 import ./stock
 import ./words
 
-// All that Undo can take back.
-data Desk { records: Records, repair: Repair }
+// Undo can take back the records and the repair. If they began in place of some that couldn't be
+// read, `warning` numbers the warning about that, from 1. It's here so that they can't be saved
+// without it.
+data Desk { records: Records, repair: Repair, warning: Int = 0 }
 Desk is Json
 
 // Undo would erase another tab's work, so the history is dropped when one saves.
@@ -24,6 +26,14 @@ var history = undo.History<Desk>.new(max_steps: 100)
 
 // This rises whenever the step that Undo would take back becomes a different one.
 var history_version = 0
+
+// Her answer is saved apart from the desk, so that Undo never takes it back, and it leaves the
+// other tabs their history.
+live answered_warning = storage.slot("answered_warning", 0)
+
+// With storage full, the saved text is still unreadable after the desk has been given its warning.
+live is_newly_unreadable =
+  @desk.is_unreadable and not (@desk.has_failed and @desk.value.warning > 0)
 
 const card_key = "card"
 
@@ -34,7 +44,7 @@ live saved_card = storage.slot<Card?>(card_key, none)
 pub live records = @desk.value.records
 pub live repair = @desk.value.repair
 pub live spares = @records.spares()
-pub live is_unreadable = @desk.is_unreadable
+pub live is_warning_owed = @is_newly_unreadable or @desk.value.warning > @answered_warning.value
 pub live open_card = @saved_card.value
 pub live is_card_unreadable = @saved_card.is_unreadable
 pub live can_undo = @history.can_undo()
@@ -44,8 +54,25 @@ fn opening_desk() -> Desk {
   Desk { records: stock.opening_records(), repair: Fault.drive_stalls.repair() }
 }
 
+// Takes in what another tab has only just saved. If that can't be read, what's shown replaces it
+// under a new warning, and the slot keeps the old text. Every change to the desk begins here.
+fn catch_up() {
+  @desk.read_again()
+  if not @is_newly_unreadable { return }
+
+  @answered_warning.read_again()
+  answered = @answered_warning.value
+  @desk.change(desk => desk.warning = max(desk.warning, answered) + 1)
+}
+
+pub fn answer_warning() {
+  catch_up()
+  @answered_warning.set(@desk.value.warning)
+}
+
 // Makes a change as one step of the history. It returns whether that changed anything.
 fn change(make_change: pure fn(edit Desk)) -> ignorable Bool {
+  catch_up()
   before = @desk.change(desk => {
     was = copy desk
     make_change(edit desk)
@@ -71,7 +98,7 @@ fn forget_history() {
 }
 
 fn go_to(desk: Desk) {
-  @desk.set(desk)
+  @desk.set(Desk { ..desk, warning: @desk.value.warning })
   @history_version += 1
 }
 
@@ -79,7 +106,7 @@ pub action undo() {
   skip if running
 
   // Another tab may only just have saved, which leaves nothing to undo.
-  @desk.read_again()
+  catch_up()
   version = @history_version
   marked = marks_that_undo_takes_off()
   if marked.is_empty() or await ask_to_forget(marked) {
@@ -109,7 +136,7 @@ fn ask_to_forget(marked: [Entry]) -> Bool {
 
 // Whether Undo would still take back the step that it would have then. If not, this tells her.
 fn is_latest(version: Int) -> Bool {
-  @desk.read_again()
+  catch_up()
   if @history_version == version { return true }
   toasts.show("That wasn't undone, since more has changed.", kind: :warning)
   false
@@ -121,7 +148,7 @@ fn take_back_step() {
 }
 
 pub fn redo() {
-  @desk.read_again()
+  catch_up()
   var shown = copy @desk.value
   if @history.redo(edit shown) { go_to(shown) }
 }
@@ -231,7 +258,11 @@ pub fn ask_to_start_over() -> Bool {
 }
 
 fn start_over() {
-  if change(desk => desk = opening_desk()) { offer_undo("The station is back as it began.") }
+  answer_warning()
+  forget_unreadable_card()
+  if change(desk => desk = Desk { ..opening_desk(), warning: desk.warning }) {
+    offer_undo("The station is back as it began.")
+  }
 }
 
 // A sheet covers the page's own Undo button, so a change that's made there brings one along.

@@ -260,6 +260,50 @@ test "agreeing to a reset ends the warnings about the records and the card, and 
   expect tab.count(css("main .alert")) == 0 and tab.stored(:local, "desk.unread") == damaged
 }
 
+test "an answer that comes before any change keeps the old text, and isn't a step to undo" {
+  tab = open_with_kit_frozen()
+  damaged = cut_short(tab, "desk")
+  tab.reload()
+  tab.click("I understand")
+  expect not is_warned(tab) and tab.is_disabled(css(toolbar_undo)) and tab.is_focused(css("main"))
+  tab.reload()
+  expect not is_warned(tab) and tab.stored(:local, "desk.unread") == damaged
+}
+
+test "an answer in one tab leaves another its Undo, which doesn't bring the warning back" {
+  (first, second) = (open_tab("/"), open_tab("/"))
+  first.store(:local, "desk", "[]")
+  first.click("Timing lost")
+  second.click("I understand")
+  first.click("Undo")
+  expect first.texts(css(".need strong"))[0] == "Servo amplifier, 20 A" and not is_warned(first)
+}
+
+test "a tab that was already open keeps its records and its Redo, and the warning too" {
+  tab = open_with_kit_frozen()
+  tab.click("Timing lost")
+  tab.click(css(toolbar_undo))
+  cut_short(tab, "desk")
+  tab.click(each("Redo", "Cabin freezes"))
+  tab.reload()
+  expect is_warned(tab) and verdicts(tab, "Cold head kit", "Look in crate A3") == frozen_kit
+}
+
+test "full storage doesn't lose the warning, or stop her from answering it" {
+  (tab, is_answered) = (open_tab("/"), each(false, true))
+  tab.store(:local, "desk", "[]")
+  tab.set_storage_full(true)
+  tab.click("Timing lost")
+  if is_answered { tab.click("I understand") }
+  expect is_warned(tab) == not is_answered
+
+  // The records are saved at last, but an answer that wasn't saved is asked for again.
+  tab.set_storage_full(false)
+  tab.click("Cabin freezes")
+  tab.reload()
+  expect is_warned(tab) and tab.stored(:local, "desk.unread") == "[]"
+}
+
 type Doing = damage | change | undo | redo | reload | understand | reset | decline | change_tab
 
 test "whatever she does, every tab warns from when records can't be read until she answers" {
