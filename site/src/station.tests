@@ -14,6 +14,13 @@ fn move(tab: BrowserTab, box: Str, look: Str, to: Str) {
   tab.click("Close")
 }
 
+fn reset(tab: BrowserTab, answer: Str) {
+  tab.click("How it works")
+  tab.click("Reset the station")
+  tab.click(answer)
+  if answer != "Forget it all" { tab.click("Close") }
+}
+
 fn verdicts(tab: BrowserTab, box: Str, look: Str) -> List<Text> {
   tab.click(look)
   shown = tab.texts(css("[aria-label=\"{box}\"] .verdict"))
@@ -207,6 +214,56 @@ test "Escape at a question that's over the trip card leaves the card open" {
   expect tab.texts(css(".checklist h2")) == ["Trip card: 40 min outside"]
 }
 
+fn open_with_reset_undone() -> BrowserTab {
+  tab = open_tab("/")
+  move(tab, "Do not freeze", "Look in crate A1", "Crate A3, −70 °C")
+  reset(tab, "Forget it all")
+  tab.click(css(toolbar_undo))
+  tab
+}
+
+const frozen_box: List<Text> = List.filled(3, "Stored too cold")
+
+test "redoing a reset asks what resetting asks, and only a yes redoes it" {
+  set_time_limit(120s)
+  tab = open_with_reset_undone()
+  for is_escaped in [false, true] {
+    tab.click("Redo")
+    expect tab.texts(css("[role=alertdialog] :is(h2, p)")) == [
+      "Reset the station?",
+      "Every move, trip and record of cold since the opening will be forgotten.",
+    ]
+    if is_escaped { tab.press("escape") } else { tab.click("Keep the records") }
+    expect verdicts(tab, "Do not freeze", "Look in crate A3") == frozen_box
+  }
+
+  tab.click("Redo")
+  tab.click("Forget it all")
+  expect verdicts(tab, "Do not freeze", "Look in crate A1") == List.filled(3, "Dependable")
+  tab.click(css(toolbar_undo))
+  expect verdicts(tab, "Do not freeze", "Look in crate A3") == frozen_box
+}
+
+test "nothing is redone if another tab changes the records during the question" {
+  (first, second) = (open_with_reset_undone(), open_tab("/"))
+  first.click("Redo")
+  second.click("Timing lost")
+  latest = second.stored(:local, "desk")
+  first.click("Forget it all")
+  expect first.stored(:local, "desk") == latest
+  expect first.is_visible("That wasn't redone, since more has changed.")
+}
+
+test "redoing a trip doesn't ask, and nor does a step that happens to lead to the opening station" {
+  tab = open_tab("/")
+  for step in ["Timing lost", "Drive stalls", "Head out on trip 1", "Log the trip"] {
+    tab.click(step)
+  }
+
+  for step in ["Undo", "Undo", "Redo", "Redo"] { tab.click(step) }
+  expect question(tab).is_empty() and tab.texts(css(".clock")) == ["Day 129, 09:40"]
+}
+
 fn cut_short(tab: BrowserTab, key: Str) -> ignorable Text {
   damaged = (tab.stored(:local, key) else panic("nothing was saved")).first_bytes(40)
   tab.store(:local, key, damaged)
@@ -215,13 +272,6 @@ fn cut_short(tab: BrowserTab, key: Str) -> ignorable Text {
 
 fn is_warned(tab: BrowserTab) -> Bool {
   tab.has_text(css("main"), "Your saved records couldn't be read")
-}
-
-fn reset(tab: BrowserTab, answer: Str) {
-  tab.click("How it works")
-  tab.click("Reset the station")
-  tab.click(answer)
-  if answer != "Forget it all" { tab.click("Close") }
 }
 
 test "the warning about unreadable records stays in every tab, until she says she understands" {
