@@ -264,6 +264,61 @@ test "redoing a trip doesn't ask, and nor does a step that happens to lead to th
   expect question(tab).is_empty() and tab.texts(css(".clock")) == ["Day 129, 09:40"]
 }
 
+type Edit = freeze | change_list | reset | undo | redo
+
+// The model has whether each step that can be undone or redone was a reset.
+test "whatever she presses, Redo asks just for a reset, and never takes a mark off without a yes" {
+  set_time_limit(120s)
+  var draws = random.new(u64(each(1..=4))), questions = 0
+  var done = List<Bool>(), undone = List<Bool>()
+  tab = open_tab("/")
+
+  // At the end she undoes some steps and redoes them.
+  kinds = Edit.all[..] + [Edit.undo, :redo]
+  edits = [Edit.freeze, :reset][..]
+    + List.filled_by(10, _ => kinds[draws.below(kinds.size)])
+    + List.filled(6, Edit.undo)
+    + List.filled(8, Edit.redo)
+  for kind in edits {
+    before = saved_desk(tab)
+    match kind {
+      :freeze => if before.records.boxes[15].place == :crate(:c2) {
+        move(tab, "Amplifiers", "Look in crate C2", "Crate A3, −70 °C")
+      }
+      :change_list => tab.click(["Drive stalls", "Timing lost"][draws.below(2)])
+      :reset => reset(tab, "Forget it all")
+      :undo => {
+        undone.push(done.pop() else continue)
+        tab.click(css(toolbar_undo))
+        if not question(tab).is_empty() { tab.click(forget) }
+        continue
+      }
+      :redo => {
+        is_reset = copy undone.last() else continue
+        tab.click("Redo")
+        expect unmarked(before, saved_desk(tab)).is_empty()
+        expect question(tab).is_empty() == not is_reset
+        is_agreed = not is_reset or draws.below(3) > 0
+        if is_reset {
+          tab.click(if is_agreed { "Forget it all" } else { "Keep the records" })
+          expect saved_desk(tab) == if is_agreed { opening_desk() } else { before }
+          questions += 1
+        }
+
+        if is_agreed { done.push(undone.pop() else panic("it has a last step")) }
+        continue
+      }
+    }
+
+    if saved_desk(tab) != before {
+      done.push(kind == :reset)
+      undone.clear()
+    }
+  }
+
+  expect questions > 0
+}
+
 fn cut_short(tab: BrowserTab, key: Str) -> ignorable Text {
   damaged = (tab.stored(:local, key) else panic("nothing was saved")).first_bytes(40)
   tab.store(:local, key, damaged)
