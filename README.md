@@ -41,7 +41,7 @@ such copies. A *step* is one job in a trip, such as lifting a crate.
 | Shared work is counted once per trip. | A trip has each step that any of its copies needs, has no other, and has none twice. Its time is the sum of those steps. | trip.stet, work.stet |
 | Moving a box moves all its contents. | After a move, the box and every copy in it are at the new place, and no copy is lost or added. No other box or copy has changed, and nor has the clock, the snow or any sighting. No copy is warm any sooner. | records.stet |
 | A part stored below its cold rating is never shown as dependable. | A copy is judged "dependable" just when its coldest figure is within its rating and it was seen in the last 365 days. For a copy in stock, that figure is at least as cold as the place where it's kept. No move, trip, fitting, loss or find raises it. This covers only the cold that's on record, which for the time that a copy was lost is that of the box where it turned up. | records.stet, logbook.stet, spare.stet |
-| The cold isn't forgotten unasked. | The station is reset only after she says yes. Undo goes ahead only after she says yes, or after a check finds that no copy would lose its "Stored too cold" mark. That check misses no copy, in stock or lost, and names no other. | app.stet, records.stet |
+| The cold isn't forgotten unasked. | The station is reset only after she says yes. Undo goes ahead only after she says yes, or after a check finds that no copy would lose its "Stored too cold" mark. That check misses no copy, in stock or lost, and names no other. Redo goes ahead only after she says yes, or after a check finds that the step wasn't a reset. | app.stet, records.stet |
 | Copies are ranked by time to service. | A need's ranking has each copy that it accepts, once, and no other. Those stored too cold come last, and otherwise the quickest is first. A copy's time is that of its own trip, through the snow on record, and the warming that it will have left after that. | ranking.stet, records.stet |
 | A shortlisted trip fits her terms. | Its steps, through the snow on record, fit the limit. It has only acceptable copies, none twice, and no more than the list asks for. It has none that was stored too cold unless she allowed that. | planner.stet |
 | The shortlist has the best trips. | No trip that fits her terms beats the first, in "The order of trips" below. So if one trip could finish the repair, the first does. The second and third are each the best of the trips that don't open all the crates of one listed above. There are fewer than three only if what's left is no better than staying in. The search always ends. | planner.stet, planner_spec.stet |
@@ -66,11 +66,10 @@ such copies. A *step* is one job in a trip, such as lifting a crate.
 - They're about the code that works out the answers, and not what the page draws. They don't show
   that this code never crashes, as it could on saved figures that were edited to be enormous.
 - Undo, Redo and resetting the station replace the records whole, so they can take back a fitting.
-  Once she has agreed, they can also take back a move or a find in the cold. Redoing a reset doesn't
-  ask again.
+  Once she has agreed, they can also take back a move or a find in the cold.
 - An open trip card can grow past the limit, if the snow or the limit changes. It then warns her,
   and can still be logged, since she may have been out already.
-- The proof that Undo and resetting ask first rests on Stet's experimental model of a page.
+- The proof that Undo, Redo and resetting ask first rests on Stet's experimental model of a page.
 
 **Checked on every call:** the search for a schedule isn't proved, so proved code checks each
 schedule that it proposes. No trip may be over the limit, and every copy must end up indoors. There
@@ -81,8 +80,8 @@ failed, the page would show no schedule. It doesn't check that the schedule gets
 in stock is in a box and is on record as at least as cold as its place, each lost one names a box,
 and the list has at most ten pieces and no part twice. Data that fails gives way to the opening
 stock, though a tab that's already open keeps what it had. A red warning says so in every tab,
-through changes, Undo and reloads, until she presses "I understand" or agrees to a reset. Undo
-doesn't bring it back. Her next change or her answer keeps the old text in the browser under
+through changes, Undo and reloads, until she presses "I understand" or agrees to a reset, or to
+redoing one. Undo doesn't bring it back. Her next change or her answer keeps the old text in the browser under
 "desk.unread". A trip card has to have either outdoor copies, none twice, or a depth to dig to. One
 that fails is dropped, which the page says until her next change or a reset, and the records are
 untouched.
@@ -104,7 +103,7 @@ untouched.
   is known to fail now and then, and REVIEWS.md has an example.
 - The searches for a part and for a copy, and that a toast's Undo takes back only its own change.
 - That Undo checks the very change that it takes back, what its question says, and that it gives up
-  if the records change meanwhile.
+  if the records change meanwhile. Likewise that Redo knows which steps were resets, and gives up.
 - That the warning about unreadable records stays until she answers it.
 - That "Stay indoors" can be fitted after one Wait.
 - That a trip card and its ticks are saved, shared by the tabs, and stay until she ends it.
@@ -171,7 +170,10 @@ a plain model.
   copy, it names those copies and asks first, from the toolbar or a toast. That includes putting one
   back on the "Lost" list without the mark that its find gave it. "Keep the record" and Escape
   change nothing, and the step can still be undone later. If the records change while it's asking,
-  nothing is undone. No other Undo asks, and Redo never does. "Reset the station" always asks.
+  nothing is undone. No other Undo asks.
+- **"Reset the station" always asks, and redoing a reset asks the same.** "Keep the records" and
+  Escape change nothing, and leave the step to be redone. If the records change while Redo is
+  asking, nothing is redone. No other Redo asks.
 - **A search for a part that finds nothing tries again,** ignoring spaces and hyphens in names and
   numbers, and taking a typed word's final "s" as dropped, or its "ies" as "y".
 - **A trip card stays until she ends it,** by logging it, "Not now" or Escape. It's saved with its

@@ -26,7 +26,11 @@ claim before station.take_back_step() {
   station.marks_that_undo_takes_off returned [] or dialog.confirm returned true
 }
 
-claim never uses station.go_to except [station.take_back_step, station.redo]
+claim before station.redo_step() {
+  station.would_redo_reset returned false or dialog.confirm returned true
+}
+
+claim never uses station.go_to except [station.take_back_step, station.redo_step]
 
 table Screen | label: Str {
   plan       | "Plan a trip"

@@ -20,11 +20,16 @@ import ./words
 data Desk { records: Records, repair: Repair, warning: Int = 0 }
 Desk is Json
 
+// The desk after one step of the history, and whether that step reset the station.
+data Snapshot { desk: Desk, is_reset: Bool }
+
 // Undo would erase another tab's work, so the history is dropped when one saves.
 live desk = storage.slot("desk", opening_desk(), on.outside_change: forget_history())
-var history = undo.History<Desk>.new(max_steps: 100)
+var history = undo.History<Snapshot>.new(max_steps: 100)
+var is_just_reset = false
+live snapshot = Snapshot { desk: @desk.value, is_reset: @is_just_reset }
 
-// This rises whenever the step that Undo would take back becomes a different one.
+// This rises whenever Undo or Redo would come to mean a different step.
 var history_version = 0
 
 // Her answer is saved apart from the desk, so that Undo never takes it back, and it leaves the
@@ -71,7 +76,7 @@ pub fn answer_warning() {
 }
 
 // Makes a change as one step of the history. It returns whether that changed anything.
-fn change(make_change: pure fn(edit Desk)) -> ignorable Bool {
+fn change(make_change: pure fn(edit Desk), is_reset: Bool = false) -> ignorable Bool {
   catch_up()
   before = @desk.change(desk => {
     was = copy desk
@@ -80,7 +85,8 @@ fn change(make_change: pure fn(edit Desk)) -> ignorable Bool {
   })
 
   if before == @desk.value { return false }
-  @history.record(before)
+  @history.record(Snapshot { desk: before, is_reset: @is_just_reset })
+  @is_just_reset = is_reset
   @history_version += 1
   forget_unreadable_card()
   true
@@ -97,8 +103,9 @@ fn forget_history() {
   @history_version += 1
 }
 
-fn go_to(desk: Desk) {
-  @desk.set(Desk { ..desk, warning: @desk.value.warning })
+fn go_to(snapshot: Snapshot) {
+  @desk.set(Desk { ..snapshot.desk, warning: @desk.value.warning })
+  @is_just_reset = snapshot.is_reset
   @history_version += 1
 }
 
@@ -110,14 +117,14 @@ pub action undo() {
   version = @history_version
   marked = marks_that_undo_takes_off()
   if marked.is_empty() or await ask_to_forget(marked) {
-    if is_latest(version) { take_back_step() }
+    if is_latest(version, "undone") { take_back_step() }
   }
 }
 
 fn records_after_undo() -> Records {
-  var steps = copy @history, earlier = copy @desk.value
+  var steps = copy @history, earlier = copy @snapshot
   steps.undo(edit earlier)
-  earlier.records
+  earlier.desk.records
 }
 
 fn marks_that_undo_takes_off() -> List<Entry> { @records.marks_missing_from(records_after_undo()) }
@@ -134,23 +141,39 @@ fn ask_to_forget(marked: [Entry]) -> Bool {
   )
 }
 
-// Whether Undo would still take back the step that it would have then. If not, this tells her.
-fn is_latest(version: Int) -> Bool {
+// Whether Undo and Redo still mean the steps that they did then. If not, this tells her.
+fn is_latest(version: Int, done: Str) -> Bool {
   catch_up()
   if @history_version == version { return true }
-  toasts.show("That wasn't undone, since more has changed.", kind: :warning)
+  toasts.show("That wasn't {done}, since more has changed.", kind: :warning)
   false
 }
 
 fn take_back_step() {
-  var shown = copy @desk.value
+  var shown = copy @snapshot
   if @history.undo(edit shown) { go_to(shown) }
 }
 
-pub fn redo() {
+pub action redo() {
+  skip if running
+
   catch_up()
-  var shown = copy @desk.value
-  if @history.redo(edit shown) { go_to(shown) }
+  version = @history_version
+  if not would_redo_reset() or await ask_to_reset() {
+    if is_latest(version, "redone") { redo_step() }
+  }
+}
+
+fn would_redo_reset() -> Bool {
+  var steps = copy @history, later = copy @snapshot
+  steps.redo(edit later) and later.is_reset
+}
+
+fn redo_step() {
+  var shown = copy @snapshot
+  if not @history.redo(edit shown) { return }
+  go_to(shown)
+  if shown.is_reset { end_warnings() }
 }
 
 // This does nothing if the list is full, which the page says beside the search box.
@@ -245,24 +268,31 @@ pub fn set_drift(stack: Stack, depth: Depth) {
 
 // This returns whether she agreed.
 pub fn ask_to_start_over() -> Bool {
-  is_agreed = await dialog.confirm(
+  is_agreed = await ask_to_reset()
+  if is_agreed { start_over() }
+  is_agreed
+}
+
+fn ask_to_reset() -> Bool {
+  await dialog.confirm(
     "Reset the station?",
     detail: "Every move, trip and record of cold since the opening will be forgotten.",
     accept: "Forget it all",
     decline: "Keep the records",
     is_destructive: true,
   )
-
-  if is_agreed { start_over() }
-  is_agreed
 }
 
 fn start_over() {
-  answer_warning()
-  forget_unreadable_card()
-  if change(desk => desk = Desk { ..opening_desk(), warning: desk.warning }) {
+  end_warnings()
+  if change(desk => desk = Desk { ..opening_desk(), warning: desk.warning }, is_reset: true) {
     offer_undo("The station is back as it began.")
   }
+}
+
+fn end_warnings() {
+  answer_warning()
+  forget_unreadable_card()
 }
 
 // A sheet covers the page's own Undo button, so a change that's made there brings one along.
@@ -270,5 +300,5 @@ action offer_undo(message: Text) {
   restart if running
 
   offered_at = @history_version
-  if await toasts.show_with_button(message, "Undo") and is_latest(offered_at) { undo() }
+  if await toasts.show_with_button(message, "Undo") and is_latest(offered_at, "undone") { undo() }
 }

@@ -239,7 +239,10 @@ test "redoing a reset asks what resetting asks, and only a yes redoes it" {
 
   tab.click("Redo")
   tab.click("Forget it all")
-  expect verdicts(tab, "Do not freeze", "Look in crate A1") == List.filled(3, "Dependable")
+
+  // The battery is rated to −15 °C, so it has its mark from the opening.
+  expect verdicts(tab, "Do not freeze", "Look in crate A1")
+    == ["Stored too cold", "Dependable", "Dependable"]
   tab.click(css(toolbar_undo))
   expect verdicts(tab, "Do not freeze", "Look in crate A3") == frozen_box
 }
@@ -365,6 +368,16 @@ test "agreeing to a reset ends the warnings about the records and the card, and 
   expect tab.count(css("main .alert")) == 0 and tab.stored(:local, "desk.unread") == damaged
 }
 
+test "agreeing to redo a reset ends them too" {
+  tab = open_with_reset_undone()
+  for key in ["desk", "card"] { tab.store(:local, key, "[]") }
+  for (answer, warnings) in [("Keep the records", 2), ("Forget it all", 0)] {
+    tab.click("Redo")
+    tab.click(answer)
+    expect tab.count(css("main .alert")) == warnings
+  }
+}
+
 test "an answer that comes before any change keeps the old text, and isn't a step to undo" {
   tab = open_with_kit_frozen()
   damaged = cut_short(tab, "desk")
@@ -430,7 +443,10 @@ test "whatever she does, every tab warns from when records can't be read until s
       :change_tab => (tab, other) = (other, tab)
     }
 
-    is_owed = doing == :damage or (is_owed and doing is not :understand | :reset)
+    redoes_reset = not question(tab).is_empty()
+    if redoes_reset { tab.click("Forget it all") }
+    is_answered = redoes_reset or doing is :understand | :reset
+    is_owed = doing == :damage or (is_owed and not is_answered)
     expect is_warned(tab) == is_owed and is_warned(other) == is_owed
   }
 }
