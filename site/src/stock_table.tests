@@ -1,4 +1,8 @@
+import random
 import test_tabs { BrowserTab, css, open_tab }
+import ./berm { Crate }
+import ./parts { Part }
+import ./stock
 
 with test_tabs
 
@@ -40,4 +44,46 @@ test "a crate's name finds only the rows that have the words" {
   tab = open_stock()
   for typed in ["A2", " a2 ", "crate A2"] { expect search(tab, typed) == [108, 109, 110, 111] }
   expect search(tab, "thermostat A2").is_empty()
+}
+
+// One or two pieces of a copy's names, each of which may be run together or made plural.
+fn draw_search(edit draws: random.Rng, part: Part, box: Str) -> Text {
+  names = [part.label, part.number, part.system.label, box]
+  var typed = List<Text>()
+  for _ in 0..=draws.below(2) {
+    name = names[draws.below(names.size)].replace(",", "")
+    joined = if draws.below(2) == 0 { name.replace(" ", "").replace("-", "") } else { name }
+    own = joined.words().list().map(word => Text(word))
+    word = own[draws.below(own.size)]
+    typed.push(match draws.below(3) {
+      0 => word
+      1 => "{word}s"
+      else => Text(word.first_bytes(2 + draws.below(4)))
+    })
+  }
+
+  typed.join(" ")
+}
+
+test "whatever she types, the table has just the rows with those words and the parts on offer" {
+  set_time_limit(120s)
+  var draws = random.new(u64(each(1..=3)))
+  (tab, records) = (open_stock(), stock.opening_records())
+  tab.type("Rows per page", "100")
+  spares = records.spares()
+  for _ in 0..25 {
+    sample = spares[draws.below(spares.size)]
+    typed = draw_search(edit draws, sample.part, records.boxes[sample.box].label)
+    asked = typed.lower_ascii().words().list().map(word => Text(word))
+    names_crate = Crate.all.any(crate => asked.has(crate.label().lower_ascii()))
+    expected = spares.filter(spare => {
+      Spare { serial, part, box, place, .. } = spare
+      cells = "{part.label} {part.number} #{serial} {part.system.label} {words.place(place)} "
+        + "{records.boxes[box].label} {spare.verdict().label}"
+      asked.all(word => cells.lower_ascii().contains(word))
+        or (not names_crate and parts.search(typed).has(part))
+    })
+
+    expect (typed, search(tab, typed)) == (typed, expected.map(spare => spare.serial))
+  }
 }
