@@ -101,7 +101,9 @@ untouched.
   many sightings that age on one night could defeat it, though no generated test has.
 - That a longer list's schedule is no worse than taking the shortlist's first trip each time. This
   is known to fail now and then, and REVIEWS.md has an example.
-- The searches for a part and for a copy, and that a toast's Undo takes back only its own change.
+- The searches for a part and for a copy, including that the table hides no copy of a part that the
+  same words would add.
+- That a toast's Undo takes back only its own change.
 - That Undo checks the very change that it takes back, what its question says, and that it gives up
   if the records change meanwhile. Likewise that Redo knows which steps were resets, and gives up.
 - That the warning about unreadable records stays until she answers it.
@@ -176,6 +178,9 @@ a plain model.
   asking, nothing is redone. No other Redo asks.
 - **A search for a part that finds nothing tries again,** ignoring spaces and hyphens in names and
   numbers, and taking a typed word's final "s" as dropped, or its "ies" as "y".
+- **A search in "All stock"** shows the rows that have its words, and every copy in stock of each
+  part that "Add a part" offers for them. Filters narrow that. If any of the words is a crate's
+  name, as in `A2` or `thermostat A2`, it shows just the rows that have the words.
 - **A trip card stays until she ends it,** by logging it, "Not now" or Escape. It's saved with its
   ticks, and there's one at most, which covers the page in every tab. Undo and resetting the station
   neither open nor close one. It can't be logged once its copies have moved.

@@ -37,6 +37,9 @@ test "a filter narrows those copies" {
   tab.click("Filter by Place")
   tab.click("Crate C1")
   expect serials(tab) == [135, 136]
+  tab.press("escape")
+  tab.click("Reset")
+  expect tab.has_text(css(".stock"), "1–25 of 83")
 }
 
 // "Add a part" offers both thermostats for A2, which is in CA-210 and CA-211.
