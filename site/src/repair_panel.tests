@@ -21,6 +21,17 @@ test "a part's whole name adds that part, and not one that has its letters" {
   expect listed(open_with(["Readout board, rev B"])) == ["1 Readout board, rev B"]
 }
 
+test "either side of a hyphen is a whole word, so a ring is an O-ring before it's a bearing" {
+  tab = open_with([])
+  tab.type("Add a part", each("O ring", "o rings", "ring"))
+  expect tab.texts(css(".part-option small")) == ["CR-410", "CR-411", "DR-400"]
+  tab.press("enter")
+  expect listed(tab) == ["1 O-ring set, fluorocarbon"]
+
+  add_part(tab, "rev b")
+  expect listed(tab)[1] == "1 Readout board, rev B"
+}
+
 test "a part is added by a plural, or by its number without the hyphen" {
   expect listed(open_with(["batteries", "dr120"]))
     == ["1 Backup battery", "1 Servo amplifier, 20 A"]
