@@ -62,6 +62,28 @@ test "whenever some part has the typed words as they are, no other is found" (
   }
 }
 
+fn plain_words(part: Part) -> List<Text> {
+  text = "{part.label} {part.number} {part.system.label}".lower_ascii()
+  text.replace(",", " ").replace("-", " ").words().list().map(word => Text(word))
+}
+
+test "the parts that have any one or two words as whole words come before the rest, plural or not" {
+  own = plain_words(each(Part.all))
+  for typed in own + own.flat_map(first => own.map(last => "{first} {last}")) {
+    whole = Part.all.filter(part => typed.words().list().all(word => plain_words(part).has(word)))
+    expect (typed, search(typed)[..whole.size]) == (typed, whole)
+
+    // A plural is dropped only if no part has the words as they are.
+    plural = "{typed}s"
+    is_dropped = not Part.all.any(
+      part => plural.words().list().all(word => plain_words(part).join(" ").contains(word))
+    )
+    if is_dropped {
+      expect (plural, search(plural)[..whole.size]) == (plural, whole)
+    }
+  }
+}
+
 test "an alternative only goes one way" (part: Part) {
   if part.alternative() is some(other) { expect other.part.alternative() is none }
 }
