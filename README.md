@@ -176,6 +176,8 @@ a plain model.
 - **"Reset the station" always asks, and redoing a reset asks the same.** "Keep the records" and
   Escape change nothing, and leave the step to be redone. If the records change while Redo is
   asking, nothing is redone. No other Redo asks.
+- **A search for a part puts whole words first.** Parts that have the typed words as whole words
+  come ahead of the rest, counting each side of a hyphen as a word, also when a plural is dropped.
 - **A search for a part that finds nothing tries again,** ignoring spaces and hyphens in names and
   numbers, and taking a typed word's final "s" as dropped, or its "ies" as "y".
 - **A search in "All stock"** shows the rows that have its words, and every copy in stock of each

@@ -96,7 +96,8 @@ fn search_loosely(typed: Str) -> List<Part> {
     words.all(forms => forms.any(form => names.any(name => name.contains(form))))
   })
 
-  found.sorted_by(part => words.count(forms => not forms.any(form => part.words().has(form))))
+  sides = words_of(typed.replace("-", " ")).map(word => forms_of(word))
+  found.sorted_by(part => sides.count(forms => not forms.any(form => part.words().has(form))))
 }
 
 // A word as it was typed, and what it could be the plural of.
@@ -109,7 +110,11 @@ fn forms_of(word: Str) -> List<Text> {
 
 fn run_together(name: Str) -> Text { words_of(name.replace("-", "")).join("") }
 
-fn Part.words(self) -> List<Text> { words_of("{@label} {@number} {@system.label}") }
+// "O-ring" is a word, and so is each side of its hyphen.
+fn Part.words(self) -> List<Text> {
+  names = "{@label} {@number} {@system.label}"
+  words_of("{names} {names.replace("-", " ")}")
+}
 
 fn words_of(text: Str) -> List<Text> {
   spaced = text_search.fold(text).replace(",", " ")

@@ -84,6 +84,10 @@ test "the parts that have any one or two words as whole words come before the re
   }
 }
 
+test "each side of a typed hyphen is a word too" {
+  expect search(each("readout-b", "readout-Bs")) == [:board_b, :board_c]
+}
+
 test "an alternative only goes one way" (part: Part) {
   if part.alternative() is some(other) { expect other.part.alternative() is none }
 }
