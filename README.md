@@ -12,6 +12,14 @@ only in Chromium.
     stet prove --thorough
     stet test --thorough --scripts
 
+## A question for the owner
+
+**Should Undo ask before it takes back a cold move that only a later find would count?** It asks
+only when a copy would lose its mark. Mark #137 and #138 "It isn't there", move the empty
+"Amplifiers" to A3, and undo that. Nothing asks, the move never happened, and #137 can turn up there
+"Dependable". A lost copy could be in any box, so asking would mean a question for most moves into
+a colder crate while anything is lost.
+
 ## Using it
 
 1. **List what the repair needs,** or start from a fault. Untick any alternative that won't do.
@@ -25,8 +33,9 @@ only in Chromium.
 
 Click a crate or the station to move a box, record a sighting or correct the depth of the snow.
 **All stock** is a table of every copy in stock, under a list of any that are **lost**, where you
-record that one has turned up. Changes are saved in the browser. The last 100 changes to the records
-and the repair's list can be undone, until you reload or another tab changes them.
+record that one has turned up. Changes are saved in the browser, if it has room. The last 100
+changes to the records and the repair's list can be undone, until you reload or another tab changes
+them.
 
 ## The rules, and what's proved
 
@@ -81,10 +90,10 @@ in stock is in a box and is on record as at least as cold as its place, each los
 and the list has at most ten pieces and no part twice. Data that fails gives way to the opening
 stock, though a tab that's already open keeps what it had. A red warning says so in every tab,
 through changes, Undo and reloads, until she presses "I understand" or agrees to a reset, or to
-redoing one. Undo doesn't bring it back. Her next change or her answer keeps the old text in the browser under
-"desk.unread". A trip card has to have either outdoor copies, none twice, or a depth to dig to. One
-that fails is dropped, which the page says until her next change or a reset, and the records are
-untouched.
+redoing one. Undo doesn't bring it back. Her next change or her answer keeps the old text in the
+browser under "desk.unread". A trip card has to have either outdoor copies, none twice, or a depth
+to dig to. One that fails is dropped, which the page says until her next change or a reset, and the
+records are untouched.
 
 **Only tested:**
 
@@ -99,8 +108,8 @@ untouched.
   it need be, and the reason and minutes for each piece that a schedule leaves out.
 - That a longer list's schedule leaves out no more than it must. Its search is cut short, so a great
   many sightings that age on one night could defeat it, though no generated test has.
-- That a longer list's schedule is no worse than taking the shortlist's first trip each time. This
-  is known to fail now and then, and REVIEWS.md has an example.
+- How a longer list's schedule compares with taking the shortlist's first trip each time. See
+  "Limits that stay".
 - The searches for a part and for a copy, including that the table hides no copy of a part that the
   same words would add.
 - That a toast's Undo takes back only its own change.
@@ -123,6 +132,16 @@ The shortlist is also compared with a list of every possible plan, on small gene
 the whole stock, in case its claims say the wrong thing. Losses and finds are likewise compared with
 a plain model.
 
+## Limits that stay
+
+- A schedule uses every copy that it fetches. That comes first, so a long list's schedule can now
+  and then be worse than taking the shortlist's first trip each time.
+- Scheduling afresh can leave unused a copy that she has already fetched.
+- Around midnight, a left-out piece's reason can be wrong about its sighting's age.
+- With storage full, she's warned, but a reload can lose both a logged trip and its card.
+
+REVIEWS.md has an example of each.
+
 ## What the brief left open
 
 - **The order of trips.** Those that get more of the list come first, then those with fewer parts
@@ -133,8 +152,7 @@ a plain model.
 - **The best schedule** follows that order over the whole repair. Minutes outside are added up, and
   "fewest crates" becomes fewest trips, digging ones included, and then fewest openings of a crate.
   For up to five pieces it's the best there is. For more it may not be, and says so. It still leaves
-  out only what it can't reach, takes a too-cold copy only where it must, and is no worse than
-  taking the shortlist's first trip each time. It never fetches a copy that the repair won't use.
+  out only what it can't reach, and takes a too-cold copy only where it must.
 - **A scheduled trip starts as soon as she has rested** from the one before, or from the last that
   she logged, from any card. The rest is 0 to 60 minutes, in fives, and any wait counts toward it.
   Records from before there were rests owe none. Each trip is timed through the snow that earlier
@@ -148,7 +166,7 @@ a plain model.
 - **A piece that's out of reach** is given its fewest minutes outside once it's dug out. The
   schedule then says when the other pieces are warm, and gives no time for being back in service. If
   a copy fits the limit now, but its sighting will have aged before she can go, it says so, with the
-  minutes that the copy will take then.
+  minutes that the copy will take then. That reason can be wrong around midnight.
 - **The picture shows the shortlist's trip** until she rehearses a scheduled one, and goes back to
   it when that trip is no longer in the schedule. Parts are still waited for and fitted from "Stay
   indoors".
@@ -184,8 +202,9 @@ a plain model.
   part that "Add a part" offers for them. Filters narrow that. If any of the words is a crate's
   name, as in `A2` or `thermostat A2`, it shows just the rows that have the words.
 - **A trip card stays until she ends it,** by logging it, "Not now" or Escape. It's saved with its
-  ticks, and there's one at most, which covers the page in every tab. Undo and resetting the station
-  neither open nor close one. It can't be logged once its copies have moved.
+  ticks, unless storage is full, and there's one at most, which covers the page in every tab. Undo
+  and resetting the station neither open nor close one. It can't be logged once its copies have
+  moved.
 - **A stale sighting costs time.** Finding a copy takes 1 minute if it was seen within 90 days, 3
   within a year, and 6 after that, when it's also marked "Unconfirmed".
 - **Alternatives go one way.** A long hose does for a short one, and not the reverse.

@@ -116,7 +116,7 @@ view Toolbar() {
   </div>
 }
 
-// The first stays until she answers it. The others stay until a change replaces what couldn't be read.
+// The first stays until she answers it, and the others until what couldn't be read is replaced.
 view UnreadableNotices() {
   if station.is_warning_owed {
     <div class="alert danger row" role="alert">
