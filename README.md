@@ -12,14 +12,6 @@ only in Chromium.
     stet prove --thorough
     stet test --thorough --scripts
 
-## A question for the owner
-
-**Should Undo ask before it takes back a cold move that only a later find would count?** It asks
-only when a copy would lose its mark. Mark #137 and #138 "It isn't there", move the empty
-"Amplifiers" to A3, and undo that. Nothing asks, the move never happened, and #137 can turn up there
-"Dependable". A lost copy could be in any box, so asking would mean a question for most moves into
-a colder crate while anything is lost.
-
 ## Using it
 
 1. **List what the repair needs,** or start from a fault. Untick any alternative that won't do.
@@ -190,7 +182,8 @@ REVIEWS.md has an example of each.
   copy, it names those copies and asks first, from the toolbar or a toast. That includes putting one
   back on the "Lost" list without the mark that its find gave it. "Keep the record" and Escape
   change nothing, and the step can still be undone later. If the records change while it's asking,
-  nothing is undone. No other Undo asks.
+  nothing is undone. No other Undo asks. An undone move never happened, so it doesn't count against
+  a later find.
 - **"Reset the station" always asks, and redoing a reset asks the same.** "Keep the records" and
   Escape change nothing, and leave the step to be redone. If the records change while Redo is
   asking, nothing is redone. No other Redo asks.
