@@ -126,13 +126,16 @@ a plain model.
 
 ## Limits that stay
 
-- A schedule uses every copy that it fetches. That comes first, so a long list's schedule can now
-  and then be worse than taking the shortlist's first trip each time.
-- Scheduling afresh can leave unused a copy that she has already fetched.
-- Around midnight, a left-out piece's reason can be wrong about its sighting's age.
-- With storage full, she's warned, but a reload can lose both a logged trip and its card.
-
-REVIEWS.md has an example of each.
+- **A long list's schedule can be worse than taking the shortlist's first trip each time,** by
+  having one more trip, for instance. That's rare. It happens when the shortlist's trips bring in a
+  copy that goes unused, since a schedule has to use every copy that it fetches.
+- **A copy that she has fetched can go unused.** The schedule is made afresh after each trip, and
+  may then prefer another copy, such as one that was indoors all along.
+- **Around midnight, the reason for leaving a piece out can be wrong about its sighting's age.** It
+  may not mention a sighting that will age before she can go. Or it may blame the age for two pieces
+  of one part, when that's true of only one.
+- **With the browser's storage full, a reload can lose both a logged trip and its card.** The page
+  warns that the trip wasn't saved, but it still closes the card.
 
 ## What the brief left open
 
