@@ -1,12 +1,14 @@
 import test_tabs { becomes_true, css, open_tab, wait }
-import ./helpers { move_box }
+import ./helpers {
+  clock, head_out, mark_missing, move_in_open_sheet, reset, saved_text, stock_search, toast_undo,
+}
 
 with test_tabs
 
 test "the stock can be searched, and a row leads to its crate" {
   tab = open_tab("/")
   tab.click("All stock")
-  tab.type(css(".stock input[type=search]"), "RO-500")
+  tab.type(stock_search, "RO-500")
   expect tab.texts(css("tbody .verdict")) == ["Dependable", "Dependable", "Stored too cold"]
   expect tab.texts(css("tbody tr:has(.danger) td")) == [
     "GPS clock module RO-500",
@@ -20,16 +22,14 @@ test "the stock can be searched, and a row leads to its crate" {
     "Stored too cold",
   ]
 
-  tab.click("Look at #104 in crate A1")
-  tab.click("#104 isn't there")
-  tab.click("Close")
+  mark_missing(tab, 104, "Look at #104 in crate A1")
   expect tab.count(css("tbody .verdict")) == 2
 }
 
 test "a copy is found by its number, as the page writes it" {
   tab = open_tab("/")
   tab.click("All stock")
-  tab.type(css(".stock input[type=search]"), "#104")
+  tab.type(stock_search, "#104")
   expect tab.texts(css("tbody td:first-child")) == ["GPS clock module RO-500"]
 }
 
@@ -40,7 +40,7 @@ test "a row is found by each name that it shows" {
 
   // The three columns that are left out are figures, which are for sorting.
   for shown in cells[..5] + cells[8..] {
-    tab.type(css(".stock input[type=search]"), shown)
+    tab.type(stock_search, shown)
     expect tab.texts(css("tbody td")).has(cells[1])
   }
 }
@@ -49,22 +49,17 @@ test "resetting the station can be undone" {
   tab = open_tab("/")
   tab.click("Head out on trip 1")
   tab.click("Log the trip")
-  tab.click("How it works")
-  tab.click("Reset the station")
-  tab.click("Forget it all")
-  expect tab.texts(css(".clock")) == ["Day 129, 09:00"]
-  tab.click(css(".toast button", text: "Undo"))
-  expect tab.texts(css(".clock")) == ["Day 129, 09:40"]
+  reset(tab, "Forget it all")
+  expect clock(tab) == "Day 129, 09:00"
+  tab.click(toast_undo)
+  expect clock(tab) == "Day 129, 09:40"
 }
 
 test "the keyboard brings up an alternative's caveat, and the minutes behind a bar" {
   tab = open_tab("/")
   for (before, tip) in [
     ("One more Servo amplifier, 20 A", "Set its current limit to 20 A."),
-    (
-      "Head out on the first scheduled trip",
-      "Walk 8 min, dig 5 min, unstack 10 min, search 17 min",
-    ),
+    (head_out, "Walk 8 min, dig 5 min, unstack 10 min, search 17 min"),
     ("Head out on trip 3", "Walk 10 min, search 7 min"),  // Next is the ranking's first copy.
   ] {
     tab.focus(before)
@@ -119,8 +114,8 @@ test "records that can't be read give way to the opening stock" {
 test "the page says so when it has set her records aside, and keeps their text" {
   tab = open_tab("/")
   tab.click("Look in crate A1")
-  move_box(tab, "Cabin controls", "Crate B2, −55 °C")
-  damaged = (tab.stored(:local, "desk") else panic("the move wasn't saved")).first_bytes(1000)
+  move_in_open_sheet(tab, "Cabin controls", "Crate B2, −55 °C")
+  damaged = saved_text(tab, "desk").first_bytes(1000)
   tab.store(:local, "desk", damaged)
   tab.reload()
   expect tab.texts(css("main .alert p")) == [
@@ -136,7 +131,7 @@ test "whatever was saved is either read back or said to be unreadable, on each s
   tab = open_tab("/")
   tab.click("Clear list")
   tab.type("Minutes outside", "25")
-  saved = tab.stored(:local, key) else panic("it wasn't saved")
+  saved = saved_text(tab, key)
   out_of_range = saved.replace(":25", ":-25").replace(`"coldest":-70`, `"coldest":0`)
 
   for text in [saved.first_bytes(9), "[]", out_of_range, saved] {
@@ -153,11 +148,11 @@ test "saved records in which two copies share a serial give way too" {
   tab = open_tab("/")
   tab.click("Head out on trip 1")
   tab.click("Log the trip")
-  saved = tab.stored(:local, "desk") else panic("the trip wasn't saved")
-  for (serial, clock) in [(999, "Day 129, 09:40"), (101, "Day 129, 09:00")] {
+  saved = saved_text(tab, "desk")
+  for (serial, time) in [(999, "Day 129, 09:40"), (101, "Day 129, 09:00")] {
     tab.store(:local, "desk", saved.replace(`"serial":102`, "\"serial\":{serial}"))
     tab.reload()
-    expect tab.texts(css(".clock")) == [clock]
+    expect clock(tab) == time
   }
 }
 

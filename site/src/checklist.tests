@@ -1,10 +1,10 @@
 import random
 import test_tabs { BrowserTab, css, open_tab, wait }
-import ./helpers { add_part, move_box, open_with, pass_on }
+import ./helpers {
+  add_part, clock, in_box, move, open_with, pass_on, saved_text, set_snow, stock_search, toast_undo,
+}
 
 with test_tabs
-
-fn clock(tab: BrowserTab) -> Text { tab.texts(css(".clock"))[0] }
 
 test "the card lists the steps in order, with the legs of a walk joined" {
   tab = open_with(["DR-210"])
@@ -52,9 +52,7 @@ test "a repair goes from the berm to the workbench to the telescope" {
 // The adsorber has 288 minutes to go from D3's cold, and the records run those down in C2 too.
 test "a part that has just come from a colder crate is warm when the page said it would be" {
   tab = open_with(["CR-300"])
-  tab.click("Look in crate D3")
-  move_box(tab, "Helium lines", "Crate C2, −20 °C")
-  tab.click("Close")
+  move(tab, "Helium lines", "Look in crate D3", "Crate C2, −20 °C")
   promised = tab.texts(css(".selected .ready, .copy:first-child .time > *"))
   tab.click("Head out on trip 1")
   tab.click("Log the trip")
@@ -117,9 +115,7 @@ test "an open card stops calling a copy dependable once another tab has frozen i
   first.click("Head out on trip 1")
   expect first.count(css(".checklist .verdict.success")) == 5
   for (from, to) in [("B2", "Crate A2, −70 °C"), ("A2", "Crate B2, −55 °C")] {
-    second.click("Look in crate {from}")
-    move_box(second, "Drive electronics", to)
-    second.click("Close")
+    move(second, "Drive electronics", "Look in crate {from}", to)
   }
 
   pass_on("desk", from: second, to: first)
@@ -130,9 +126,7 @@ test "a warm part has to warm again once another tab has carried it outside and 
   (first, second) = (open_with(["DR-450"]), open_tab("/"))
   expect first.is_enabled("Fit the parts")
   for (look, to) in [("Look indoors", "Crate A1, −20 °C"), ("Look in crate A1", "Indoors")] {
-    second.click(look)
-    move_box(second, "Desk drawer", to)
-    second.click("Close")
+    move(second, "Desk drawer", look, to)
   }
 
   expect first.is_disabled("Fit the parts")
@@ -143,9 +137,7 @@ test "an open card follows the snow, and says when the trip no longer fits her l
   (first, second) = (open_tab("/"), open_tab("/", browser: "other"))
   first.click("Head out on trip 1")
   first.click("Found #122")
-  second.click("Look in crate B2")
-  second.type("Snow at stack B, in cm", "350")
-  second.press("enter")
+  set_snow(second, "B", 350)
   pass_on("desk", from: second, to: first)
 
   // There's now 30, 80 and 80 cm to dig, in 24 minutes, where 40 cm took 5.
@@ -276,12 +268,10 @@ test "the card and its ticks outlast a reload, until it's logged" {
   expect clock(tab) == "Day 129, 09:40" and tab.is_focused(css(".trips"))
   tab.reload()
   expect tab.count(css(".checklist")) == 0
-  tab.click("Look indoors")
-  expect tab.texts(css(`[aria-label="Workbench"] li small`)).map(line => Text(line.first_bytes(4)))
+  expect in_box(tab, "Look indoors", "Workbench", "li small").map(line => Text(line[..4]))
     == ["#121", "#125", "#126", "#127"]
-  tab.click("Close")
   tab.click("All stock")
-  tab.type(css(".stock input[type=search]"), "DR-210")
+  tab.type(stock_search, "DR-210")
   expect tab.texts(css("tbody td:nth-child(2)")) == ["#134", "#157", "#167"]
 }
 
@@ -333,7 +323,7 @@ test "whatever happens while she's out, every tab has her card as she left it, u
       :change_tab => (tab, other) = (other, tab)
       :wait_an_hour => wait(1h)
       :other_records => {
-        saved = tab.stored(:local, "desk") else panic("the list wasn't saved")
+        saved = saved_text(tab, "desk")
         tab.store(:local, "desk", saved.replace(`"quantity":2`, `"quantity":3`))
       }
     }
@@ -361,7 +351,7 @@ test "a saved card that can't be read is dropped and said to be, and the records
   tab = open_with(["DR-901", "DR-901"])
   tab.click("Head out on trip 1")
   desk = tab.stored(:local, "desk")
-  saved = tab.stored(:local, "card") else panic("the card wasn't saved")
+  saved = saved_text(tab, "card")
   damaged = [
     Text(saved.first_bytes(40)),
     "\{}",
@@ -385,13 +375,11 @@ test "a saved card that can't be read is dropped and said to be, and the records
 
 test "a card for copies that have moved outlasts a reload too, until she closes it" {
   tab = open_tab("/")
-  tab.click("Look in crate B2")
-  move_box(tab, "Drive electronics", "Crate C2, −20 °C")
-  tab.click("Close")
+  move(tab, "Drive electronics", "Look in crate B2", "Crate C2, −20 °C")
   tab.click("Head out on trip 1")
 
   // A toast is the one thing that the card doesn't cover.
-  tab.click(css(".toast button", text: "Undo"))
+  tab.click(toast_undo)
   tab.reload()
   expect tab.has_text(css(".checklist"), "These copies have moved")
   expect tab.is_disabled("Log the trip")

@@ -1,17 +1,10 @@
 import test_tabs { BrowserTab, css, open_tab }
-import ./helpers { move_box, open_with }
+import ./helpers {
+  clock, head_out, in_box, mark_missing, move, move_in_open_sheet, open_with, reset, saved_text,
+  stock_search, toolbar_undo,
+}
 
 with test_tabs
-
-const head_out = "Head out on the first scheduled trip"
-const toolbar_undo = ".toolbar [aria-label=Undo]"
-
-// Each of these steps begins and ends at "Plan a trip".
-fn mark_missing(tab: BrowserTab, serial: Int, look: Str) {
-  tab.click(look)
-  tab.click("#{serial} isn't there")
-  tab.click("Close")
-}
 
 fn come_back_without(tab: BrowserTab, serials: [Int]) {
   tab.click(head_out)
@@ -19,13 +12,7 @@ fn come_back_without(tab: BrowserTab, serials: [Int]) {
   tab.click("Log the trip")
 }
 
-fn move(tab: BrowserTab, box: Str, look: Str, to: Str) {
-  tab.click(look)
-  move_box(tab, box, to)
-  tab.click("Close")
-}
-
-// This returns the warnings that she had first.
+// It begins and ends at "Plan a trip", and returns the warnings that she had first.
 fn record_find(tab: BrowserTab, serial: Int, box: Str) -> ignorable List<Text> {
   tab.click("All stock")
   tab.click("It turned up… #{serial}")
@@ -34,14 +21,6 @@ fn record_find(tab: BrowserTab, serial: Int, box: Str) -> ignorable List<Text> {
   tab.click("Record the find")
   tab.click("Plan a trip")
   warnings
-}
-
-// What the sheet for a place says about a box's copies.
-fn in_box(tab: BrowserTab, look: Str, box: Str, selector: Str) -> List<Text> {
-  tab.click(look)
-  shown = tab.texts(css("[aria-label=\"{box}\"] {selector}"))
-  tab.click("Close")
-  shown
 }
 
 fn schedule(tab: BrowserTab) -> List<Text> {
@@ -73,12 +52,10 @@ test "the latest loss is first, a trip's go by serial, and a reset empties the l
   mark_missing(tab, 183, "Look indoors")
   expect lost(tab)
     == ["Thermostat, bimetal #183 | Missing from “Rescued from A3” since Day 129, 09:40"] + listed
-  tab.click(css(toolbar_undo))
+  tab.click(toolbar_undo)
   expect lost(tab) == listed
 
-  tab.click("How it works")
-  tab.click("Reset the station")
-  tab.click("Forget it all")
+  reset(tab, "Forget it all")
   expect lost(tab).is_empty()
 }
 
@@ -111,7 +88,7 @@ test "a copy that turns up in its own box is scheduled from there, and that take
   record_find(tab, 152, "Helium lines, in crate D3")
   expect tab.is_visible("#152 is back in stock: “Helium lines”, in crate D3.")
   tab.reload()
-  expect lost(tab).is_empty() and tab.texts(css(".clock")) == ["Day 129, 09:25"]
+  expect lost(tab).is_empty() and clock(tab) == "Day 129, 09:25"
   expect in_box(tab, "Look in crate D3", "Helium lines", ".seen")
     == ["Seen 41 days ago", "Seen today"]
   expect schedule(tab) == [
@@ -135,7 +112,7 @@ test "a copy that turns up on the workbench has still to warm, and Undo loses it
   expect schedule(tab)
     == ["Day 129, 09:45", "Open C1", "37 min", "#131", "#132", "Back in service Day 129, 14:13"]
 
-  tab.click(css(toolbar_undo))
+  tab.click(toolbar_undo)
   expect lost(tab) == adsorber and tab.stored(:local, "desk") == before
   expect schedule(tab).last() == "Back in service Day 129, 15:23"
   tab.click("Redo")
@@ -156,7 +133,7 @@ test "a copy that turns up in another box goes with that box, and can be lost fr
     == ["Crate A2", "#116", "2 h 41 min", "17 min out, 2 h 24 min to warm", "Dependable"]
 
   tab.click("Look in crate A2")
-  move_box(tab, "Fuse tin", "Indoors")
+  move_in_open_sheet(tab, "Fuse tin", "Indoors")
   expect tab.is_visible("“Fuse tin” is now indoors, with 4 pieces.")
   tab.click("Close")
   mark_missing(tab, 116, "Look indoors")
@@ -200,7 +177,7 @@ test "a find that's open in two tabs is recorded once" {
   tabs[0].click("Record the find")
   for tab in tabs {
     expect not tab.is_visible("Record the find") and not tab.is_visible("Lost")
-    tab.type(css(".stock input[type=search]"), "#101")
+    tab.type(stock_search, "#101")
     expect tab.texts(css("tbody td"))[1..5] == ["#101", "Readout", "Indoors", "Desk drawer"]
     expect tab.count(css("tbody tr")) == 1
     expect in_box(tab, "Look at #101 indoors", "Desk drawer", ".warming").is_empty()
@@ -223,7 +200,7 @@ test "a find in the cold is warned of, and Undo asks before it takes that mark o
   tab.click("Record the find")
   tab.click("Plan a trip")
 
-  tab.click(css(toolbar_undo))
+  tab.click(toolbar_undo)
   expect tab.texts(css("[role=alertdialog] :is(h2, p)")) == [
     "Undo a find in the cold?",
     "That would take the “Stored too cold” mark off #104 (GPS clock module).",
@@ -232,7 +209,7 @@ test "a find in the cold is warned of, and Undo asks before it takes that mark o
   expect in_box(tab, "Look in crate A2", "Hose coil", ".verdict")
     == ["Stored too cold", "Dependable"]
 
-  tab.click(css(toolbar_undo))
+  tab.click(toolbar_undo)
   tab.click("It was never there")
   expect tab.stored(:local, "desk") == before
 }
@@ -243,7 +220,7 @@ test "a copy that was stored too cold turns up marked, and undoing that doesn't 
   before = tab.stored(:local, "desk")
   record_find(tab, 112, "Workbench, indoors")
   expect in_box(tab, "Look indoors", "Workbench", ".verdict") == ["Stored too cold"]
-  tab.click(css(toolbar_undo))
+  tab.click(toolbar_undo)
   expect tab.stored(:local, "desk") == before
 }
 
@@ -286,7 +263,7 @@ test "a find shares the cold that its box met meanwhile, with a warning, and Und
   expect warnings == [been_too_cold("A3")]
   expect times_in_ranking(tab, 137) == ["2 h 40 min", "17 min out, 2 h 23 min to warm"]
 
-  tab.click(css(toolbar_undo))
+  tab.click(toolbar_undo)
   expect tab.texts(css("[role=alertdialog] :is(h2, p)")) == [
     "Undo a find in the cold?",
     "That would take the “Stored too cold” mark off #137 (Servo amplifier, 20 A).",
@@ -319,7 +296,7 @@ test "the box that a copy went missing from doesn't count if it turns up elsewhe
 test "a move that was undone doesn't count against a find" {
   tab = open_with_amplifier_lost()
   move(tab, "Amplifiers", "Look in crate C2", "Crate A3, −70 °C")
-  tab.click(css(toolbar_undo))
+  tab.click(toolbar_undo)
   tab.click("That move never happened")
   expect record_find(tab, 137, "Amplifiers, in crate C2").is_empty()
   expect state_of(tab, 137, "Look in crate C2") == ["Dependable", stored_to_20]
@@ -346,7 +323,7 @@ test "a loss that was saved without its boxes' past counts from where the record
     ("Amplifiers, in crate C2", "Look in crate C2", "Dependable"),
   )
   tab = open_with_amplifier_lost()
-  saved = tab.stored(:local, "desk") else panic("the loss wasn't saved")
+  saved = saved_text(tab, "desk")
   stock = saved.cut_text(`,"lost":`).0
   tab.store(:local, "desk", stock + `,"lost":` + older_list + `},"repair":{"needs":[]}}`)
   tab.reload()

@@ -1,5 +1,7 @@
 import test_tabs { BrowserTab, css, open_tab }
-import ./helpers { move_box, open_with }
+import ./helpers {
+  mark_missing, move, move_in_open_sheet, open_with, saved_text, toast_undo, toolbar_undo,
+}
 
 with test_tabs
 
@@ -20,7 +22,7 @@ test "a crate shows what covers it and what's in it" {
 test "moving a box moves all that's in it, and the trips follow" {
   tab = open_with(["DR-120", "DR-210"])
   tab.click("Look in crate B2")
-  move_box(tab, "Drive electronics", "Crate C2, −20 °C")
+  move_in_open_sheet(tab, "Drive electronics", "Crate C2, −20 °C")
   expect tab.is_visible("“Drive electronics” is now in crate C2, with 2 pieces.")
   expect parts_shown(tab) == ["Fiber transceiver", "Fiber patch cable"]
   tab.click("Close")
@@ -41,9 +43,7 @@ test "a move into the cold is warned of, and moving back doesn't mend it" {
   )
   tab.click("Record the move")
   tab.click("Close")
-  tab.click("Look in crate B2")
-  move_box(tab, "Cabin controls", "Indoors")
-  tab.click("Close")
+  move(tab, "Cabin controls", "Look in crate B2", "Indoors")
   tab.click("Look indoors")
   expect tab.texts(css(`[aria-label="Cabin controls"] .verdict`))
     == ["Stored too cold", "Stored too cold"]
@@ -82,12 +82,12 @@ test "a toast undoes its own change, and no other" {
   tab.click("Look in crate B3")
   tab.click("#125 isn't there")
   expect parts_shown(tab).size == 2
-  tab.click(css(".toast button", text: "Undo"))
+  tab.click(toast_undo)
   expect parts_shown(tab).size == 3
 
   tab.click("#125 isn't there")
   tab.click("Saw #126 today")
-  tab.click(css(".toast button", text: "Undo"))
+  tab.click(toast_undo)
   expect tab.is_visible("That wasn't undone, since more has changed.")
   expect tab.texts(css(".place .seen")) == ["Seen today", "Seen 71 days ago"]
 }
@@ -101,7 +101,7 @@ test "a toast doesn't undo a later change that put things back as they were" {
     tab.press("enter")
   }
 
-  tab.click(css(".toast button", text: "Undo"))
+  tab.click(toast_undo)
   expect tab.value("Snow at stack B, in cm") == "200"
   expect tab.is_visible("That wasn't undone, since more has changed.")
 }
@@ -109,13 +109,12 @@ test "a toast doesn't undo a later change that put things back as they were" {
 type Meanwhile = tick | undo | redo | other_tab
 
 fn happen(event: Meanwhile, tab: BrowserTab) {
-  (undo_button, alternative) = (css(".toolbar [aria-label=Undo]"), "or Helium hose, 6 m")
   match event {
-    :tick => tab.click(alternative)
-    :undo => if tab.is_enabled(undo_button) { tab.click(undo_button) }
+    :tick => tab.click("or Helium hose, 6 m")
+    :undo => if tab.is_enabled(toolbar_undo) { tab.click(toolbar_undo) }
     :redo => if tab.is_enabled("Redo") { tab.click("Redo") }
     :other_tab => {
-      saved = tab.stored(:local, "desk") else panic("nothing was saved")
+      saved = saved_text(tab, "desk")
       for text in [saved.replace(`"now":186300`, `"now":186301`), saved] {
         tab.store(:local, "desk", text)
       }
@@ -127,9 +126,7 @@ test "a toast's Undo takes back its own change if nothing has happened since, an
   set_time_limit(120s)
   tab = open_with(["CR-203"])
   before = tab.stored(:local, "desk")
-  tab.click("Look in crate B3")
-  tab.click("#125 isn't there")
-  tab.click("Close")
+  mark_missing(tab, 125, "Look in crate B3")
 
   var latest = tab.stored(:local, "desk"), is_overtaken = false
   for _ in 0..2 {
@@ -139,7 +136,7 @@ test "a toast's Undo takes back its own change if nothing has happened since, an
     latest = tab.stored(:local, "desk")
   }
 
-  tab.click(css(".toast button", text: "Undo"))
+  tab.click(toast_undo)
   expect tab.stored(:local, "desk") == if is_overtaken { latest } else { before }
   expect tab.is_visible("That wasn't undone, since more has changed.") == is_overtaken
 }

@@ -1,11 +1,9 @@
 import test_tabs { BrowserTab, css, open_tab }
-import ./helpers { add_part, open_with, pass_on }
+import ./helpers {
+  add_part, clock, head_out, open_snowed_in, open_with, pass_on, saved_text, set_snow,
+}
 
 with test_tabs
-
-const head_out = "Head out on the first scheduled trip"
-
-fn clock(tab: BrowserTab) -> Text { tab.texts(css(".clock"))[0] }
 
 // Each row of the schedule on a line, and then what's left out and how it ends.
 fn rows(tab: BrowserTab) -> List<Text> {
@@ -92,7 +90,7 @@ test "records from before there were rests owe none" {
   tab.click(head_out)
   tab.click("Log the trip")
   expect tab.is_visible("Rest")
-  saved = tab.stored(:local, "desk") else panic("the trip wasn't saved")
+  saved = saved_text(tab, "desk")
   tab.store(:local, "desk", saved.replace(`,"came_in_at":186325`, ""))
   tab.reload()
   expect rows(tab)[1..] == ["09:25 | Open C1 | 37 min | #131 | #132", cryostat[3]]
@@ -118,20 +116,6 @@ test "a short limit brings a digging trip" {
   ]
 }
 
-fn set_snow(tab: BrowserTab, centimeters: Int) {
-  tab.click("Look in crate D2")
-  tab.type("Snow at stack D, in cm", "{centimeters}")
-  tab.press("enter")
-  tab.click("Close")
-}
-
-pub fn open_snowed_in() -> BrowserTab {
-  tab = open_with(["RO-290"])
-  tab.type("Minutes outside", "30")
-  set_snow(tab, 350)
-  tab
-}
-
 test "deep snow takes two digging trips, and the first one's card outlasts a reload" {
   tab = open_snowed_in()
   later: List<Text> = [
@@ -155,12 +139,12 @@ test "deep snow takes two digging trips, and the first one's card outlasts a rel
 test "a digging card keeps its depth as the snow changes, until the snow is that low" {
   (tab, other) = (open_snowed_in(), open_tab("/", browser: "other"))
   tab.click(head_out)
-  set_snow(other, 300)
+  set_snow(other, "D", 300)
   pass_on("desk", from: other, to: tab)
   expect tab.texts(css(".checklist :is(h2, p)"))
     == ["Trip card: 24 min outside", "Dig stack D down to 222 cm."]
 
-  set_snow(other, 222)
+  set_snow(other, "D", 222)
   pass_on("desk", from: other, to: tab)
   expect tab.is_disabled("Log the trip")
   expect tab.texts(css(".checklist .alert"))
@@ -218,7 +202,7 @@ test "a part that was stored too cold is left out, unless she'll risk it" {
 }
 
 fn set_clock(tab: BrowserTab, day: Int, minute: Int) {
-  saved = tab.stored(:local, "desk") else panic("the list wasn't saved")
+  saved = saved_text(tab, "desk")
   tab.store(:local, "desk", saved.replace(`"now":186300`, "\"now\":{day * 1440 + minute}"))
 }
 
@@ -245,7 +229,7 @@ test "a copy has the verdict that it will have when its trip starts, and may be 
   expect tab.texts(css(".schedule .verdict")) == ["Unconfirmed"]
 
   tab.type("Minutes outside", "25")
-  tab.store(:local, "desk", (tab.stored(:local, "desk") else "").replace(":642230", ":246230"))
+  tab.store(:local, "desk", saved_text(tab, "desk").replace(":642230", ":246230"))
   expect clock(tab) == "Day 170, 23:50"
   expect tab.texts(css(".left-out li")) == [
     "Absolute encoder: takes at least 27 min outside, even once dug out, since its sighting will have aged before you can go",

@@ -1,32 +1,14 @@
 import random
 import test_tabs { BrowserTab, css, open_tab }
-import ./helpers
+import ./helpers {
+  clock, in_box, mark_missing, move, move_in_open_sheet, press_reset, reset, saved_text, toast_undo,
+  toolbar_undo,
+}
 
 with test_tabs
 
 const keep = "Keep the record"
 const forget = "That move never happened"
-const toolbar_undo = ".toolbar [aria-label=Undo]"
-
-fn move(tab: BrowserTab, box: Str, look: Str, to: Str) {
-  tab.click(look)
-  helpers.move_box(tab, box, to)
-  tab.click("Close")
-}
-
-fn reset(tab: BrowserTab, answer: Str) {
-  tab.click("How it works")
-  tab.click("Reset the station")
-  tab.click(answer)
-  if answer != "Forget it all" { tab.click("Close") }
-}
-
-fn verdicts(tab: BrowserTab, box: Str, look: Str) -> List<Text> {
-  tab.click(look)
-  shown = tab.texts(css("[aria-label=\"{box}\"] .verdict"))
-  tab.click("Close")
-  shown
-}
 
 fn question(tab: BrowserTab) -> List<Text> { tab.texts(css("[role=alertdialog] p")) }
 
@@ -40,37 +22,39 @@ const frozen_kit: List<Text> = ["Stored too cold", "Stored too cold", "Dependabl
 
 test "Undo names the copies that would lose their mark, and only a yes takes it off" {
   tab = open_with_kit_frozen()
-  tab.click(css(toolbar_undo))
+  tab.click(toolbar_undo)
   expect question(tab) == [
     "That would take the “Stored too cold” mark off #131 (Cold head valve motor) and #132 (O-ring set, silicone).",
   ]
   expect tab.is_focused(keep)
   tab.click(keep)
-  expect verdicts(tab, "Cold head kit", "Look in crate A3") == frozen_kit
+  expect in_box(tab, "Look in crate A3", "Cold head kit", ".verdict") == frozen_kit
 
-  tab.click(css(toolbar_undo))
+  tab.click(toolbar_undo)
   tab.click(forget)
-  expect verdicts(tab, "Cold head kit", "Look in crate C1") == List.filled(3, "Dependable")
+  expect in_box(tab, "Look in crate C1", "Cold head kit", ".verdict")
+    == List.filled(3, "Dependable")
 
   tab.click("Redo")
   expect question(tab).is_empty()
-  expect verdicts(tab, "Cold head kit", "Look in crate A3") == frozen_kit
+  expect in_box(tab, "Look in crate A3", "Cold head kit", ".verdict") == frozen_kit
 }
 
 test "a toast's Undo asks too, and Escape keeps the record and the sheet" {
   tab = open_tab("/")
   tab.click("Look in crate C1")
-  helpers.move_box(tab, "Cold head kit", "Crate A3, −70 °C")
+  move_in_open_sheet(tab, "Cold head kit", "Crate A3, −70 °C")
   moved = tab.stored(:local, "desk")
-  tab.click(css(".toast button", text: "Undo"))
+  tab.click(toast_undo)
   expect tab.is_focused(keep)
   tab.press("escape")
   expect question(tab).is_empty() and tab.stored(:local, "desk") == moved
 
   tab.click("Close")
-  tab.click(css(toolbar_undo))
+  tab.click(toolbar_undo)
   tab.click(forget)
-  expect verdicts(tab, "Cold head kit", "Look in crate C1") == List.filled(3, "Dependable")
+  expect in_box(tab, "Look in crate C1", "Cold head kit", ".verdict")
+    == List.filled(3, "Dependable")
 }
 
 test "pressing the toast's Undo during the question doesn't answer it, or undo a second step" {
@@ -79,8 +63,8 @@ test "pressing the toast's Undo during the question doesn't answer it, or undo a
   before = tab.stored(:local, "desk")
   move(tab, "Cold head kit", "Look in crate C1", "Crate A3, −70 °C")
   moved = tab.stored(:local, "desk")
-  tab.click(css(toolbar_undo))
-  tab.click(css(".toast button", text: "Undo"))
+  tab.click(toolbar_undo)
+  tab.click(toast_undo)
   expect tab.stored(:local, "desk") == moved
   tab.click(forget)
   expect question(tab).is_empty() and tab.stored(:local, "desk") == before
@@ -88,7 +72,7 @@ test "pressing the toast's Undo during the question doesn't answer it, or undo a
 
 test "nothing is undone if another tab changes the records during the question" {
   (first, second) = (open_with_kit_frozen(), open_tab("/"))
-  first.click(css(toolbar_undo))
+  first.click(toolbar_undo)
   move(second, "Amplifiers", "Look in crate C2", "Crate A3, −70 °C")
   latest = second.stored(:local, "desk")
   first.click(forget)
@@ -99,43 +83,40 @@ test "nothing is undone if another tab changes the records during the question" 
 test "an Undo that takes no mark off doesn't ask" {
   tab = open_tab("/")
   move(tab, "Desk drawer", "Look indoors", "Crate A3, −70 °C")
-  tab.click(css(toolbar_undo))
-  expect verdicts(tab, "Desk drawer", "Look indoors") == ["Dependable", "Dependable"]
+  tab.click(toolbar_undo)
+  expect in_box(tab, "Look indoors", "Desk drawer", ".verdict") == ["Dependable", "Dependable"]
 
   move(tab, "Summer leftovers", "Look in crate A3", "Indoors")
-  tab.click(css(toolbar_undo))
-  expect verdicts(tab, "Summer leftovers", "Look in crate A3") == List.filled(4, "Stored too cold")
+  tab.click(toolbar_undo)
+  expect in_box(tab, "Look in crate A3", "Summer leftovers", ".verdict")
+    == List.filled(4, "Stored too cold")
 }
 
 test "resetting the station asks first, even when there's nothing to forget" {
   tab = open_tab("/")
-  tab.click("How it works")
-  tab.click("Reset the station")
+  press_reset(tab)
   expect question(tab)
     == ["Every move, trip and record of cold since the opening will be forgotten."]
   tab.press("escape")
   tab.click("Close")
 
   move(tab, "Amplifiers", "Look in crate C2", "Crate A3, −70 °C")
-  tab.click("How it works")
-  tab.click("Reset the station")
+  press_reset(tab)
   expect tab.is_focused("Keep the records")
   tab.click("Keep the records")
   tab.click("Close")
-  expect verdicts(tab, "Amplifiers", "Look in crate A3") == List.filled(2, "Stored too cold")
+  expect in_box(tab, "Look in crate A3", "Amplifiers", ".verdict")
+    == List.filled(2, "Stored too cold")
 
-  tab.click("How it works")
-  tab.click("Reset the station")
-  tab.click("Forget it all")
+  reset(tab, "Forget it all")
   expect saved_desk(tab) == opening_desk()
-  expect verdicts(tab, "Amplifiers", "Look in crate C2") == ["Dependable", "Dependable"]
+  expect in_box(tab, "Look in crate C2", "Amplifiers", ".verdict") == ["Dependable", "Dependable"]
 }
 
 test "an Undo whose question has waited behind a reset's doesn't take back the reset" {
   tab = open_with_kit_frozen()
-  tab.click("How it works")
-  tab.click("Reset the station")
-  tab.click(css(".toast button", text: "Undo"))
+  press_reset(tab)
+  tab.click(toast_undo)
   tab.click("Forget it all")
   tab.click(forget)
   expect saved_desk(tab) == opening_desk()
@@ -181,14 +162,12 @@ test "whatever she presses, she's asked just when a mark would come off, and abo
       }
       :strike => {
         entry = before.records.entries.first_where(entry => entry.box == box) else continue
-        tab.click("Look in crate {home.label()}")
-        tab.click("#{entry.serial} isn't there")
-        tab.click("Close")
+        mark_missing(tab, entry.serial, "Look in crate {home.label()}")
       }
       :redo => if tab.is_enabled("Redo") { tab.click("Redo") }
       :undo => {
-        if tab.is_disabled(css(toolbar_undo)) { continue }
-        tab.click(css(toolbar_undo))
+        if tab.is_disabled(toolbar_undo) { continue }
+        tab.click(toolbar_undo)
         if question(tab) is [asked] {
           named = asked.words().list().filter_map(word => word.strip_prefix("#")?.to_int())
           expect not named.is_empty() and saved_desk(tab) == before
@@ -207,7 +186,7 @@ test "whatever she presses, she's asked just when a mark would come off, and abo
 test "Escape at a question that's over the trip card leaves the card open" {
   tab = open_with_kit_frozen()
   tab.click("Head out on trip 1")
-  tab.click(css(".toast button", text: "Undo"))
+  tab.click(toast_undo)
   expect tab.is_focused(keep)
   tab.press("escape")
   tab.reload()
@@ -218,7 +197,7 @@ fn open_with_reset_undone() -> BrowserTab {
   tab = open_tab("/")
   move(tab, "Do not freeze", "Look in crate A1", "Crate A3, −70 °C")
   reset(tab, "Forget it all")
-  tab.click(css(toolbar_undo))
+  tab.click(toolbar_undo)
   tab
 }
 
@@ -234,17 +213,17 @@ test "redoing a reset asks what resetting asks, and only a yes redoes it" {
       "Every move, trip and record of cold since the opening will be forgotten.",
     ]
     if is_escaped { tab.press("escape") } else { tab.click("Keep the records") }
-    expect verdicts(tab, "Do not freeze", "Look in crate A3") == frozen_box
+    expect in_box(tab, "Look in crate A3", "Do not freeze", ".verdict") == frozen_box
   }
 
   tab.click("Redo")
   tab.click("Forget it all")
 
   // The battery is rated to −15 °C, so it has its mark from the opening.
-  expect verdicts(tab, "Do not freeze", "Look in crate A1")
+  expect in_box(tab, "Look in crate A1", "Do not freeze", ".verdict")
     == ["Stored too cold", "Dependable", "Dependable"]
-  tab.click(css(toolbar_undo))
-  expect verdicts(tab, "Do not freeze", "Look in crate A3") == frozen_box
+  tab.click(toolbar_undo)
+  expect in_box(tab, "Look in crate A3", "Do not freeze", ".verdict") == frozen_box
 }
 
 test "nothing is redone if another tab changes the records during the question" {
@@ -264,7 +243,7 @@ test "redoing a trip doesn't ask, and nor does a step that happens to lead to th
   }
 
   for step in ["Undo", "Undo", "Redo", "Redo"] { tab.click(step) }
-  expect question(tab).is_empty() and tab.texts(css(".clock")) == ["Day 129, 09:40"]
+  expect question(tab).is_empty() and clock(tab) == "Day 129, 09:40"
 }
 
 type Edit = freeze | change_list | reset | undo | redo
@@ -292,7 +271,7 @@ test "whatever she presses, Redo asks just for a reset, and never takes a mark o
       :reset => reset(tab, "Forget it all")
       :undo => {
         undone.push(done.pop() else continue)
-        tab.click(css(toolbar_undo))
+        tab.click(toolbar_undo)
         if not question(tab).is_empty() { tab.click(forget) }
         continue
       }
@@ -323,7 +302,7 @@ test "whatever she presses, Redo asks just for a reset, and never takes a mark o
 }
 
 fn cut_short(tab: BrowserTab, key: Str) -> ignorable Text {
-  damaged = (tab.stored(:local, key) else panic("nothing was saved")).first_bytes(40)
+  damaged = saved_text(tab, key).first_bytes(40)
   tab.store(:local, key, damaged)
   damaged
 }
@@ -349,7 +328,7 @@ test "the warning about unreadable records stays in every tab, until she says sh
   second.click("I understand")
   expect not is_warned(first) and not is_warned(second)
   first.reload()
-  expect not is_warned(first) and first.texts(css(".clock")) == ["Day 129, 09:40"]
+  expect not is_warned(first) and clock(first) == "Day 129, 09:40"
   expect first.stored(:local, "desk.unread") == damaged
 }
 
@@ -383,7 +362,7 @@ test "an answer that comes before any change keeps the old text, and isn't a ste
   damaged = cut_short(tab, "desk")
   tab.reload()
   tab.click("I understand")
-  expect not is_warned(tab) and tab.is_disabled(css(toolbar_undo)) and tab.is_focused(css("main"))
+  expect not is_warned(tab) and tab.is_disabled(toolbar_undo) and tab.is_focused(css("main"))
   tab.reload()
   expect not is_warned(tab) and tab.stored(:local, "desk.unread") == damaged
 }
@@ -400,11 +379,12 @@ test "an answer in one tab leaves another its Undo, which doesn't bring the warn
 test "a tab that was already open keeps its records and its Redo, and the warning too" {
   tab = open_with_kit_frozen()
   tab.click("Timing lost")
-  tab.click(css(toolbar_undo))
+  tab.click(toolbar_undo)
   cut_short(tab, "desk")
   tab.click(each("Redo", "Cabin freezes"))
   tab.reload()
-  expect is_warned(tab) and verdicts(tab, "Cold head kit", "Look in crate A3") == frozen_kit
+  expect is_warned(tab)
+    and in_box(tab, "Look in crate A3", "Cold head kit", ".verdict") == frozen_kit
 }
 
 test "full storage doesn't lose the warning, or stop her from answering it" {
@@ -434,7 +414,7 @@ test "whatever she does, every tab warns from when records can't be read until s
     match doing {
       :damage => tab.store(:local, "desk", "\{\"records\":{turn}")
       :change => tab.click(["Drive stalls", "Timing lost"][draws.below(2)])
-      :undo => if tab.is_enabled(css(toolbar_undo)) { tab.click(css(toolbar_undo)) }
+      :undo => if tab.is_enabled(toolbar_undo) { tab.click(toolbar_undo) }
       :redo => if tab.is_enabled("Redo") { tab.click("Redo") }
       :reload => tab.reload()
       :understand => if is_owed { tab.click("I understand") }

@@ -1,6 +1,7 @@
 import random
 import test_tabs { BrowserTab, css, open_tab }
 import ./berm { Crate }
+import ./helpers { stock_search }
 import ./parts { Part }
 import ./stock
 
@@ -18,7 +19,7 @@ fn serials(tab: BrowserTab) -> List<Int> {
 }
 
 fn search(tab: BrowserTab, typed: Str) -> List<Int> {
-  tab.type(css(".stock input[type=search]"), typed)
+  tab.type(stock_search, typed)
   serials(tab)
 }
 

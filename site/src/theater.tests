@@ -1,6 +1,5 @@
 import test_tabs { BrowserTab, becomes_true, css, open_tab, wait }
-import ./helpers { open_with, style_of }
-import ./schedule_panel { open_snowed_in }
+import ./helpers { open_snowed_in, open_with, style_of }
 
 with test_tabs
 

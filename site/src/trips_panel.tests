@@ -1,5 +1,5 @@
 import test_tabs { BrowserTab, css, open_tab }
-import ./helpers { move_box, open_with, style_of }
+import ./helpers { clock, in_box, move, open_with, style_of }
 
 with test_tabs
 
@@ -108,9 +108,7 @@ test "missing pieces that have different reasons are each given their own" {
 
 fn open_with_frozen_belt_inside() -> BrowserTab {
   tab = open_with(["Drive belt, neoprene"])
-  tab.click("Look in crate A3")
-  move_box(tab, "Summer leftovers", "Indoors")
-  tab.click("Close")
+  move(tab, "Summer leftovers", "Look in crate A3", "Indoors")
   tab
 }
 
@@ -128,11 +126,10 @@ test "a too-cold part that's inside can be fitted, though three trips are better
   expect tab.is_disabled("Fit the parts")
 
   tab.click("Wait")
-  expect tab.texts(css(".clock")) == ["Day 129, 09:40"]
+  expect clock(tab) == "Day 129, 09:40"
   tab.click("Fit the parts")
   expect tab.count(css(".need")) == 0
-  tab.click("Look indoors")
-  expect tab.texts(css(`[aria-label="Summer leftovers"] li small`)).map(line => Text(line[..4]))
+  expect in_box(tab, "Look indoors", "Summer leftovers", "li small").map(line => Text(line[..4]))
     == ["#112", "#114", "#115"]
 }
 
