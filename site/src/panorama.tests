@@ -1,4 +1,4 @@
-import test_tabs { css, open_tab }
+import test_tabs { becomes_true, css, open_tab, wait }
 import ./helpers { open_with }
 
 with test_tabs
@@ -34,4 +34,13 @@ test "the snow is drawn as deep as the records say" {
   tab = open_tab("/")
   outline = tab.attribute(css(".bank"), "d") else ""
   expect outline.contains(" 320 161 H400 ")  // Stack B has 200 cm, which is 115 above the ground.
+}
+
+test "on a phone, the picture follows her to a far stack" {
+  tab = open_tab("/")
+  tab.resize(360, 740)
+  tab.click("Cabin freezes")
+  tab.type("Minute of the trip", "25")
+  wait(2s)
+  expect becomes_true(5s, () => 0.0 < tab.bounding_box("Look in crate E1").x < 300.0)
 }

@@ -113,6 +113,16 @@ test "resetting the station asks first, even when there's nothing to forget" {
   expect in_box(tab, "Look in crate C2", "Amplifiers", ".verdict") == ["Dependable", "Dependable"]
 }
 
+test "resetting the station can be undone" {
+  tab = open_tab("/")
+  tab.click("Head out on trip 1")
+  tab.click("Log the trip")
+  reset(tab, "Forget it all")
+  expect clock(tab) == "Day 129, 09:00"
+  tab.click(toast_undo)
+  expect clock(tab) == "Day 129, 09:40"
+}
+
 test "an Undo whose question has waited behind a reset's doesn't take back the reset" {
   tab = open_with_kit_frozen()
   press_reset(tab)
@@ -299,6 +309,59 @@ test "whatever she presses, Redo asks just for a reset, and never takes a mark o
   }
 
   expect questions > 0
+}
+
+test "records that can't be read give way to the opening stock" {
+  tab = open_tab("/")
+  tab.store(:local, "desk", `{"records":{"now":5,"drifts":{},"boxes":[],"entries":[]},"repair":{}}`)
+  tab.store(:local, "terms", `{"limit_minutes":0}`)
+  tab.reload()
+  expect tab.texts(css(".selected .outside")) == ["40 min outside, 10 to spare"]
+}
+
+test "saved records in which two copies share a serial give way too" {
+  tab = open_tab("/")
+  tab.click("Head out on trip 1")
+  tab.click("Log the trip")
+  saved = saved_text(tab, "desk")
+  for (serial, time) in [(999, "Day 129, 09:40"), (101, "Day 129, 09:00")] {
+    tab.store(:local, "desk", saved.replace(`"serial":102`, "\"serial\":{serial}"))
+    tab.reload()
+    expect clock(tab) == time
+  }
+}
+
+test "the page says so when it has set her records aside, and keeps their text" {
+  tab = open_tab("/")
+  tab.click("Look in crate A1")
+  move_in_open_sheet(tab, "Cabin controls", "Crate B2, −55 °C")
+  damaged = saved_text(tab, "desk").first_bytes(1000)
+  tab.store(:local, "desk", damaged)
+  tab.reload()
+  expect tab.texts(css("main .alert p")) == [
+    "Your saved records couldn't be read, so this is the opening stock. It doesn't know what you've moved, used or let freeze.",
+  ]
+
+  tab.click("Timing lost")
+  expect tab.stored(:local, "desk.unread") == damaged
+}
+
+test "whatever was saved is either read back or said to be unreadable, on each screen" {
+  (key, name) = each(("desk", "records"), ("terms", "limit"))
+  tab = open_tab("/")
+  tab.click("Clear list")
+  tab.type("Minutes outside", "25")
+  saved = saved_text(tab, key)
+  out_of_range = saved.replace(":25", ":-25").replace(`"coldest":-70`, `"coldest":0`)
+
+  for text in [saved.first_bytes(9), "[]", out_of_range, saved] {
+    tab.store(:local, key, text)
+    for screen in ["All stock", "Plan a trip"] {
+      tab.click(screen)
+      expect tab.texts(css("main .alert")).map(alert => alert.starts_with("Your saved {name}"))
+        == if text == saved { [] } else { [true] }
+    }
+  }
 }
 
 fn cut_short(tab: BrowserTab, key: Str) -> ignorable Text {

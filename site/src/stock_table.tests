@@ -1,7 +1,7 @@
 import random
 import test_tabs { BrowserTab, css, open_tab }
 import ./berm { Crate }
-import ./helpers { stock_search }
+import ./helpers { mark_missing, stock_search }
 import ./parts { Part }
 import ./stock
 
@@ -21,6 +21,43 @@ fn serials(tab: BrowserTab) -> List<Int> {
 fn search(tab: BrowserTab, typed: Str) -> List<Int> {
   tab.type(stock_search, typed)
   serials(tab)
+}
+
+test "the stock can be searched, and a row leads to its crate" {
+  tab = open_stock()
+  tab.type(stock_search, "RO-500")
+  expect tab.texts(css("tbody .verdict")) == ["Dependable", "Dependable", "Stored too cold"]
+  expect tab.texts(css("tbody tr:has(.danger) td")) == [
+    "GPS clock module RO-500",
+    "#182",
+    "Readout",
+    "Indoors",
+    "Rescued from A3",
+    "−20 °C",
+    "−70 °C",
+    "7 days ago",
+    "Stored too cold",
+  ]
+
+  mark_missing(tab, 104, "Look at #104 in crate A1")
+  expect tab.count(css("tbody .verdict")) == 2
+}
+
+test "a copy is found by its number, as the page writes it" {
+  tab = open_stock()
+  tab.type(stock_search, "#104")
+  expect tab.texts(css("tbody td:first-child")) == ["GPS clock module RO-500"]
+}
+
+test "a row is found by each name that it shows" {
+  tab = open_stock()
+  cells = tab.texts(css("tbody tr:first-child td"))
+
+  // The three columns that are left out are figures, which are for sorting.
+  for shown in cells[..5] + cells[8..] {
+    tab.type(stock_search, shown)
+    expect tab.texts(css("tbody td")).has(cells[1])
+  }
 }
 
 test "a search shows the copies of what “Add a part” offers, and the rows that have its words" {
