@@ -1,5 +1,5 @@
 import test_tabs { css, open_tab, wait }
-import ./helpers { head_out }
+import ./helpers { scheduled_head_out }
 
 with test_tabs
 
@@ -7,7 +7,7 @@ test "the keyboard brings up an alternative's caveat, and the minutes behind a b
   tab = open_tab("/")
   for (before, tip) in [
     ("One more Servo amplifier, 20 A", "Set its current limit to 20 A."),
-    (head_out, "Walk 8 min, dig 5 min, unstack 10 min, search 17 min"),
+    (scheduled_head_out, "Walk 8 min, dig 5 min, unstack 10 min, search 17 min"),
     ("Head out on trip 3", "Walk 10 min, search 7 min"),  // Next is the ranking's first copy.
   ] {
     tab.focus(before)

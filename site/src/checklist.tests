@@ -2,6 +2,7 @@ import random
 import test_tabs { BrowserTab, css, open_tab, wait }
 import ./helpers {
   add_part, clock, in_box, move, open_with, pass_on, saved_text, set_snow, stock_search, toast_undo,
+  unticked,
 }
 
 with test_tabs
@@ -253,8 +254,6 @@ test "a card that's longer than a sheet prints to its last step, and no further"
   expect lines.all(line => card.y <= line.y and line.y + line.height <= card.y + card.height)
   expect tab.texts(css(".task")).last() == "Walk back to the station"
 }
-
-fn unticked(tab: BrowserTab) -> List<Text> { tab.texts(css(".find:not(:has(:checked)) .task")) }
 
 test "the card and its ticks outlast a reload, until it's logged" {
   tab = open_tab("/")

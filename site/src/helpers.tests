@@ -4,7 +4,7 @@ import test_tabs { BrowserTab, css, open_tab }
 
 with test_tabs
 
-pub const head_out = "Head out on the first scheduled trip"
+pub const scheduled_head_out = "Head out on the first scheduled trip"
 pub const toolbar_undo = css(".toolbar [aria-label=Undo]")
 pub const toast_undo = css(".toast button", text: "Undo")
 pub const stock_search = css(".stock input[type=search]")
@@ -48,6 +48,17 @@ pub fn mark_missing(tab: BrowserTab, serial: Int, look: Str) {
   tab.click("Close")
 }
 
+// It begins and ends at "Plan a trip", and returns the warnings that she had first.
+pub fn record_find(tab: BrowserTab, serial: Int, box: Str) -> ignorable List<Text> {
+  tab.click("All stock")
+  tab.click("It turned up… #{serial}")
+  tab.type("It turned up in", box)
+  warnings = tab.texts(css(".lost .alert"))
+  tab.click("Record the find")
+  tab.click("Plan a trip")
+  warnings
+}
+
 pub fn set_snow(tab: BrowserTab, stack: Str, centimeters: Int) {
   tab.click("Look in crate {stack}1")
   tab.type("Snow at stack {stack}, in cm", "{centimeters}")
@@ -71,6 +82,12 @@ pub fn clock(tab: BrowserTab) -> Text {
   [shown] = tab.texts(css(".clock")) else panic("the page has one clock")
   shown
 }
+
+// What Undo, Redo or a reset is asking, if anything.
+pub fn question(tab: BrowserTab) -> List<Text> { tab.texts(css("[role=alertdialog] p")) }
+
+// The copies that the open card has as not found.
+pub fn unticked(tab: BrowserTab) -> List<Text> { tab.texts(css(".find:not(:has(:checked)) .task")) }
 
 // What the sheet for a place says about a box's copies.
 pub fn in_box(tab: BrowserTab, look: Str, box: Str, selector: Str) -> List<Text> {

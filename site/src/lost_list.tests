@@ -1,26 +1,15 @@
 import test_tabs { BrowserTab, css, open_tab }
 import ./helpers {
-  clock, head_out, in_box, mark_missing, move, move_in_open_sheet, open_with, reset, saved_text,
-  stock_search, toolbar_undo,
+  clock, in_box, mark_missing, move, move_in_open_sheet, open_with, question, record_find, reset,
+  saved_text, scheduled_head_out, stock_search, toolbar_undo,
 }
 
 with test_tabs
 
 fn come_back_without(tab: BrowserTab, serials: [Int]) {
-  tab.click(head_out)
+  tab.click(scheduled_head_out)
   for serial in serials { tab.click("Found #{serial}") }
   tab.click("Log the trip")
-}
-
-// It begins and ends at "Plan a trip", and returns the warnings that she had first.
-fn record_find(tab: BrowserTab, serial: Int, box: Str) -> ignorable List<Text> {
-  tab.click("All stock")
-  tab.click("It turned up… #{serial}")
-  tab.type("It turned up in", box)
-  warnings = tab.texts(css(".lost .alert"))
-  tab.click("Record the find")
-  tab.click("Plan a trip")
-  warnings
 }
 
 fn schedule(tab: BrowserTab) -> List<Text> {
@@ -301,6 +290,29 @@ test "a move that was undone doesn't count against a find" {
   expect record_find(tab, 137, "Amplifiers, in crate C2").is_empty()
   expect state_of(tab, 137, "Look in crate C2") == ["Dependable", stored_to_20]
   expect times_in_ranking(tab, 137) == ["1 h 17 min", "17 min out, 1 h to warm"]
+}
+
+test "undoing a cold move that marked no copy doesn't ask, though a find would have counted it" {
+  tab = open_with_amplifier_lost()
+  mark_missing(tab, 138, "Look in crate C2")
+  move(tab, "Amplifiers", "Look in crate C2", "Crate A3, −70 °C")
+  tab.click(toolbar_undo)
+  expect question(tab).is_empty()
+  expect record_find(tab, 137, "Amplifiers, in crate C2").is_empty()
+  expect state_of(tab, 137, "Look in crate C2") == ["Dependable", stored_to_20]
+}
+
+test "two copies that turn up in one box each count its cold from their own loss" {
+  set_time_limit(120s)
+  tab = open_with_amplifier_lost()
+  move(tab, "Fuse tin", "Look in crate A2", "Indoors")
+  mark_missing(tab, 138, "Look in crate C2")
+  tab.reload()
+  expect record_find(tab, 138, "Fuse tin, indoors").is_empty()
+  expect state_of(tab, 138, "Look indoors") == ["Dependable", stored_to_20, "Warm in 15 min"]
+  expect record_find(tab, 137, "Fuse tin, indoors") == [been_too_cold("A2")]
+  expect state_of(tab, 137, "Look indoors")
+    == ["Stored too cold", stored_to_70, "Warm in 2 h 40 min"]
 }
 
 test "a box that has been at just a copy's rating leaves it dependable" {

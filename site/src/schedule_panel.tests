@@ -1,6 +1,6 @@
 import test_tabs { BrowserTab, css, open_tab }
 import ./helpers {
-  add_part, clock, head_out, open_snowed_in, open_with, pass_on, saved_text, set_snow,
+  add_part, clock, open_snowed_in, open_with, pass_on, saved_text, scheduled_head_out, set_snow,
 }
 
 with test_tabs
@@ -40,7 +40,7 @@ test "a repair that follows its schedule is back in service when that said" {
   expect tab.texts(css(".trips .heading h2, .selected :is(h2, strong)"))
     == ["Single trips", "Open C1", "40 min"]
 
-  tab.click(head_out)
+  tab.click(scheduled_head_out)
   tab.click("Log the trip")
   tab.reload()
   expect clock(tab) == "Day 129, 09:25"
@@ -57,9 +57,33 @@ test "a repair that follows its schedule is back in service when that said" {
   expect clock(tab) == "Day 129, 14:13" and tab.count(css(".schedule")) == 0
 }
 
+// README.md walks through this one.
+test "“Timing lost” takes two trips and a wait, and leaves 79 copies in stock" {
+  tab = open_tab("/")
+  tab.click("Timing lost")
+  expect rows(tab) == [
+    "Already inside | #101",
+    "09:00 | Open D2 | 43 min | #146 | #147",
+    "09:43 | Rest for 20 min",
+    "10:03 | Open A1 | 25 min | #104",
+    "Back in service Day 129, 11:21",
+  ]
+
+  for step in [scheduled_head_out, "Log the trip", "Rest", scheduled_head_out, "Log the trip"] {
+    tab.click(step)
+  }
+
+  expect clock(tab) == "Day 129, 10:28"
+  tab.click("Wait")
+  expect clock(tab) == "Day 129, 11:21"
+  tab.click("Fit the parts")
+  tab.click("All stock")
+  expect tab.has_text(css(".stock"), "1–25 of 79")
+}
+
 test "a copy that wasn't there is scheduled again, and Undo takes back the rest that's owed" {
   tab = open_at("Cryostat warms", 50)
-  tab.click(head_out)
+  tab.click(scheduled_head_out)
   tab.click("Found #152")
   tab.click("Log the trip")
   expect rows(tab) == [
@@ -72,7 +96,7 @@ test "a copy that wasn't there is scheduled again, and Undo takes back the rest 
   ]
 
   tab.click("Undo")
-  expect rows(tab) == cryostat and tab.is_visible(head_out)
+  expect rows(tab) == cryostat and tab.is_visible(scheduled_head_out)
 }
 
 test "a trip from the shortlist earns a rest too, which the shortlist doesn't make her take" {
@@ -87,7 +111,7 @@ test "a trip from the shortlist earns a rest too, which the shortlist doesn't ma
 
 test "records from before there were rests owe none" {
   tab = open_at("Cryostat warms", 50)
-  tab.click(head_out)
+  tab.click(scheduled_head_out)
   tab.click("Log the trip")
   expect tab.is_visible("Rest")
   saved = saved_text(tab, "desk")
@@ -98,10 +122,10 @@ test "records from before there were rests owe none" {
 
 test "a rest that's taken in one tab is taken in all, and a double click doesn't send her out" {
   (tab, other) = (open_at("Cryostat warms", 50), open_tab("/"))
-  tab.click(head_out)
+  tab.click(scheduled_head_out)
   other.click("Log the trip")
   tab.double_click("Rest")
-  expect clock(other) == "Day 129, 09:45" and other.is_visible(head_out)
+  expect clock(other) == "Day 129, 09:45" and other.is_visible(scheduled_head_out)
   expect other.count(css(".checklist")) == 0
 }
 
@@ -127,7 +151,7 @@ test "deep snow takes two digging trips, and the first one's card outlasts a rel
   ]
   expect rows(tab) == ["09:00 | Dig stack D down to 222 cm | 30 min"] + later
 
-  tab.click(head_out)
+  tab.click(scheduled_head_out)
   tab.reload()
   expect tab.texts(css(".checklist :is(h2, p)"))
     == ["Trip card: 30 min outside", "Dig stack D down to 222 cm."]
@@ -138,7 +162,7 @@ test "deep snow takes two digging trips, and the first one's card outlasts a rel
 
 test "a digging card keeps its depth as the snow changes, until the snow is that low" {
   (tab, other) = (open_snowed_in(), open_tab("/", browser: "other"))
-  tab.click(head_out)
+  tab.click(scheduled_head_out)
   set_snow(other, "D", 300)
   pass_on("desk", from: other, to: tab)
   expect tab.texts(css(".checklist :is(h2, p)"))
@@ -156,7 +180,7 @@ test "logging a digging trip schedules afresh, though her favor then prefers a l
   tab.type("Minutes outside", "40")
   expect rows(tab).last() == "Back in service Day 129, 12:40"
   expect tab.texts(css(".outing h3"))[0].starts_with("Dig stack")
-  tab.click(head_out)
+  tab.click(scheduled_head_out)
   tab.click("Log the trip")
   expect rows(tab).last() == "Back in service Day 129, 12:47"
 }
@@ -187,6 +211,18 @@ test "with a piece out of reach, it says why, and only when the others are warm"
     "Pinion bearing: takes at least 33 min outside, even once dug out",
     "Heater tape: takes at least 15 min outside, even once dug out",
     "Nothing on the list can be had on these terms.",
+  ]
+}
+
+test "a short limit with no rest keeps what's inside and what's in reach, and leaves out the others" {
+  tab = open_at("Timing lost", 20)
+  tab.type("Rest between trips", "0")
+  expect rows(tab) == [
+    "Already inside | #101",
+    "09:00 | Open C2 | 17 min | #139",
+    "GPS clock module: takes at least 25 min outside, even once dug out",
+    "Fiber transceiver: takes at least 27 min outside, even once dug out",
+    "The other pieces are warm by Day 129, 10:02",
   ]
 }
 

@@ -1,16 +1,14 @@
 import random
 import test_tabs { BrowserTab, css, open_tab }
 import ./helpers {
-  clock, in_box, mark_missing, move, move_in_open_sheet, press_reset, reset, saved_text, toast_undo,
-  toolbar_undo,
+  clock, in_box, mark_missing, move, move_in_open_sheet, press_reset, question, record_find, reset,
+  saved_text, scheduled_head_out, toast_undo, toolbar_undo, unticked,
 }
 
 with test_tabs
 
 const keep = "Keep the record"
 const forget = "That move never happened"
-
-fn question(tab: BrowserTab) -> List<Text> { tab.texts(css("[role=alertdialog] p")) }
 
 fn open_with_kit_frozen() -> BrowserTab {
   tab = open_tab("/")
@@ -90,6 +88,22 @@ test "an Undo that takes no mark off doesn't ask" {
   tab.click(toolbar_undo)
   expect in_box(tab, "Look in crate A3", "Summer leftovers", ".verdict")
     == List.filled(4, "Stored too cold")
+}
+
+test "undoing a fitting doesn't ask, and leaves the parts inside and warm" {
+  tab = open_tab("/")
+  for step in ["Drive stalls", scheduled_head_out, "Log the trip", "Wait", "Fit the parts"] {
+    tab.click(step)
+  }
+
+  tab.click(toolbar_undo)
+  expect question(tab).is_empty() and clock(tab) == "Day 129, 12:16"
+  expect tab.texts(css(".inside :is(.when, .serial)"))
+    == ["Already inside", "#121", "#122", "#125", "#126", "#127"]
+
+  tab.click("Redo")
+  tab.click("All stock")
+  expect tab.has_text(css(".stock"), "1–25 of 78")
 }
 
 test "resetting the station asks first, even when there's nothing to forget" {
@@ -463,6 +477,25 @@ test "full storage doesn't lose the warning, or stop her from answering it" {
   tab.click("Cabin freezes")
   tab.reload()
   expect is_warned(tab) and tab.stored(:local, "desk.unread") == "[]"
+}
+
+// An earlier version of the page saved these. It had found the records unreadable, and she had then
+// lost #137, moved "Fuse tin" indoors, headed out on the first scheduled trip and unticked #122.
+const earlier_desk: Str = embed "saved_earlier/desk.json"
+const earlier_card: Str = embed "saved_earlier/card.json"
+
+test "what an earlier version saved opens with its warning, its card and its boxes' past" {
+  tab = open_tab("/")
+  tab.store(:local, "desk", earlier_desk)
+  tab.store(:local, "card", earlier_card)
+  tab.reload()
+  expect is_warned(tab) and tab.texts(css(".checklist h2")) == ["Trip card: 38 min outside"]
+  expect unticked(tab) == ["Find #122: Absolute encoder"]
+
+  tab.click("Log the trip")
+  expect clock(tab) == "Day 129, 09:38"
+  [warning] = record_find(tab, 137, "Fuse tin, indoors") else panic("she wasn't warned")
+  expect warning.ends_with("It was in crate A2 while the copy was lost.") and is_warned(tab)
 }
 
 type Doing = damage | change | undo | redo | reload | understand | reset | decline | change_tab

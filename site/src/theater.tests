@@ -111,6 +111,14 @@ test "the picture goes back to the shortlist when she picks from that, or the tr
   expect tab.texts(css(".selected h2")) == ["Open C1"] and tab.is_visible("A single trip")
 }
 
+test "the picture goes back to the single trip that she picked, and not to the first" {
+  tab = open_tab("/")
+  for step in ["Cryostat warms", "Trip 2", "Rehearse scheduled trip 2"] { tab.click(step) }
+  expect tab.texts(css(".subject")) == ["The trip on Day 129, 09:45"]
+  tab.type("Rest between trips", "30")
+  expect tab.texts(css(".subject, .selected h2")) == ["A single trip", "Open C2 and D3"]
+}
+
 test "on a phone, rehearsing a scheduled trip brings the picture into view" {
   tab = open_snowed_in()
   tab.resize(360, 640)
