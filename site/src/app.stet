@@ -8,6 +8,7 @@ import ./about { About }
 import ./checklist { OpenCard }
 import ./copies_panel { CopiesPanel }
 import ./lost_list { LostList }
+import ./open_card
 import ./place_sheet { PlaceSheet }
 import ./planning
 import ./repair_panel { RepairPanel }
@@ -127,7 +128,7 @@ view UnreadableNotices() {
       <button class="small end" on.click={station.answer_warning()}>"I understand"</button>
     </div>
   }
-  if station.is_card_unreadable {
+  if open_card.is_unreadable {
     <p class="alert warning" role="alert">
       "Your saved trip card couldn't be read, so it was dropped, and nothing on it was logged."
     </p>

@@ -4,6 +4,7 @@ import widgets/dialog { AlertDialog }
 import ./card { Card }
 import ./logbook
 import ./marks { LastSeen, VerdictBadge }
+import ./open_card
 import ./planning
 import ./repair { Need }
 import ./spare { Spare }
@@ -34,13 +35,13 @@ fn lines_of(trip: Trip) -> List<Line> {
 
 // Each screen draws this where the focus should be once the card has gone.
 pub view OpenCard() {
-  if station.open_card is some(card) { <Checklist card={card}/> }
+  if open_card.current is some(card) { <Checklist card={card}/> }
 }
 
 view Checklist(card: Card) {
   live current = logbook.trip_on(card, station.records)
 
-  <AlertDialog class="checklist" aria-label="Trip card" on.close={station.close_card(card)}>
+  <AlertDialog class="checklist" aria-label="Trip card" on.close={open_card.close(card)}>
     <h2 tabindex="-1" autofocus>
       "Trip card"
       if @current is some(trip) { ": {trip.outside_minutes} min outside" }
@@ -68,7 +69,7 @@ view Checklist(card: Card) {
                 spare={spare}
                 need={sought.pick.need}
                 is_found={sought.is_found}
-                on.change={station.tick(spare.serial, value)}
+                on.change={open_card.tick(spare.serial, value)}
               />
             } else {
               <span class="task">{task}</span>
@@ -94,7 +95,7 @@ view Checklist(card: Card) {
     }
     <footer>
       <button class="ghost" on.click={Window.print()}><Icon name={icons.printer}/>"Print"</button>
-      <button on.click={station.close_card(card)}>"Not now"</button>
+      <button on.click={open_card.close(card)}>"Not now"</button>
       <button class="primary" disabled={@current is none} on.click={station.log_trip(card)}>
         "Log the trip"
       </button>

@@ -1,6 +1,7 @@
 // The schedule for the whole repair.
 import icons { Icon }
 import ./haul { Haul }
+import ./open_card
 import ./outing { Outing }
 import ./plan { Pick }
 import ./planning
@@ -105,7 +106,7 @@ view Begin(outing: Outing) {
       // The second click of a double click on "Rest" shouldn't send her out.
       if event.click_count > 1 { return }
       if is_rested {
-        station.head_out(outing.card)
+        open_card.head_out(outing.card)
       } else {
         station.rest(planning.terms.rest_minutes)
       }

@@ -7,6 +7,7 @@ import widgets/toasts
 import ./berm { Depth, Place, Stack }
 import ./card { Card }
 import ./logbook
+import ./open_card
 import ./parts { Part }
 import ./plan { Plan }
 import ./records { Entry, Records }
@@ -40,18 +41,10 @@ live answered_warning = storage.slot("answered_warning", 0)
 live is_newly_unreadable =
   @desk.is_unreadable and not (@desk.has_failed and @desk.value.warning > 0)
 
-const card_key = "card"
-
-// The card is saved apart from the desk, so that Undo never opens or closes one, and one that can't
-// be read takes no records with it.
-live saved_card = storage.slot<Card?>(card_key, none)
-
 pub live records = @desk.value.records
 pub live repair = @desk.value.repair
 pub live spares = @records.spares()
 pub live is_warning_owed = @is_newly_unreadable or @desk.value.warning > @answered_warning.value
-pub live open_card = @saved_card.value
-pub live is_card_unreadable = @saved_card.is_unreadable
 pub live can_undo = @history.can_undo()
 pub live can_redo = @history.can_redo()
 
@@ -88,14 +81,8 @@ fn change(make_change: pure fn(edit Desk), is_reset: Bool = false) -> ignorable 
   @history.record(Snapshot { desk: before, is_reset: @is_just_reset })
   @is_just_reset = is_reset
   @history_version += 1
-  forget_unreadable_card()
+  open_card.forget_unreadable()
   true
-}
-
-// This ends the notice about it. The slot wouldn't save a none, since it already shows one.
-fn forget_unreadable_card() {
-  @saved_card.read_again()
-  if @is_card_unreadable { _ = Storage.set(:local, card_key, none) }
 }
 
 fn forget_history() {
@@ -189,26 +176,10 @@ pub fn allow_alternative(part: Part, is_allowed: Bool) {
 
 pub fn begin_repair(repair: Repair) { change(desk => desk.repair = copy repair) }
 
-// A card that another tab has only just opened isn't replaced.
-pub fn head_out(card: Card) {
-  @saved_card.change(open => if open is none { open = copy card })
-}
-
-pub fn tick(serial: Int, is_found: Bool) {
-  @saved_card.change(open => if edit open is some(card) { card.tick(serial, is_found) })
-}
-
-pub fn close_card(card: Card) {
-  @saved_card.change(open => if open == card { open = none })
-}
-
 pub fn log_trip(card: Card) {
-  // Another tab may only just have ticked, closed or logged it.
-  @saved_card.read_again()
-  if @open_card != card { return }
-
+  if not open_card.is_still(card) { return }
   if not change(desk => _ = logbook.log_card(edit desk.records, card)) { return }
-  close_card(card)
+  open_card.close(card)
   toasts.show("Back inside, with {result_of(card)}.")
 }
 
@@ -292,7 +263,7 @@ fn start_over() {
 
 fn end_warnings() {
   answer_warning()
-  forget_unreadable_card()
+  open_card.forget_unreadable()
 }
 
 // A sheet covers the page's own Undo button, so a change that's made there brings one along.

@@ -5,6 +5,7 @@ import ./checklist { OpenCard }
 import ./haul { Haul }
 import ./logbook
 import ./marks { EffortBar }
+import ./open_card
 import ./plan { Plan }
 import ./planner
 import ./planning
@@ -92,7 +93,7 @@ view TripCard(plan: Plan, number: Int) {
           class="small"
           class.primary={is_selected}
           aria-label="Head out on trip {number}"
-          on.click={station.head_out(Card(plan))}
+          on.click={open_card.head_out(Card(plan))}
         >
           "Head out"
         </button>
