@@ -2,6 +2,7 @@
 import icons { Icon }
 import widgets/dialog { AlertDialog }
 import ./card { Card }
+import ./commands
 import ./logbook
 import ./marks { LastSeen, VerdictBadge }
 import ./open_card
@@ -96,7 +97,7 @@ view Checklist(card: Card) {
     <footer>
       <button class="ghost" on.click={Window.print()}><Icon name={icons.printer}/>"Print"</button>
       <button on.click={open_card.close(card)}>"Not now"</button>
-      <button class="primary" disabled={@current is none} on.click={station.log_trip(card)}>
+      <button class="primary" disabled={@current is none} on.click={commands.log_trip(card)}>
         "Log the trip"
       </button>
     </footer>

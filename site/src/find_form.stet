@@ -1,4 +1,5 @@
 // Records where a lost copy turned up, after saying what that box's cold would do to it.
+import ./commands
 import ./records { Loss, bench }
 import ./station
 import ./words
@@ -9,7 +10,7 @@ pub view FindForm(loss: Loss, on.close) {
   (entry, boxes) = (loss.entry, station.records.boxes)
   choices = List.filled_by(boxes.size, number => number)
 
-  <form on.submit={station.find(entry.serial, @box)}>
+  <form on.submit={commands.find(entry.serial, @box)}>
     <label>
       "It turned up in"
       <select value={edit @box} autofocus>

@@ -1,5 +1,6 @@
 // Records that a box has moved, after saying what the new place would do to its contents.
 import ./berm { Crate, Place }
+import ./commands
 import ./spare { Spare }
 import ./station
 import ./words
@@ -11,7 +12,7 @@ pub view MoveForm(box: Size, contents: [Spare], on.close) {
   live harmed = contents.filter(spare => spare.would_be_harmed_at(@destination))
 
   fn move() {
-    station.move_box(box, @destination)
+    commands.move_box(box, @destination)
     on.close()
   }
 

@@ -2,6 +2,7 @@
 import icons { Icon }
 import widgets/dialog { Sheet }
 import ./berm { Crate, Place, deepest_drift_cm }
+import ./commands
 import ./marks { LastSeen, VerdictBadge }
 import ./move_form { MoveForm }
 import ./records { bench }
@@ -60,7 +61,7 @@ view CrateFacts(crate: Crate) {
       min="0"
       max={deepest_drift_cm}
       value={depth}
-      on.change={station.set_drift(crate.stack, value)}
+      on.change={commands.set_drift(crate.stack, value)}
     />
   </label>
 }
@@ -109,7 +110,7 @@ view SpareRow(spare: Spare) {
         aria-label="Saw #{spare.serial} today"
         data-tip="I saw it today"
         disabled={spare.days_unseen == 0}
-        on.click={station.mark_seen(spare.serial)}
+        on.click={commands.mark_seen(spare.serial)}
       >
         <Icon name={icons.eye}/>
       </button>
@@ -117,7 +118,7 @@ view SpareRow(spare: Spare) {
         class="ghost icon small"
         aria-label="#{spare.serial} isn't there"
         data-tip="It isn't there"
-        on.click={station.lose(spare.serial)}
+        on.click={commands.lose(spare.serial)}
       >
         <Icon name={icons.search_x}/>
       </button>

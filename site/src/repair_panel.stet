@@ -1,6 +1,7 @@
 // Where she lists what the repair needs.
 import icons { Icon }
 import widgets/combobox { Combobox }
+import ./commands
 import ./parts { Part }
 import ./repair { Fault, Need, Repair, max_pieces }
 import ./station
@@ -10,7 +11,7 @@ pub view RepairPanel() {
     <header>
       <h2 id="repair-title">"The repair needs"</h2>
       if not station.repair.needs.is_empty() {
-        <button class="ghost small" on.click={station.begin_repair(Repair.empty())}>
+        <button class="ghost small" on.click={commands.begin_repair(Repair.empty())}>
           "Clear list"
         </button>
       }
@@ -29,7 +30,7 @@ pub view RepairPanel() {
         <button
           class="small"
           aria-pressed={station.repair == fault.repair()}
-          on.click={station.begin_repair(fault.repair())}
+          on.click={commands.begin_repair(fault.repair())}
         >
           {fault.label}
         </button>
@@ -42,7 +43,7 @@ view PartSearch() {
   var typed = ""
 
   fn pick(part: Part) {
-    station.add_piece(part)
+    commands.add_piece(part)
     @typed = ""
   }
 
@@ -69,7 +70,7 @@ view NeedRow(need: Need) {
       <button
         class="ghost icon small"
         aria-label="One fewer {need.part.label}"
-        on.click={station.remove_piece(need.part)}
+        on.click={commands.remove_piece(need.part)}
       >
         <Icon name={if need.quantity == 1 { icons.trash_2 } else { icons.minus }}/>
       </button>
@@ -78,7 +79,7 @@ view NeedRow(need: Need) {
         class="ghost icon small"
         aria-label="One more {need.part.label}"
         disabled={station.repair.is_full()}
-        on.click={station.add_piece(need.part)}
+        on.click={commands.add_piece(need.part)}
       >
         <Icon name={icons.plus}/>
       </button>
@@ -89,7 +90,7 @@ view NeedRow(need: Need) {
           type="checkbox"
           data-tip={other.caveat}
           checked={need.takes_alternative}
-          on.change={station.allow_alternative(need.part, checked)}
+          on.change={commands.allow_alternative(need.part, checked)}
         />
         "or {other.part.label}"
       </label>

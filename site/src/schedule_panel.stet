@@ -1,5 +1,6 @@
 // The schedule for the whole repair.
 import icons { Icon }
+import ./commands
 import ./haul { Haul }
 import ./open_card
 import ./outing { Outing }
@@ -108,7 +109,7 @@ view Begin(outing: Outing) {
       if is_rested {
         open_card.head_out(outing.card)
       } else {
-        station.rest(planning.terms.rest_minutes)
+        commands.rest(planning.terms.rest_minutes)
       }
     }
   >

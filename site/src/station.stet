@@ -1,15 +1,10 @@
-// The page's state, which is saved in the browser. Other files change it by the functions here.
+// The page's state, which is saved in the browser.
 import json { Json }
 import storage
 import extra/undo
 import widgets/dialog
 import widgets/toasts
-import ./berm { Depth, Place, Stack }
-import ./card { Card }
-import ./logbook
 import ./open_card
-import ./parts { Part }
-import ./plan { Plan }
 import ./records { Entry, Records }
 import ./repair { Fault, Repair }
 import ./stock
@@ -18,7 +13,7 @@ import ./words
 // Undo can take back the records and the repair. If they began in place of some that couldn't be
 // read, `warning` numbers the warning about that, from 1. It's here so that they can't be saved
 // without it.
-data Desk { records: Records, repair: Repair, warning: Int = 0 }
+pub data Desk { records: Records, repair: Repair, warning: Int = 0 }
 Desk is Json
 
 // The desk after one step of the history, and whether that step reset the station.
@@ -69,7 +64,7 @@ pub fn answer_warning() {
 }
 
 // Makes a change as one step of the history. It returns whether that changed anything.
-fn change(make_change: pure fn(edit Desk), is_reset: Bool = false) -> ignorable Bool {
+pub fn change(make_change: pure fn(edit Desk), is_reset: Bool = false) -> ignorable Bool {
   catch_up()
   before = @desk.change(desk => {
     was = copy desk
@@ -163,80 +158,6 @@ fn redo_step() {
   if shown.is_reset { end_warnings() }
 }
 
-// This does nothing if the list is full, which the page says beside the search box.
-pub fn add_piece(part: Part) {
-  change(desk => desk.repair.add_one(part) catch _ {})
-}
-
-pub fn remove_piece(part: Part) { change(desk => desk.repair.remove_one(part)) }
-
-pub fn allow_alternative(part: Part, is_allowed: Bool) {
-  change(desk => desk.repair.allow_alternative(part, is_allowed))
-}
-
-pub fn begin_repair(repair: Repair) { change(desk => desk.repair = copy repair) }
-
-pub fn log_trip(card: Card) {
-  if not open_card.is_still(card) { return }
-  if not change(desk => _ = logbook.log_card(edit desk.records, card)) { return }
-  open_card.close(card)
-  toasts.show("Back inside, with {result_of(card)}.")
-}
-
-fn result_of(card: Card) -> Text {
-  if card.digging is some(digging) {
-    return "stack {digging.stack.letter} dug down to {digging.down_to} cm"
-  }
-
-  lost = card.not_found().size
-  struck = if lost == 0 { "" } else { ", and {lost} struck from the records" }
-  "{(card.copies.size - lost).with_noun("piece", "pieces")} on the workbench{struck}"
-}
-
-pub fn wait(minutes: Int) { change(desk => desk.records.pass_time(minutes)) }
-
-// It goes by the newest records, in case she has rested in another tab.
-pub fn rest(rest_minutes: Int) {
-  change(desk => desk.records.pass_time(desk.records.rest_owed(rest_minutes)))
-}
-
-pub fn fit(plan: Plan) {
-  is_done = change(desk => {
-    if logbook.fit(edit desk.records, plan, desk.repair.needs) { desk.repair = Repair.empty() }
-  })
-
-  if is_done {
-    toasts.show("The telescope is back in service.", kind: :success)
-  }
-}
-
-pub fn move_box(box: Size, to: Place) {
-  if not change(desk => desk.records.move_box(box, to)) { return }
-
-  pieces = @spares.count(spare => spare.box == box).with_noun("piece", "pieces")
-  offer_undo("“{@records.boxes[box].label}” is now {words.in_place(to)}, with {pieces}.")
-}
-
-pub fn mark_seen(serial: Int) { change(desk => desk.records.mark_seen(serial)) }
-
-pub fn lose(serial: Int) {
-  if change(desk => desk.records.lose([serial])) {
-    offer_undo("#{serial} was struck from the records.")
-  }
-}
-
-// This does nothing if another tab has only just recorded the find.
-pub fn find(serial: Int, box: Size) {
-  if not change(desk => desk.records.find(serial, box)) { return }
-
-  home = @records.boxes[box]
-  toasts.show("#{serial} is back in stock: “{home.label}”, {words.in_place(home.place)}.")
-}
-
-pub fn set_drift(stack: Stack, depth: Depth) {
-  change(desk => desk.records.set_drift(stack, depth))
-}
-
 // This returns whether she agreed.
 pub fn ask_to_start_over() -> Bool {
   is_agreed = await ask_to_reset()
@@ -267,7 +188,7 @@ fn end_warnings() {
 }
 
 // A sheet covers the page's own Undo button, so a change that's made there brings one along.
-action offer_undo(message: Text) {
+pub action offer_undo(message: Text) {
   restart if running
 
   offered_at = @history_version

@@ -2,6 +2,7 @@
 import icons { Icon }
 import ./card { Card }
 import ./checklist { OpenCard }
+import ./commands
 import ./haul { Haul }
 import ./logbook
 import ./marks { EffortBar }
@@ -112,7 +113,7 @@ view Finish(plan: Plan) {
       class="small"
       class.primary={not can_fit}
       disabled={warming == 0}
-      on.click={station.wait(warming)}
+      on.click={commands.wait(warming)}
     >
       "Wait"
     </button>
@@ -120,7 +121,7 @@ view Finish(plan: Plan) {
       class="small"
       class.primary={can_fit}
       disabled={not can_fit}
-      on.click={station.fit(plan)}
+      on.click={commands.fit(plan)}
     >
       "Fit the parts"
     </button>
