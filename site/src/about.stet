@@ -1,15 +1,15 @@
 // Explains the figures, and offers a fresh start.
 import widgets/dialog { Dialog }
+import ./history
 import ./parts { service_celsius }
 import ./scheduler { most_pieces_for_best }
 import ./spare { Sighting, aging_days, fresh_days }
-import ./station
 import ./words
 import ./work { dug_cm_a_minute, open_minutes, unpack_minutes }
 
 pub view About(on.close) {
   fn start_over() {
-    if await station.ask_to_start_over() { await on.close() }
+    if await history.ask_to_start_over() { await on.close() }
   }
 
   <Dialog class="about" aria-label="How it works" on.close={on.close()}>

@@ -7,6 +7,7 @@ import widgets/tooltips { Tooltips }
 import ./about { About }
 import ./checklist { OpenCard }
 import ./copies_panel { CopiesPanel }
+import ./history
 import ./lost_list { LostList }
 import ./open_card
 import ./place_sheet { PlaceSheet }
@@ -21,17 +22,19 @@ import ./trips_panel { TripsPanel }
 import ./words
 
 // Whichever button leads there, the cold isn't forgotten until she has been asked and has agreed.
-claim before station.start_over() { dialog.confirm returned true }
+claim before history.start_over() { dialog.confirm returned true }
 
-claim before station.take_back_step() {
-  station.marks_that_undo_takes_off returned [] or dialog.confirm returned true
+claim before history.take_back_step() {
+  history.marks_that_undo_takes_off returned [] or dialog.confirm returned true
 }
 
-claim before station.redo_step() {
-  station.would_redo_reset returned false or dialog.confirm returned true
+claim before history.redo_step() {
+  history.would_redo_reset returned false or dialog.confirm returned true
 }
 
-claim never uses station.go_to except [station.take_back_step, station.redo_step]
+claim never uses history.go_to except [history.take_back_step, history.redo_step]
+claim never uses station.replace except [history.go_to]
+claim never uses station.change except [history.change]
 
 table Screen | label: Str {
   plan       | "Plan a trip"
@@ -91,8 +94,8 @@ view Toolbar() {
       class="ghost icon"
       aria-label="Undo"
       data-tip="Undo"
-      disabled={not station.can_undo}
-      on.click={station.undo()}
+      disabled={not history.can_undo}
+      on.click={history.undo()}
     >
       <Icon name={icons.undo_2}/>
     </button>
@@ -100,8 +103,8 @@ view Toolbar() {
       class="ghost icon"
       aria-label="Redo"
       data-tip="Redo"
-      disabled={not station.can_redo}
-      on.click={station.redo()}
+      disabled={not history.can_redo}
+      on.click={history.redo()}
     >
       <Icon name={icons.redo_2}/>
     </button>

@@ -2,6 +2,7 @@
 import widgets/toasts
 import ./berm { Depth, Place, Stack }
 import ./card { Card }
+import ./history
 import ./logbook
 import ./open_card
 import ./parts { Part }
@@ -12,20 +13,20 @@ import ./words
 
 // This does nothing if the list is full, which the page says beside the search box.
 pub fn add_piece(part: Part) {
-  station.change(desk => desk.repair.add_one(part) catch _ {})
+  history.change(state => state.repair.add_one(part) catch _ {})
 }
 
-pub fn remove_piece(part: Part) { station.change(desk => desk.repair.remove_one(part)) }
+pub fn remove_piece(part: Part) { history.change(state => state.repair.remove_one(part)) }
 
 pub fn allow_alternative(part: Part, is_allowed: Bool) {
-  station.change(desk => desk.repair.allow_alternative(part, is_allowed))
+  history.change(state => state.repair.allow_alternative(part, is_allowed))
 }
 
-pub fn begin_repair(repair: Repair) { station.change(desk => desk.repair = copy repair) }
+pub fn begin_repair(repair: Repair) { history.change(state => state.repair = copy repair) }
 
 pub fn log_trip(card: Card) {
   if not open_card.is_still(card) { return }
-  if not station.change(desk => _ = logbook.log_card(edit desk.records, card)) { return }
+  if not history.change(state => _ = logbook.log_card(edit state.records, card)) { return }
   open_card.close(card)
   toasts.show("Back inside, with {result_of(card)}.")
 }
@@ -40,16 +41,16 @@ fn result_of(card: Card) -> Text {
   "{(card.copies.size - lost).with_noun("piece", "pieces")} on the workbench{struck}"
 }
 
-pub fn wait(minutes: Int) { station.change(desk => desk.records.pass_time(minutes)) }
+pub fn wait(minutes: Int) { history.change(state => state.records.pass_time(minutes)) }
 
 // It goes by the newest records, in case she has rested in another tab.
 pub fn rest(rest_minutes: Int) {
-  station.change(desk => desk.records.pass_time(desk.records.rest_owed(rest_minutes)))
+  history.change(state => state.records.pass_time(state.records.rest_owed(rest_minutes)))
 }
 
 pub fn fit(plan: Plan) {
-  is_done = station.change(desk => {
-    if logbook.fit(edit desk.records, plan, desk.repair.needs) { desk.repair = Repair.empty() }
+  is_done = history.change(state => {
+    if logbook.fit(edit state.records, plan, state.repair.needs) { state.repair = Repair.empty() }
   })
 
   if is_done {
@@ -58,30 +59,30 @@ pub fn fit(plan: Plan) {
 }
 
 pub fn move_box(box: Size, to: Place) {
-  if not station.change(desk => desk.records.move_box(box, to)) { return }
+  if not history.change(state => state.records.move_box(box, to)) { return }
 
   pieces = station.spares.count(spare => spare.box == box).with_noun("piece", "pieces")
-  station.offer_undo(
+  history.offer_undo(
     "“{station.records.boxes[box].label}” is now {words.in_place(to)}, with {pieces}."
   )
 }
 
-pub fn mark_seen(serial: Int) { station.change(desk => desk.records.mark_seen(serial)) }
+pub fn mark_seen(serial: Int) { history.change(state => state.records.mark_seen(serial)) }
 
 pub fn lose(serial: Int) {
-  if station.change(desk => desk.records.lose([serial])) {
-    station.offer_undo("#{serial} was struck from the records.")
+  if history.change(state => state.records.lose([serial])) {
+    history.offer_undo("#{serial} was struck from the records.")
   }
 }
 
 // This does nothing if another tab has only just recorded the find.
 pub fn find(serial: Int, box: Size) {
-  if not station.change(desk => desk.records.find(serial, box)) { return }
+  if not history.change(state => state.records.find(serial, box)) { return }
 
   home = station.records.boxes[box]
   toasts.show("#{serial} is back in stock: “{home.label}”, {words.in_place(home.place)}.")
 }
 
 pub fn set_drift(stack: Stack, depth: Depth) {
-  station.change(desk => desk.records.set_drift(stack, depth))
+  history.change(state => state.records.set_drift(stack, depth))
 }

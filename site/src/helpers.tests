@@ -25,6 +25,25 @@ pub fn open_snowed_in() -> BrowserTab {
   tab
 }
 
+// #131 and #132 have just been marked "Stored too cold".
+pub fn open_with_kit_frozen() -> BrowserTab {
+  tab = open_tab("/")
+  move(tab, "Cold head kit", "Look in crate C1", "Crate A3, −70 °C")
+  tab
+}
+
+// The verdicts in that box.
+pub const frozen_kit: List<Text> = ["Stored too cold", "Stored too cold", "Dependable"]
+
+// Redo would now reset the station, and take the mark off #104 and #105.
+pub fn open_with_reset_undone() -> BrowserTab {
+  tab = open_tab("/")
+  move(tab, "Do not freeze", "Look in crate A1", "Crate A3, −70 °C")
+  reset(tab, "Forget it all")
+  tab.click(toolbar_undo)
+  tab
+}
+
 pub fn add_part(tab: BrowserTab, typed: Str) {
   tab.type("Add a part", typed)
   tab.press("enter")

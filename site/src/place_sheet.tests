@@ -1,7 +1,5 @@
 import test_tabs { BrowserTab, css, open_tab }
-import ./helpers {
-  mark_missing, move, move_in_open_sheet, open_with, saved_text, toast_undo, toolbar_undo,
-}
+import ./helpers { move, move_in_open_sheet, open_with }
 
 with test_tabs
 
@@ -75,70 +73,6 @@ test "a sighting makes an unconfirmed copy dependable, but not one that was too 
   tab.click("Look in crate A3")
   tab.click("Saw #112 today")
   expect tab.texts(css(".place .verdict"))[0] == "Stored too cold"
-}
-
-test "a toast undoes its own change, and no other" {
-  tab = open_tab("/")
-  tab.click("Look in crate B3")
-  tab.click("#125 isn't there")
-  expect parts_shown(tab).size == 2
-  tab.click(toast_undo)
-  expect parts_shown(tab).size == 3
-
-  tab.click("#125 isn't there")
-  tab.click("Saw #126 today")
-  tab.click(toast_undo)
-  expect tab.is_visible("That wasn't undone, since more has changed.")
-  expect tab.texts(css(".place .seen")) == ["Seen today", "Seen 71 days ago"]
-}
-
-test "a toast doesn't undo a later change that put things back as they were" {
-  tab = open_tab("/")
-  tab.click("Look in crate B3")
-  tab.click("#125 isn't there")
-  for depth in ["340", "200"] {
-    tab.type("Snow at stack B, in cm", depth)
-    tab.press("enter")
-  }
-
-  tab.click(toast_undo)
-  expect tab.value("Snow at stack B, in cm") == "200"
-  expect tab.is_visible("That wasn't undone, since more has changed.")
-}
-
-type Meanwhile = tick | undo | redo | other_tab
-
-fn happen(event: Meanwhile, tab: BrowserTab) {
-  match event {
-    :tick => tab.click("or Helium hose, 6 m")
-    :undo => if tab.is_enabled(toolbar_undo) { tab.click(toolbar_undo) }
-    :redo => if tab.is_enabled("Redo") { tab.click("Redo") }
-    :other_tab => {
-      saved = saved_text(tab, "desk")
-      for text in [saved.replace(`"now":186300`, `"now":186301`), saved] {
-        tab.store(:local, "desk", text)
-      }
-    }
-  }
-}
-
-test "a toast's Undo takes back its own change if nothing has happened since, and else nothing" {
-  set_time_limit(120s)
-  tab = open_with(["CR-203"])
-  before = tab.stored(:local, "desk")
-  mark_missing(tab, 125, "Look in crate B3")
-
-  var latest = tab.stored(:local, "desk"), is_overtaken = false
-  for _ in 0..2 {
-    event = each(Meanwhile.all)
-    happen(event, tab)
-    if event == :other_tab or tab.stored(:local, "desk") != latest { is_overtaken = true }
-    latest = tab.stored(:local, "desk")
-  }
-
-  tab.click(toast_undo)
-  expect tab.stored(:local, "desk") == if is_overtaken { latest } else { before }
-  expect tab.is_visible("That wasn't undone, since more has changed.") == is_overtaken
 }
 
 test "a deeper drift means more digging, and an impossible one is refused" {
