@@ -24,16 +24,20 @@ import ./words
 // Whichever button leads there, the cold isn't forgotten until she has been asked and has agreed.
 claim before history.start_over() { dialog.confirm returned true }
 
-claim before history.take_back_step() {
-  history.marks_that_undo_takes_off returned [] or dialog.confirm returned true
+claim before history.take_step(direction) {
+  if direction == :undo {
+    history.marks_that_undo_takes_off returned [] or dialog.confirm returned true
+  }
 }
 
-claim before history.redo_step() {
-  history.would_redo_reset returned false or dialog.confirm returned true
+claim before history.take_step(direction) {
+  if direction == :redo {
+    history.would_redo_reset returned false or dialog.confirm returned true
+  }
 }
 
-claim never uses history.go_to except [history.take_back_step, history.redo_step]
-claim never uses station.replace except [history.go_to]
+// Nothing changes the station except by way of the history.
+claim never uses station.replace except [history.take_step]
 claim never uses station.change except [history.change]
 
 table Screen | label: Str {

@@ -4,12 +4,17 @@ import extra/undo
 import widgets/dialog
 import widgets/toasts
 import ./open_card
-import ./records { Entry, Records }
+import ./records { Entry }
 import ./station { State }
 import ./words
 
 // The station after one step of the history, and whether that step reset it.
 data Snapshot { state: State, is_reset: Bool }
+
+table Direction | done: Str {
+  undo          | "undone"
+  redo          | "redone"
+}
 
 var steps = undo.History<Snapshot>.new(max_steps: 100)
 var is_just_reset = false
@@ -40,37 +45,94 @@ pub fn clear() {
   @version += 1
 }
 
-fn go_to(snapshot: Snapshot) {
-  station.replace(snapshot.state)
-  @is_just_reset = snapshot.is_reset
-  @version += 1
-}
-
 pub action undo() {
   skip if running
 
-  // Another tab may only just have saved, which leaves nothing to undo.
-  station.catch_up()
-  asked_at = @version
-  marked = marks_that_undo_takes_off()
-  if marked.is_empty() or await ask_to_forget(marked) {
-    if is_latest(asked_at, "undone") { take_back_step() }
-  }
+  await go(:undo)
 }
 
-fn records_after_undo() -> Records {
-  var trial = copy @steps, earlier = current()
-  trial.undo(edit earlier)
-  earlier.state.records
+pub action redo() {
+  skip if running
+
+  await go(:redo)
+}
+
+// A sheet covers the page's own Undo button, so a change that's made there brings one along.
+pub action offer_undo(message: Text) {
+  restart if running
+
+  offered_at = @version
+  if await toasts.show_with_button(message, "Undo") and is_latest(offered_at, :undo) { undo() }
+}
+
+fn go(direction: Direction) {
+  // Another tab may only just have saved, which leaves no step to take.
+  station.catch_up()
+  asked_at = @version
+  is_agreed = match direction {
+    :undo => {
+      marked = marks_that_undo_takes_off()
+      marked.is_empty() or await ask_to_forget(marked)
+    }
+    :redo => not would_redo_reset() or await ask_to_reset()
+  }
+
+  if is_agreed and is_latest(asked_at, direction) { take_step(direction) }
+}
+
+// Whether Undo and Redo still mean the steps that they did then. If not, this tells her.
+fn is_latest(then: Int, direction: Direction) -> Bool {
+  station.catch_up()
+  if @version == then { return true }
+  toasts.show("That wasn't {direction.done}, since more has changed.", kind: :warning)
+  false
+}
+
+fn take_step(direction: Direction) {
+  next = walk(edit @steps, direction, current()) else return
+  station.replace(next.state)
+  @is_just_reset = next.is_reset
+  @version += 1
+  if direction == :redo and next.is_reset { end_warnings() }
+}
+
+// Where that step would lead, without taking it.
+fn preview(direction: Direction) -> Snapshot? {
+  var trial = copy @steps
+  walk(edit trial, direction, current())
+}
+
+// Goes one step along a history, and returns where that leads. There's none if it has no such step.
+fn walk(
+  edit along: undo.History<Snapshot>,
+  direction: Direction,
+  take from: Snapshot,
+) -> Snapshot? {
+  var reached = from
+  has_moved = match direction {
+    :undo => along.undo(edit reached)
+    :redo => along.redo(edit reached)
+  }
+
+  if has_moved { reached } else { none }
 }
 
 fn marks_that_undo_takes_off() -> List<Entry> {
-  station.records.marks_missing_from(records_after_undo())
+  earlier = preview(:undo) else return []
+  station.records.marks_missing_from(earlier.state.records)
+}
+
+fn would_redo_reset() -> Bool { preview(:redo) is some(later) and later.is_reset }
+
+// Only a move or a find can mark a copy, so a step that did is one or the other. A move leaves the
+// same copies lost, but a find takes one off that list, which was therefore longer before it.
+fn would_undo_find() -> Bool {
+  preview(:undo) is some(earlier) and earlier.state.records.lost.size > station.records.lost.size
 }
 
 fn ask_to_forget(marked: [Entry]) -> Bool {
   copies = words.series(marked.map(entry => "#{entry.serial} ({entry.part.label})"))
-  is_find = records_after_undo().lost.size > station.records.lost.size
+  is_find = would_undo_find()
   await dialog.confirm(
     if is_find { "Undo a find in the cold?" } else { "Undo a move into the cold?" },
     detail: "That would take the “Stored too cold” mark off {copies}.",
@@ -78,41 +140,6 @@ fn ask_to_forget(marked: [Entry]) -> Bool {
     decline: "Keep the record",
     is_destructive: true,
   )
-}
-
-// Whether Undo and Redo still mean the steps that they did then. If not, this tells her.
-fn is_latest(then: Int, done: Str) -> Bool {
-  station.catch_up()
-  if @version == then { return true }
-  toasts.show("That wasn't {done}, since more has changed.", kind: :warning)
-  false
-}
-
-fn take_back_step() {
-  var shown = current()
-  if @steps.undo(edit shown) { go_to(shown) }
-}
-
-pub action redo() {
-  skip if running
-
-  station.catch_up()
-  asked_at = @version
-  if not would_redo_reset() or await ask_to_reset() {
-    if is_latest(asked_at, "redone") { redo_step() }
-  }
-}
-
-fn would_redo_reset() -> Bool {
-  var trial = copy @steps, later = current()
-  trial.redo(edit later) and later.is_reset
-}
-
-fn redo_step() {
-  var shown = current()
-  if not @steps.redo(edit shown) { return }
-  go_to(shown)
-  if shown.is_reset { end_warnings() }
 }
 
 // This returns whether she agreed.
@@ -142,12 +169,4 @@ fn start_over() {
 fn end_warnings() {
   station.answer_warning()
   open_card.forget_unreadable()
-}
-
-// A sheet covers the page's own Undo button, so a change that's made there brings one along.
-pub action offer_undo(message: Text) {
-  restart if running
-
-  offered_at = @version
-  if await toasts.show_with_button(message, "Undo") and is_latest(offered_at, "undone") { undo() }
 }
