@@ -59,15 +59,21 @@ pub fn Plan.missing(self, needs: [Need]) -> Int { needs.sum(need => need.quantit
 
 pub fn Plan.stays_indoors(self) -> Bool { @trip.steps.is_empty() }
 
-// Whether the plan fits the limit, and has only copies that she asked for, each of them once.
+// Whether she could make this trip, and would want what it brings.
 pub fn Plan.is_sound(self, needs: [Need], spares: [Spare], terms: Terms) -> Bool {
-  @trip.outside_minutes <= terms.limit_minutes and @picks.all(pick => {
+  @trip.outside_minutes <= terms.limit_minutes and are_wanted(@picks, needs, spares, terms)
+}
+
+// Whether these are all copies that she asked for and allows, each of them once, and no more
+// than the list needs.
+pub fn are_wanted(picks: [Pick], needs: [Need], spares: [Spare], terms: Terms) -> Bool {
+  picks.all(pick => {
     needs.has(pick.need)
       and spares.has(pick.spare)
       and pick.need.accepts(pick.spare.part)
       and terms.allows(pick.spare)
-      and @picks.count(other => other.spare.serial == pick.spare.serial) == 1
-      and @picks.count(other => other.need == pick.need) <= pick.need.quantity
+      and picks.count(other => other.spare.serial == pick.spare.serial) == 1
+      and picks.count(other => other.need == pick.need) <= pick.need.quantity
   })
 }
 

@@ -4,7 +4,7 @@ import ./berm { Drifts }
 import ./card { Card }
 import ./logbook { is_on_bench }
 import ./outing { Outing, digging_for }
-import ./plan { Pick, Plan, Shortfall, Terms }
+import ./plan { Pick, Plan, Shortfall, Terms, are_wanted }
 import ./records { Records }
 import ./repair { Need }
 import ./spare { Spare, aging_days, fresh_days }
@@ -146,18 +146,6 @@ pub fn Schedule.from(
 
   warm_at = try all_warm_at(picks, itinerary.end)
   Schedule { itinerary, picks, warm_at }
-}
-
-// Whether these are all copies that she asked for and allows, each of them once.
-pub fn are_wanted(picks: [Pick], needs: [Need], spares: [Spare], terms: Terms) -> Bool {
-  picks.all(pick => {
-    needs.has(pick.need)
-      and spares.has(pick.spare)
-      and pick.need.accepts(pick.spare.part)
-      and terms.allows(pick.spare)
-      and picks.count(other => other.spare.serial == pick.spare.serial) == 1
-      and picks.count(other => other.need == pick.need) <= pick.need.quantity
-  })
 }
 
 // There's no such time unless they're all indoors.

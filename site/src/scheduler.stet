@@ -3,11 +3,11 @@
 // best so far. For a longer one it only goes on with the most promising drafts.
 import ./draft { Draft, Outset, Rank, Tally }
 import ./pieces { Lack, Piece, least_lack, pieces_of, scheduling_order, unmet_by }
-import ./plan { Terms }
+import ./plan { Terms, are_wanted }
 import ./race { race_the_clock }
 import ./records { Records }
 import ./repair { Need }
-import ./schedule { Schedule, are_wanted }
+import ./schedule { Schedule }
 import ./trip_by_trip { trip_by_trip }
 
 // A list of up to this many pieces gets the best schedule that there is.
