@@ -126,14 +126,10 @@ pub fn log_trip(edit records: Records, trip: Trip, not_found: [Int]) -> Bool {
   }
 
   // The trip takes the time that the records now call for, however long ago it was planned.
-  claim if result {
-    any done: Trip {
-      is_current(done, trip.fetched(), before) and records.now == before.now + done.outside_minutes
-    }
-  }
-
   claim if bring_up_to_date(trip, before) is some(done) {
-    records.now == before.now + done.outside_minutes
+    is_current(done, trip.fetched(), before) and records.now == before.now + done.outside_minutes
+  } else {
+    not result
   }
 
   claim records.boxes == before.boxes
