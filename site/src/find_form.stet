@@ -1,6 +1,7 @@
 // Records where a lost copy turned up, after saying what that box's cold would do to it.
 import ./commands
-import ./records { Loss, bench }
+import ./form_footer { FormFooter }
+import ./records { Entry, Loss, Records, bench }
 import ./station
 import ./words
 
@@ -21,23 +22,21 @@ pub view FindForm(loss: Loss, on.close) {
         }
       </select>
     </label>
-    coldest = station.records.coldest_since(loss, @box)
-    is_harmed = entry.would_be_harmed_at(coldest)
-    if is_harmed {
-      <p class="alert danger" role="alert">
-        if entry.would_be_harmed_at(boxes[@box].place) {
-          "That's too cold for #{entry.serial}, which would never count as dependable again."
-        } else {
-          "That box has been too cold for #{entry.serial}, which would never count as dependable again. "
-          "It was {words.in_place(coldest)} while the copy was lost."
-        }
-      </p>
-    }
-    <div class="row">
-      <button type="button" class="small end" on.click={on.close()}>"Cancel"</button>
-      <button class="small" class.primary={not is_harmed} class.danger={is_harmed}>
-        "Record the find"
-      </button>
-    </div>
+    <FormFooter
+      warning={warning_for(loss, @box, station.records)}
+      submit_label="Record the find"
+      on.cancel={on.close()}
+    />
   </form>
+}
+
+// It only gives the box's past as the reason if the place where the box is now would do no harm.
+fn warning_for(loss: Loss, box: Size, records: Records) -> Text? {
+  Entry { serial, part, coldest, .. } = loss.entry
+  too_cold = words.too_cold_for([serial])
+  if part.would_be_harmed_at(records.boxes[box].place, coldest) { return "That's {too_cold}" }
+
+  worst = records.coldest_since(loss, box)
+  if not part.would_be_harmed_at(worst, coldest) { return none }
+  "That box has been {too_cold} It was {words.in_place(worst)} while the copy was lost."
 }

@@ -1,6 +1,7 @@
 // Records that a box has moved, after saying what the new place would do to its contents.
 import ./berm { Crate, Place }
 import ./commands
+import ./form_footer { FormFooter }
 import ./spare { Spare }
 import ./station
 import ./words
@@ -9,7 +10,6 @@ pub view MoveForm(box: Size, contents: [Spare], on.close) {
   // With no crate, the box goes indoors.
   var crate: Crate? = none
   live destination = if @crate is some(crate) { Place.crate(crate) } else { Place.indoors }
-  live harmed = contents.filter(spare => spare.would_be_harmed_at(@destination))
 
   fn move() {
     commands.move_box(box, @destination)
@@ -28,21 +28,17 @@ pub view MoveForm(box: Size, contents: [Spare], on.close) {
         }
       </select>
     </label>
-    if not @harmed.is_empty() {
-      <p class="alert danger" role="alert">
-        "That's too cold for {words.series(@harmed.map(spare => "#{spare.serial}"))}, which would never count as dependable again."
-      </p>
-    }
-    <div class="row">
-      <button type="button" class="small end" on.click={on.close()}>"Cancel"</button>
-      <button
-        class="small"
-        class.primary={@harmed.is_empty()}
-        class.danger={not @harmed.is_empty()}
-        disabled={@destination == station.records.boxes[box].place}
-      >
-        "Record the move"
-      </button>
-    </div>
+    <FormFooter
+      warning={warning_for(contents, @destination)}
+      submit_label="Record the move"
+      is_disabled={@destination == station.records.boxes[box].place}
+      on.cancel={on.close()}
+    />
   </form>
+}
+
+fn warning_for(contents: [Spare], to: Place) -> Text? {
+  harmed = contents.filter(spare => spare.part.would_be_harmed_at(to, spare.coldest))
+  if harmed.is_empty() { return none }
+  "That's {words.too_cold_for(harmed.map(spare => spare.serial))}"
 }

@@ -77,6 +77,12 @@ pub fn Part.warm_minutes(self, from: Place) -> Int {
   (max(0, service_celsius - from.low()) * @inertia).ceil_div(10)
 }
 
+// Whether this place would take a copy below its rating for the first time, if `coldest` is the
+// coldest that it has been so far.
+pub fn Part.would_be_harmed_at(self, place: Place, coldest: Int) -> Bool {
+  place.low() < @rating <= coldest
+}
+
 // The parts whose name, number or system has every word that was typed. Those that have them as
 // whole words come first, since the B of "rev B" is also in "board".
 pub fn search(typed: Str) -> List<Part> {

@@ -206,11 +206,6 @@ pub fn Records.marks_missing_from(self, other: Records) -> List<Entry> {
 
 fn Entry.is_too_cold(self) -> Bool { @coldest < @part.rating }
 
-// Whether having been here would take a lost copy below its rating for the first time.
-pub fn Entry.would_be_harmed_at(self, place: Place) -> Bool {
-  not @is_too_cold() and place.low() < @part.rating
-}
-
 fn Entry.warm_minutes(self, place: Place, now: Int) -> Int {
   max(@part.warm_minutes(place), @warm_at - now)
 }

@@ -27,11 +27,15 @@ test "a part may be stored at its rating, but no colder" {
   expect verdicts(records) == ["too_cold", "dependable", "unconfirmed"]
 }
 
+fn harmed_at(records: Records, place: Place) -> List<Bool> {
+  records.spares().map(it => it.part.would_be_harmed_at(place, it.coldest))
+}
+
 test "a move is only called harmful for a sound part that it would take below its rating" {
   var records = two_boxes()
-  expect records.spares().map(it => it.would_be_harmed_at(:crate(:b2))) == [true, false, false]
+  expect harmed_at(records, :crate(:b2)) == [true, false, false]
   records.move_box(1, :crate(:b2))
-  expect records.spares().map(it => it.would_be_harmed_at(:crate(:a2))) == [false, true, false]
+  expect harmed_at(records, :crate(:a2)) == [false, true, false]
 }
 
 test "neither warming a part nor seeing it makes up for the cold" {

@@ -48,8 +48,3 @@ pub fn Spare.verdict(self) -> Verdict {
   if @coldest < @part.rating { return :too_cold }
   if @sighting() == :stale { :unconfirmed } else { :dependable }
 }
-
-// Whether storing it here would take it below its rating for the first time.
-pub fn Spare.would_be_harmed_at(self, place: Place) -> Bool {
-  @verdict() != :too_cold and place.low() < @part.rating
-}

@@ -39,6 +39,12 @@ pub fn cold_history(spare: Spare) -> Text {
   "Rated to {celsius(spare.part.rating)}, stored down to {celsius(spare.coldest)}"
 }
 
+// How a warning about these copies ends, before a move or a find that would mark them.
+pub fn too_cold_for(serials: [Int]) -> Text {
+  copies = series(serials.map(serial => "#{serial}"))
+  "too cold for {copies}, which would never count as dependable again."
+}
+
 // Joins names as a sentence does: "A", "A and B", or "A, B and C".
 pub fn series(names: [Text]) -> Text {
   last = names.last() else return ""
