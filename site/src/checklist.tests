@@ -58,7 +58,7 @@ test "a part that has just come from a colder crate is warm when the page said i
   expect promised == ["Warm in 4 h 48 min", "4 h 48 min", "17 min out, 4 h 31 min to warm"]
 }
 
-test "a copy that wasn't there is struck off, and the next trip is for another" {
+test "a copy that wasn't there is lost, and the next trip is for another" {
   tab = open_tab("/")
   tab.click("Head out on trip 1")
   for serial in [122, 121, 121] { tab.click("Found #{serial}") }

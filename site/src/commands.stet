@@ -37,8 +37,8 @@ fn result_of(card: Card) -> Text {
   }
 
   lost = card.not_found().size
-  struck = if lost == 0 { "" } else { ", and {lost} struck from the records" }
-  "{(card.copies.size - lost).with_noun("piece", "pieces")} on the workbench{struck}"
+  about_lost = if lost == 0 { "" } else { ", and {lost} struck from the records" }
+  "{(card.copies.size - lost).with_noun("piece", "pieces")} on the workbench{about_lost}"
 }
 
 pub fn wait(minutes: Int) { history.change(state => state.records.pass_time(minutes)) }

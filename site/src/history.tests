@@ -148,7 +148,7 @@ fn unmarked(before: State, after: State) -> List<Int> {
   marked.map(spare => spare.serial).filter(serial => sound.any(spare => spare.serial == serial))
 }
 
-type Press = move | strike | undo | redo
+type Press = move | lose | undo | redo
 
 // Each of these is too cold for more of what's in "Cold head kit" and "Amplifiers" than the last.
 const crates: List<(Text, Text)> = [("A1", "−20"), ("B2", "−55"), ("A3", "−70")]
@@ -159,7 +159,7 @@ test "whatever she presses, she's asked just when a mark would come off, and abo
   tab = open_with_kit_frozen()
 
   // At the end she undoes all that's left.
-  kinds = [Press.move, :move, :strike, :undo, :undo, :redo]
+  kinds = [Press.move, :move, :lose, :undo, :undo, :redo]
   presses = List.filled_by(12, _ => kinds[draws.below(kinds.size)]) + List.filled(13, Press.undo)
   for press in presses {
     before = saved_state(tab)
@@ -173,7 +173,7 @@ test "whatever she presses, she's asked just when a mark would come off, and abo
         label = before.records.boxes[box].label
         move(tab, label, "Look in crate {home.label()}", "Crate {to}, {low} °C")
       }
-      :strike => {
+      :lose => {
         entry = before.records.entries.first_where(entry => entry.box == box) else continue
         mark_missing(tab, entry.serial, "Look in crate {home.label()}")
       }

@@ -243,7 +243,7 @@ pub fn can_fit(plan: Plan, needs: [Need]) -> Bool {
 
 fn is_ready(spare: Spare) -> Bool { spare.place == :indoors and spare.warm_minutes == 0 }
 
-// Strikes off the plan's copies. This returns false, and changes nothing, unless they're all ready.
+// Uses up the plan's copies. This returns false, and changes nothing, unless they're all ready.
 pub fn fit(edit records: Records, plan: Plan, needs: [Need]) -> Bool {
   spec before = old records
   claim result or identical(records, before)
@@ -275,7 +275,7 @@ pub fn fit(edit records: Records, plan: Plan, needs: [Need]) -> Bool {
   }
 
   // The copies that were fitted are gone from the records, and nothing else has changed.
-  claim records.has_only_changed_entries(before)
+  claim records.has_changed_only_stock(before)
   claim if result {
     every entry: Entry {
       records.entries.has(entry)
@@ -294,6 +294,6 @@ pub fn fit(edit records: Records, plan: Plan, needs: [Need]) -> Bool {
   cold = records.spares().filter(spare => not is_ready(spare))
   if cold.any(spare => plan.picks.any(pick => pick.spare.serial == spare.serial)) { return false }
 
-  for pick in plan.picks { records.strike(pick.spare.serial) }
+  for pick in plan.picks { records.remove_fitted(pick.spare.serial) }
   true
 }

@@ -87,7 +87,7 @@ test "a deeper drift means more digging, and an impossible one is refused" {
   expect tab.texts(css(".copy .obstacles"))[0] == "Dig 80 cm, move B4 and B3"
 }
 
-test "a double click strikes off one copy" {
+test "a double click marks just one copy as lost" {
   tab = open_tab("/")
   tab.click("Look in crate B3")
   tab.double_click("#125 isn't there")

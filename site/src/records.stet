@@ -41,7 +41,7 @@ pub type Records {
   claim every entry in @entries {
     entry.box < @boxes.size and entry.coldest <= @boxes[entry.box].place.low()
   }
-  // Fetching, seeing and striking go by serial, so no two copies share one.
+  // Every change to a copy goes by its serial, so no two copies share one.
   // allow(slow-guard): The station begins with 83 copies, and the page can't add any.
   claim every later in 0..@entries.size {
     every earlier in 0..later { @entries[earlier].serial != @entries[later].serial }
@@ -276,11 +276,13 @@ pub fn Records.move_box(edit self, box: Size, to: Place) {
   @boxes[box].place = to
 }
 
-pub spec fn Records.has_only_changed_entries(self, was: Records) -> Bool {
-  @has_only_changed_copies(was) and @lost == was.lost
+// Whether all but the stock is as it was, including the lost list.
+pub spec fn Records.has_changed_only_stock(self, was: Records) -> Bool {
+  @has_changed_only_stock_and_losses(was) and @lost == was.lost
 }
 
-spec fn Records.has_only_changed_copies(self, was: Records) -> Bool {
+// The same, except that the lost list may have changed too.
+spec fn Records.has_changed_only_stock_and_losses(self, was: Records) -> Bool {
   @now == was.now
     and @came_in_at == was.came_in_at
     and identical(@drifts, was.drifts)
@@ -289,7 +291,7 @@ spec fn Records.has_only_changed_copies(self, was: Records) -> Bool {
 
 // Takes a copy out of its box and puts it on the workbench.
 pub fn Records.bring_in(edit self, serial: Int) {
-  claim @has_only_changed_entries(old self) and @entries.size == old @entries.size
+  claim @has_changed_only_stock(old self) and @entries.size == old @entries.size
   claim every i, was in old @entries {
     if was.serial == serial {
       @entries[i] == Entry { ..was, box: bench, seen_on: @today(), warm_at: @entries[i].warm_at }
@@ -307,7 +309,7 @@ pub fn Records.bring_in(edit self, serial: Int) {
 }
 
 pub fn Records.mark_seen(edit self, serial: Int) {
-  claim @has_only_changed_entries(old self) and @entries.size == old @entries.size
+  claim @has_changed_only_stock(old self) and @entries.size == old @entries.size
   claim every i, was in old @entries {
     @entries[i] == if was.serial == serial { Entry { ..was, seen_on: @today() } } else { was }
   }
@@ -318,9 +320,9 @@ pub fn Records.mark_seen(edit self, serial: Int) {
   }
 }
 
-// Removes a copy for good, once it has been fitted.
-pub fn Records.strike(edit self, serial: Int) {
-  claim @has_only_changed_entries(old self)
+// The copy leaves the records for good, and doesn't go on the lost list.
+pub fn Records.remove_fitted(edit self, serial: Int) {
+  claim @has_changed_only_stock(old self)
   claim @entries == (old @entries).filter(entry => entry.serial != serial)
 
   @entries.retain(entry => entry.serial != serial)
@@ -328,7 +330,7 @@ pub fn Records.strike(edit self, serial: Int) {
 
 // Moves these copies from the stock to the head of the lost list, in order of serial.
 pub fn Records.lose(edit self, serials: [Int]) {
-  claim @has_only_changed_copies(old self)
+  claim @has_changed_only_stock_and_losses(old self)
   claim @entries == (old @entries).filter(entry => not serials.has(entry.serial))
   claim @has_just_lost(serials, old self)
 
@@ -365,7 +367,7 @@ pub spec fn Records.has_just_lost(self, serials: [Int], before: Records) -> Bool
 // Puts a lost copy back in stock, in this box. Nothing happens unless it's lost.
 pub fn Records.find(edit self, serial: Int, box: Size) {
   require box < @boxes.size
-  claim @has_only_changed_copies(old self)
+  claim @has_changed_only_stock_and_losses(old self)
   claim @lost == (old @lost).filter(loss => loss.entry.serial != serial)
 
   // It adds just that copy to the stock, and changes no other.

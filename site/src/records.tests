@@ -161,11 +161,11 @@ test "records from before there was a lost list load with all that they had, and
 }
 
 test "a mark is missing only from a copy that's still there, and within its rating" {
-  var frozen = two_boxes(), colder = two_boxes(), struck = two_boxes()
+  var frozen = two_boxes(), colder = two_boxes(), fitted = two_boxes()
   frozen.move_box(1, :crate(:b2))
   colder.move_box(1, :crate(:a2))
-  struck.strike(101)
-  cases = [(colder, two_boxes()), (colder, frozen), (colder, struck), (frozen, colder)]
+  fitted.remove_fitted(101)
+  cases = [(colder, two_boxes()), (colder, frozen), (colder, fitted), (frozen, colder)]
   expect cases.map(((now, other)) => now.marks_missing_from(other).map(entry => entry.serial))
     == [[101, 102], [102], [102], []]
 }
@@ -218,7 +218,7 @@ test "each loss counts a box's cold from its own moment, and that's saved" {
 
 test "a copy that's in stock, or has been fitted, can't be found" {
   var records = two_boxes()
-  records.strike(101)
+  records.remove_fitted(101)
   before = copy records
   records.lose([101])
   for serial in [101, 102] { records.find(serial, bench) }
@@ -278,7 +278,7 @@ test "losses and finds agree with a plain model" (turns: List<Turn>) {
         }
       }
       :fit(i) => {
-        records.strike(101 + i)
+        records.remove_fitted(101 + i)
         if copies[i].fate == :stocked { copies[i].fate = :fitted }
       }
       :wait(short) => minutes = short

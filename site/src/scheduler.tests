@@ -419,7 +419,7 @@ test "a full list is scheduled even with the stock in one crate, and one part fa
   for box in 1..records.boxes.size { records.move_box(box, :crate(:a3)) }
   records.set_drift(:f, 350)
   for entry in opening_records().entries {
-    if entry.part is :glass_fuse | :ceramic_fuse { records.strike(entry.serial) }
+    if entry.part is :glass_fuse | :ceramic_fuse { records.remove_fitted(entry.serial) }
   }
 
   is_far = each(true, false)
