@@ -7,11 +7,11 @@ li > :nth-child(2) { padding-inline-start: 0.7rem; border-inline-start: 3px soli
 p { font-size: 0.9rem; }
 .goal { font-size: 1rem; font-weight: 600; }
 
-.find { display: flex; flex-wrap: wrap; align-items: center; justify-content: space-between; gap: 0 0.5rem; }
-.find label { font-weight: 600; }
-.find label:not(:has(:checked)) .task { text-decoration: line-through; }
-.find .blank { flex: none; align-self: center; width: 1rem; height: 1rem; border: 1.5px solid; border-radius: 3px; }
-.find small { flex-basis: 100%; }
+.tick { display: flex; flex-wrap: wrap; align-items: center; justify-content: space-between; gap: 0 0.5rem; }
+.tick label { font-weight: 600; }
+.tick label:not(:has(:checked)) .task { text-decoration: line-through; }
+.tick .blank { flex: none; align-self: center; width: 1rem; height: 1rem; border: 1.5px solid; border-radius: 3px; }
+.tick small { flex-basis: 100%; }
 
 footer { display: flex; flex-wrap: wrap; justify-content: end; gap: 0.5rem; }
 footer > :first-child { margin-inline-end: auto; }

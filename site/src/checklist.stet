@@ -65,7 +65,7 @@ view Checklist(card: Card) {
             if line.step is :collect(_, spare)
                 and card.copies.first_where(sought => sought.pick.spare.serial == spare.serial)
                   is some(sought) {
-              <Find
+              <CopyTick
                 task={task}
                 spare={spare}
                 need={sought.pick.need}
@@ -104,8 +104,9 @@ view Checklist(card: Card) {
   </AlertDialog>
 }
 
-view Find(task: Str, spare: Spare, need: Need, is_found: Bool, on.change: Bool) {
-  <div class="find">
+// The line for one copy, which she leaves ticked if it was there.
+view CopyTick(task: Str, spare: Spare, need: Need, is_found: Bool, on.change: Bool) {
+  <div class="tick">
     <label>
       <span class="blank on-paper"></span>
       <input

@@ -210,7 +210,7 @@ test "a printed card still says which copies can't be counted on" {
   tab.click("Head out on trip 1")
 
   print(tab)
-  expect tab.texts(css(".find .task")) == [
+  expect tab.texts(css(".tick .task")) == [
     "Find #112: Servo amplifier, 20 A",
     "Find #137: Servo amplifier, 20 A",
     "Find #131: Cold head valve motor",

@@ -106,7 +106,7 @@ pub fn clock(tab: BrowserTab) -> Text {
 pub fn question(tab: BrowserTab) -> List<Text> { tab.texts(css("[role=alertdialog] p")) }
 
 // The copies that the open card has as not found.
-pub fn unticked(tab: BrowserTab) -> List<Text> { tab.texts(css(".find:not(:has(:checked)) .task")) }
+pub fn unticked(tab: BrowserTab) -> List<Text> { tab.texts(css(".tick:not(:has(:checked)) .task")) }
 
 // What the sheet for a place says about a box's copies.
 pub fn in_box(tab: BrowserTab, look: Str, box: Str, selector: Str) -> List<Text> {

@@ -67,15 +67,15 @@ test "whatever happens while she's out, every tab has her card as she left it, u
   tab.click("Timing lost")
   tab.click("Drive stalls")
   tab.click("Head out on trip {trip}")
-  (steps, finds) = (tab.texts(css(".checklist li")), tab.texts(css(".find .task")))
+  (steps, copies) = (tab.texts(css(".checklist li")), tab.texts(css(".tick .task")))
 
   var missing = Set<Text>()
   for _ in 0..12 {
     match Happening.all[draws.below(Happening.all.size)] {
       :tick => {
-        find = finds[draws.below(finds.size)]
-        tab.click(css(".find .task", text: find))
-        if missing.has(find) { _ = missing.swap_remove(find) } else { _ = missing.add(find) }
+        line = copies[draws.below(copies.size)]
+        tab.click(css(".tick .task", text: line))
+        if missing.has(line) { _ = missing.swap_remove(line) } else { _ = missing.add(line) }
       }
       :reload => tab.reload()
       :reopen => {

@@ -1,7 +1,7 @@
 // The schedule for the whole repair.
 import icons { Icon }
 import ./commands
-import ./haul { Haul }
+import ./copies_by_place { CopiesByPlace }
 import ./open_card
 import ./outing { Outing }
 import ./plan { Pick }
@@ -36,7 +36,9 @@ pub view SchedulePanel() {
       if not indoors.is_empty() {
         <li class="inside">
           <span class="when">"Already inside"</span>
-          <div class="copies"><Haul crates={[]} picks={by_serial(indoors)} shows_serials/></div>
+          <div class="copies">
+            <CopiesByPlace crates={[]} picks={by_serial(indoors)} shows_serials/>
+          </div>
         </li>
       }
       for at, outing in outings key at {
@@ -78,7 +80,7 @@ view ScheduledTrip(outing: Outing, number: Int) {
     </div>
     if outing.card.digging is none {
       <div class="copies">
-        <Haul crates={trip.opened()} picks={by_serial(outing.picks())} shows_serials/>
+        <CopiesByPlace crates={trip.opened()} picks={by_serial(outing.picks())} shows_serials/>
       </div>
     }
     <div class="actions">

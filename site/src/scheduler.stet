@@ -41,9 +41,9 @@ pub fn best_schedule(needs: [Need], records: Records, terms: Terms) -> Schedule 
     else panic("a draft was timed by other rules than its schedule")
 }
 
-data Ranked { draft: Draft, rank: Rank }
+data RankedDraft { draft: Draft, rank: Rank }
 
-fn better(one: Ranked, other: Ranked?) -> Ranked {
+fn better(one: RankedDraft, other: RankedDraft?) -> RankedDraft {
   if other is some(rival) and rival.rank < one.rank { rival } else { one }
 }
 
@@ -54,17 +54,17 @@ fn Search.new(take pieces: List<Piece>, take outset: Outset) -> Search {
   Search { lacks: List.filled_by(pieces.size, at => least_lack(pieces[at..])), pieces, outset }
 }
 
-fn Search.ranked(self, draft: Draft) -> Ranked? {
-  Ranked { rank: (try @outset.tally(draft)).rank(@outset.terms.favor), draft }
+fn Search.ranked(self, draft: Draft) -> RankedDraft? {
+  RankedDraft { rank: (try @outset.tally(draft)).rank(@outset.terms.favor), draft }
 }
 
-fn Search.best_draft(self, empty: Draft) -> Ranked {
+fn Search.best_draft(self, empty: Draft) -> RankedDraft {
   var best = @build_up(empty, drafts_for_guess)
   @explore(empty, at: 0, from: 0, edit best)
   best
 }
 
-fn Search.good_draft(self, empty: Draft) -> Ranked {
+fn Search.good_draft(self, empty: Draft) -> RankedDraft {
   found = @build_up(empty, drafts_kept)
   Tally { missing, too_cold, .. } = found.draft.untimed
   if (Lack { missing, too_cold }) == @lacks[0] { return found }
@@ -74,11 +74,11 @@ fn Search.good_draft(self, empty: Draft) -> Ranked {
 }
 
 // Goes on from a draft of the pieces before `at`, with that piece's choices from `from` on.
-fn Search.explore(self, draft: Draft, at: Size, from: Size, edit best: Ranked) {
+fn Search.explore(self, draft: Draft, at: Size, from: Size, edit best: RankedDraft) {
   favor = @outset.terms.favor
   if at == @pieces.size {
     rank = (@outset.tally(draft) else return).rank(favor)
-    if rank < best.rank { best = Ranked { draft, rank } }
+    if rank < best.rank { best = RankedDraft { draft, rank } }
     return
   }
 
@@ -101,10 +101,10 @@ fn Search.explore(self, draft: Draft, at: Size, from: Size, edit best: Ranked) {
 
 // Adds the other pieces in turn, and keeps only the best few drafts after each. A copy that stays
 // in reach can always have a trip at the end, so the best of them never lacks more than it has to.
-fn Search.build_up(self, start: Draft, kept: Int) -> Ranked {
-  var drafts: List<Ranked> = [@ranked(start) else panic("its trips can be made")]
+fn Search.build_up(self, start: Draft, kept: Int) -> RankedDraft {
+  var drafts: List<RankedDraft> = [@ranked(start) else panic("its trips can be made")]
   for piece in unmet_by(start, @pieces) {
-    var grown = List<Ranked>()
+    var grown = List<RankedDraft>()
     for ranked in drafts {
       for choice in piece.choices {
         if ranked.draft.has(choice) { continue }
@@ -121,8 +121,8 @@ fn Search.build_up(self, start: Draft, kept: Int) -> Ranked {
 }
 
 // Drafts that only have the same trips in a worse order would crowd out the rest.
-fn best_few(take drafts: List<Ranked>, count: Int) -> List<Ranked> {
-  var sorted = drafts, best = List<Ranked>(), seen = Set<List<List<Int>>>()
+fn best_few(take drafts: List<RankedDraft>, count: Int) -> List<RankedDraft> {
+  var sorted = drafts, best = List<RankedDraft>(), seen = Set<List<List<Int>>>()
   sorted.sort_by(ranked => ranked.rank)
   for ranked in take sorted {
     if best.size == count { break }

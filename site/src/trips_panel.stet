@@ -3,7 +3,7 @@ import icons { Icon }
 import ./card { Card }
 import ./checklist { OpenCard }
 import ./commands
-import ./haul { Haul }
+import ./copies_by_place { CopiesByPlace }
 import ./logbook
 import ./marks { EffortBar }
 import ./open_card
@@ -77,7 +77,7 @@ view TripCard(plan: Plan, number: Int) {
         if saved > 0 { " Sharing the work saves {words.duration(saved)}." }
       </p>
     }
-    <Haul crates={trip.opened()} picks={plan.picks}/>
+    <CopiesByPlace crates={trip.opened()} picks={plan.picks}/>
     <Shortfalls plan={plan}/>
     <footer>
       <span class="ready">

@@ -4,8 +4,8 @@ import ./marks { VerdictBadge }
 import ./plan { Pick }
 import ./words
 
-pub view Haul(crates: [Crate], picks: [Pick], shows_serials: Bool = false) {
-  <dl class="haul">
+pub view CopiesByPlace(crates: [Crate], picks: [Pick], shows_serials: Bool = false) {
+  <dl class="by-place">
     for place in crates.map(crate => Place.crate(crate)) + [Place.indoors] key place {
       <FromPlace place={place} picks={picks} shows_serials={shows_serials}/>
     }
