@@ -190,15 +190,22 @@ pub fn Draft.each_with(self, choice: Frozen<Choice>, visit: fn(Draft)) {
   }
 }
 
+// Takes a copy that's indoors, and so goes on no trip. The next two take one that's outdoors.
+pub fn Draft.with_from_indoors(self, choice: Frozen<Choice>) -> Draft {
+  var more = copy self
+  more.add(choice)
+  more
+}
+
 pub fn Draft.with_on_new_trip(self, choice: Frozen<Choice>) -> Draft {
   var more = copy self
   more.add(choice)
-  if choice.pit is not none { more.loads.push(Frozen.of(Load {}.plus(choice))) }
+  more.loads.push(Frozen.of(Load {}.plus(choice)))
   more
 }
 
 pub fn Draft.with_on_last_trip(self, choice: Frozen<Choice>) -> Draft {
-  if choice.pit is none or @loads.is_empty() { return @with_on_new_trip(choice) }
+  if @loads.is_empty() { return @with_on_new_trip(choice) }
 
   var more = copy self
   more.add(choice)

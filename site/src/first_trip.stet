@@ -27,10 +27,10 @@ pub fn first_on_shortlist(needs: [Need], records: Records, terms: Terms) -> Draf
 
   var draft = Draft(records.now)
   for turn, taken in (best else panic("taking nothing is always a plan")).path {
-    draft = if listed[turn].choices.get(taken) is some(choice) {
-      draft.with_on_last_trip(choice)
-    } else {
-      draft.without(1)
+    draft = match listed[turn].choices.get(taken) {
+      some(choice) if choice.pit is none => draft.with_from_indoors(choice)
+      some(choice) => draft.with_on_last_trip(choice)
+      none => draft.without(1)
     }
   }
 

@@ -35,6 +35,7 @@ fn one_copy_further(
     if at > 0 and unmet[at - 1].need == piece.need { continue }
     others = waiting[..at] + waiting[at + 1..]
     for choice in piece.choices {
+      // A copy that's indoors can always wait, so those that are left all need a trip.
       if start.draft.has(choice) or waiting[at].choices.has(choice) { continue }
       alone = start.draft.with_on_new_trip(choice)
       lack = least_lack(others, taken: alone.taken)

@@ -1,4 +1,5 @@
-// What she'd get by taking the shortlist's first trip each time, which a schedule has to match.
+// A draft of what she'd get by taking the shortlist's first trip each time. For a long list, the
+// scheduler takes it if it beats the search's own.
 import ./card { Card }
 import ./draft { Choices, Draft }
 import ./first_trip { first_on_shortlist }
@@ -9,7 +10,8 @@ import ./records { Records }
 import ./repair { Need }
 import ./schedule { rested }
 
-// A copy that she'd fetch and then pass over for a better one is left where it is.
+// A schedule uses all that it fetches, so a copy that she'd fetch and then pass over for a better
+// one is left where it is. So is the snow over it, which can make the draft worse than those trips.
 pub fn trip_by_trip(needs: [Need], records: Records, terms: Terms) -> Draft {
   var later = rested(records, terms), fetched = List<Choices>()
   var first = first_on_shortlist(needs, later, terms)
@@ -30,7 +32,7 @@ pub fn trip_by_trip(needs: [Need], records: Records, terms: Terms) -> Draft {
 
   var draft = Draft(records.now).without(first.untimed.missing)
   for choice in used {
-    if choice.pit is none { draft = draft.with_on_new_trip(choice) }
+    if choice.pit is none { draft = draft.with_from_indoors(choice) }
   }
 
   for load in fetched {
