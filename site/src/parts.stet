@@ -1,5 +1,4 @@
 // The made-up catalog of the telescope's parts.
-import text_search
 import ./berm { Place }
 
 // A part stays sealed until it's this warm, in °C, so that no frost forms inside it.
@@ -81,48 +80,4 @@ pub fn Part.warm_minutes(self, from: Place) -> Int {
 // coldest that it has been so far.
 pub fn Part.would_be_harmed_at(self, place: Place, coldest: Int) -> Bool {
   place.low() < @rating <= coldest
-}
-
-// The parts whose name, number or system has every word that was typed. Those that have them as
-// whole words come first, since the B of "rev B" is also in "board".
-pub fn search(typed: Str) -> List<Part> {
-  words = words_of(typed)
-  found = Part.all.filter(part => words.all(word => part.words().any(own => own.contains(word))))
-  if found.is_empty() { return search_loosely(typed) }
-  found.sorted_by(part => words.count(word => not part.words().has(word)))
-}
-
-// The second try, which overlooks spaces, hyphens and plurals.
-fn search_loosely(typed: Str) -> List<Part> {
-  words = words_of(typed.replace("-", "")).map(word => forms_of(word))
-  if words.is_empty() { return [] }
-
-  found = Part.all.filter(part => {
-    names = [part.label, part.number, part.system.label].map(name => run_together(name))
-    words.all(forms => forms.any(form => names.any(name => name.contains(form))))
-  })
-
-  sides = words_of(typed.replace("-", " ")).map(word => forms_of(word))
-  found.sorted_by(part => sides.count(forms => not forms.any(form => part.words().has(form))))
-}
-
-// A word as it was typed, and what it could be the plural of.
-fn forms_of(word: Str) -> List<Text> {
-  var forms: List<Text> = [word]
-  if word.strip_suffix("s") is some(stem) and not stem.is_empty() { forms.push(stem) }
-  if word.strip_suffix("ies") is some(stem) { forms.push("{stem}y") }
-  forms
-}
-
-fn run_together(name: Str) -> Text { words_of(name.replace("-", "")).join("") }
-
-// "O-ring" is a word, and so is each side of its hyphen.
-fn Part.words(self) -> List<Text> {
-  names = "{@label} {@number} {@system.label}"
-  words_of("{names} {names.replace("-", " ")}")
-}
-
-fn words_of(text: Str) -> List<Text> {
-  spaced = text_search.fold(text).replace(",", " ")
-  spaced.split(' ').list().filter(word => not word.is_empty()).map(word => Text(word))
 }

@@ -2,6 +2,7 @@
 import icons { Icon }
 import widgets/combobox { Combobox }
 import ./commands
+import ./part_search
 import ./parts { Part }
 import ./repair { Fault, Need, Repair, max_pieces }
 import ./station
@@ -51,7 +52,7 @@ view PartSearch() {
     aria-label="Add a part"
     placeholder="Add a part, by name or number"
     text={@typed}
-    options={parts.search(@typed)}
+    options={part_search.search(@typed)}
     mode={:auto_highlight}
     no_options="No part in the catalog matches that."
     on.input={@typed = value}

@@ -3,6 +3,7 @@ import fields
 import extra/data_table { DataTable, Query, column }
 import ./berm { Crate }
 import ./marks { VerdictBadge }
+import ./part_search
 import ./parts { Part }
 import ./place_sheet { look_in }
 import ./spare { Spare }
@@ -49,7 +50,7 @@ fn row_of(spare: Spare, box: Str, found_by: Str) -> Row {
 fn parts_found_by(query: Query) -> List<Part> {
   typed = query.search_words()
   names_crate = Crate.all.any(crate => typed.has(crate.label().lower_ascii()))
-  if names_crate { [] } else { parts.search(query.search) }
+  if names_crate { [] } else { part_search.search(query.search) }
 }
 
 pub view StockTable() {

@@ -2,6 +2,7 @@ import random
 import test_tabs { BrowserTab, css, open_tab }
 import ./berm { Crate }
 import ./helpers { mark_missing, stock_search }
+import ./part_search
 import ./parts { Part }
 import ./stock
 
@@ -122,7 +123,7 @@ test "whatever she types, the table has just the rows with those words and the p
       cells = "{part.label} {part.number} #{serial} {part.system.label} {words.place(place)} "
         + "{records.boxes[box].label} {spare.verdict().label}"
       asked.all(word => cells.lower_ascii().contains(word))
-        or (not names_crate and parts.search(typed).has(part))
+        or (not names_crate and part_search.search(typed).has(part))
     })
 
     expect (typed, search(tab, typed)) == (typed, expected.map(spare => spare.serial))
