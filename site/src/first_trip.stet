@@ -10,6 +10,12 @@ import ./repair { Need }
 import ./spare { Spare }
 import ./work { open_minutes, unpack_minutes }
 
+// Looking ahead shares a box's unpacking among the pieces that could come from it, and whole
+// minutes would round most such shares down to nothing. At six slices a minute, the two minutes
+// divide evenly among up to four pieces. Another number would find the same trip, though perhaps
+// more slowly.
+const slices_a_minute = 6
+
 // The records must owe her no rest, since the shortlist has her leave at once.
 pub fn first_on_shortlist(needs: [Need], records: Records, terms: Terms) -> Draft {
   outset = Outset(records, terms)
@@ -38,7 +44,7 @@ pub fn first_on_shortlist(needs: [Need], records: Records, terms: Terms) -> Draf
 }
 
 // A copy's figures for a trip that starts now. `unearthing` is its digging and unstacking, and
-// `box_share` is the least of its box's unpacking that can fall to it, in sixths of a minute.
+// `box_share` is the least of its box's unpacking that can fall to it, in slices.
 data Candidate {
   choice: Choice,
   box: Size,
@@ -79,7 +85,7 @@ fn candidate(choice: Choice, pieces: [Piece], outset: Outset) -> Candidate {
     stack: pit.stack,
     unearthing: choice.unstacking + max(0, outset.snow[pit.stack] - pit.lid),
     searching: choice.search_minutes(outset.clock),
-    box_share: 6 * unpack_minutes / sharers,
+    box_share: slices_a_minute * unpack_minutes / sharers,
   }
 }
 
@@ -180,60 +186,86 @@ fn Sled.count(edit self, taken: Candidate, change: Int) {
   @from_box[taken.box] += change
 }
 
-// The least that a piece would add, by any of its copies that fit. `sixths` is for its search and
-// its share of a box, and `approach` for the rest of its minutes.
-data Prospect { sixths: Int, approach: Int, openings: Int, warming: Int, too_cold: Int }
+// The least that one or more pieces would add to the trip. `slices` is for searching and their
+// shares of boxes, and `approach` is the rest of their minutes.
+data Prospect {
+  slices: Int = 0,
+  approach: Int = 0,
+  openings: Int = 0,
+  warming: Int = 0,
+  too_cold: Int = 0,
+}
 
+// Each figure is the least among the piece's copies that fit in `room` minutes, if any does.
 fn Sled.prospect(self, turn: Turn, reach: Reach, room: Int) -> Prospect? {
-  var sixths = Int.max_value(), approach = Int.max_value(), warming = Int.max_value()
+  var slices = Int.max_value(), approach = Int.max_value(), warming = Int.max_value()
   var openings = 1, too_cold = 1
   for next in turn.candidates {
     if @cost_of(next, reach) > room { continue }
-    sixths = min(sixths, 6 * next.searching + if @is_packed(next) { next.box_share } else { 0 })
+    box_share = if @is_packed(next) { next.box_share } else { 0 }
+    slices = min(slices, slices_a_minute * next.searching + box_share)
     approach = min(approach, @approach(next, reach))
     warming = min(warming, next.choice.warming)
     if not @is_shut(next) { openings = 0 }
     if not next.choice.is_too_cold { too_cold = 0 }
   }
 
-  if approach > room { none } else { Prospect { sixths, approach, openings, warming, too_cold } }
+  if approach > room { none } else { Prospect { slices, approach, openings, warming, too_cold } }
+}
+
+// The least that all of these pieces would add. One crate might do for them all, so only the
+// hardest approach counts.
+fn together(prospects: [Prospect]) -> Prospect {
+  var all = Prospect {}
+  for it in prospects {
+    all.slices += it.slices
+    all.approach = max(all.approach, it.approach)
+    all.openings = max(all.openings, it.openings)
+    all.warming = max(all.warming, it.warming)
+    all.too_cold += it.too_cold
+  }
+
+  all
+}
+
+// The most of these pieces that could be had in `room` minutes, which is no more than `most`, and
+// the least that so many would add.
+fn best_case(prospects: [Prospect], most: Int, room: Int) -> (Int, Prospect) {
+  all = together(prospects)
+  if prospects.size <= most and all.slices <= slices_a_minute * room {
+    return (prospects.size, all)
+  }
+
+  // Some have to go without. It could be any, so nothing counts but the slices of the quickest.
+  var quickest = prospects.map(it => it.slices).sorted()
+  quickest.truncate(most)
+  while quickest.sum() > slices_a_minute * room { _ = quickest.pop() }
+  (quickest.size, Prospect { slices: quickest.sum() })
 }
 
 // No plan that this one could become is ranked before this. With every piece settled, it's exact.
 fn OneTrip.bound(self, tally: Tally, reach: Reach, at: Size, sled: Sled) -> Tally {
+  (unsettled, lack) = (@turns[at..], @turns.get(at)?.lack else Lack {})
   room = @outset.terms.limit_minutes - tally.outside
-  var prospects = @turns[at..].filter_map(turn => sled.prospect(turn, reach, room))
-  (left, lack) = (@turns.size - at, @turns.get(at)?.lack else Lack {})
+  prospects = unsettled.filter_map(turn => sled.prospect(turn, reach, room))
+  (had, least) = best_case(prospects, unsettled.size - lack.missing, room)
+  missing = unsettled.size - had
+  minutes = least.approach + least.slices.ceil_div(slices_a_minute)
 
-  var had = min(prospects.size, left - lack.missing), sixths = prospects.sum(it => it.sixths)
-  if had < prospects.size or sixths > 6 * room {
-    prospects.sort_by(it => it.sixths)
-    while prospects[..had].sum(it => it.sixths) > 6 * room { had -= 1 }
-    sixths = prospects[..had].sum(it => it.sixths)
+  // If there's no time to get at them too, at least one more goes without.
+  if minutes > room {
+    return Tally { ..tally, missing: tally.missing + missing + 1 }
   }
 
-  // The other figures only count if no piece that fits has to go without, since it could be any.
-  var approach = 0, openings = 0, warming = reach.warming, too_cold = 0
-  if had == prospects.size {
-    for it in prospects {
-      approach = max(approach, it.approach)
-      openings = max(openings, it.openings)
-      warming = max(warming, it.warming)
-      too_cold += it.too_cold
-    }
-  }
-
-  if left - had == lack.missing { too_cold = max(too_cold, lack.too_cold) }
-  outside = tally.outside + approach + sixths.ceil_div(6)
-  missing = tally.missing + left - had
-  if outside > @outset.terms.limit_minutes { return Tally { ..tally, missing: missing + 1 } }
-
+  // Pieces compete for sound copies, so getting all that can be had may take more too-cold ones.
+  forced_too_cold = if missing == lack.missing { lack.too_cold } else { 0 }
+  outside = tally.outside + minutes
   Tally {
     ..tally,
-    missing,
-    too_cold: tally.too_cold + too_cold,
-    openings: tally.openings + openings,
+    missing: tally.missing + missing,
+    too_cold: tally.too_cold + max(least.too_cold, forced_too_cold),
+    openings: tally.openings + least.openings,
     outside,
-    warm_at: max(tally.warm_at, @outset.clock + outside + warming),
+    warm_at: max(tally.warm_at, @outset.clock + outside + max(reach.warming, least.warming)),
   }
 }
