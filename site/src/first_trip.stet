@@ -29,7 +29,8 @@ pub fn first_on_shortlist(needs: [Need], records: Records, terms: Terms) -> Draf
   }
 
   var best: Found? = none
-  search.explore(Tally { warm_at: records.now }, Reach {}, at: 0, from: 0, edit sled, edit best)
+  start = Progress { tally: Tally { warm_at: records.now } }
+  search.explore(start, at: 0, from: 0, edit sled, edit best)
 
   var draft = Draft(records.now)
   for turn, taken in (best else panic("taking nothing is always a plan")).path {
@@ -96,8 +97,9 @@ fn Turn.trouble(self, pieces: [Piece]) -> Int {
   handiest.sorted()[..min(rivals, handiest.size)].map(it => it.1).max() else 0
 }
 
-// What has been taken so far. `path` has each piece's choice, in the planner's order. Of two plans
-// that tie, the planner keeps the one that it meets first, which is the one with the lesser path.
+// What has been taken so far, and the digging and unstacking that's done at each stack. `path` has
+// each piece's choice, in the planner's order. Of two plans that tie, the planner keeps the one
+// that it meets first, which is the one with the lesser path.
 data Sled {
   serials: List<Int> = [],
   unearthed: List<Int>,
@@ -106,40 +108,85 @@ data Sled {
   path: List<Int>,
 }
 
-// The longest walk and the longest warming among the copies taken.
-data Reach { walking: Int = 0, warming: Int = 0 }
+// Calls `visit` with this piece's choice made, and then takes it back. A choice past the last
+// candidate goes without. The search shares one sled, since a copy for each choice is much slower.
+fn Sled.while_choosing(edit self, turn: Turn, chosen: Size, visit: fn(edit Sled)) {
+  @path[turn.position] = chosen
+  if turn.candidates.get(chosen) is some(next) {
+    unearthed_before = @unearthed[next.stack]
+    @load(next)
+    visit(edit self)
+    @unload(next, unearthed_before)
+  } else {
+    visit(edit self)
+  }
+
+  @path[turn.position] = 0
+}
+
+fn Sled.load(edit self, next: Candidate) {
+  @serials.push(next.choice.serial())
+  crate = next.crate else return
+  @unearthed[next.stack] = max(@unearthed[next.stack], next.unearthing)
+  @from_crate[crate] += 1
+  @from_box[next.box] += 1
+}
+
+fn Sled.unload(edit self, last: Candidate, unearthed_before: Int) {
+  _ = @serials.pop()
+  crate = last.crate else return
+  @unearthed[last.stack] = unearthed_before
+  @from_crate[crate] -= 1
+  @from_box[last.box] -= 1
+}
+
+// The figures of what has been taken. `walking` and `warming` are the longest among its copies.
+data Progress { tally: Tally, walking: Int = 0, warming: Int = 0 }
+
+// What a copy would add to the trip. `minutes` is all of it, `approach` is the part that it takes
+// to have its crate open, and `slices` is for its search and its share of a box.
+data Cost { minutes: Int, approach: Int, slices: Int, openings: Int }
+
+fn Sled.cost_of(self, next: Candidate, progress: Progress) -> Cost {
+  is_shut = next.crate is some(crate) and @from_crate[crate] == 0
+  is_packed = next.crate is not none and @from_box[next.box] == 0
+  approach = max(0, next.choice.walking - progress.walking)
+    + max(0, next.unearthing - @unearthed[next.stack])
+    + if is_shut { open_minutes } else { 0 }
+
+  Cost {
+    minutes: approach + next.searching + if is_packed { unpack_minutes } else { 0 },
+    approach,
+    slices: slices_a_minute * next.searching + if is_packed { next.box_share } else { 0 },
+    openings: if is_shut { 1 } else { 0 },
+  }
+}
+
+fn Progress.taking(self, choice: Choice, cost: Cost) -> Progress {
+  var tally = @tally.with_copy(choice)
+  tally.outside += cost.minutes
+  tally.openings += cost.openings
+  Progress { tally, walking: max(@walking, choice.walking), warming: max(@warming, choice.warming) }
+}
+
+fn Progress.going_without(self) -> Progress {
+  var less = self
+  less.tally.missing += 1
+  less
+}
 
 data Found { rank: Rank, path: List<Int> }
 
-fn Sled.is_shut(self, next: Candidate) -> Bool {
-  next.crate is some(crate) and @from_crate[crate] == 0
-}
-
-fn Sled.is_packed(self, next: Candidate) -> Bool {
-  next.crate is not none and @from_box[next.box] == 0
-}
-
-// The minutes that it would add to the trip to have this copy's crate open.
-fn Sled.approach(self, next: Candidate, reach: Reach) -> Int {
-  max(0, next.choice.walking - reach.walking)
-    + max(0, next.unearthing - @unearthed[next.stack])
-    + if @is_shut(next) { open_minutes } else { 0 }
-}
-
-fn Sled.cost_of(self, next: Candidate, reach: Reach) -> Int {
-  @approach(next, reach) + next.searching + if @is_packed(next) { unpack_minutes } else { 0 }
-}
-
+// Goes on from the turns before `at`, with that turn's candidates from `from` on.
 fn OneTrip.explore(
   self,
-  tally: Tally,
-  reach: Reach,
+  progress: Progress,
   at: Size,
   from: Size,
   edit sled: Sled,
   edit best: Found?,
 ) {
-  rank = @bound(tally, reach, at, sled).rank(@outset.terms.favor)
+  rank = @bound(progress, at, sled).rank(@outset.terms.favor)
   if best is some(found)
       and (found.rank < rank or (found.rank == rank and found.path <= sled.path)) {
     return
@@ -150,40 +197,36 @@ fn OneTrip.explore(
     return
   }
 
-  Turn { piece, position, candidates, .. } = @turns[at]
-  is_repeated = @turns.get(at + 1)?.piece.need == piece.need
-  for i in from..candidates.size {
-    next = candidates[i]
-    Choice { pick, walking, warming, .. } = next.choice
-    outside = tally.outside + sled.cost_of(next, reach)
-    if outside > @outset.terms.limit_minutes or sled.serials.has(pick.spare.serial) { continue }
-
-    var more = tally.with_copy(next.choice)
-    more.outside = outside
-    if sled.is_shut(next) { more.openings += 1 }
-    farther = Reach { walking: max(reach.walking, walking), warming: max(reach.warming, warming) }
-
-    unearthed = sled.unearthed[next.stack]
-    sled.path[position] = i
-    sled.unearthed[next.stack] = max(unearthed, next.unearthing)
-    sled.serials.push(pick.spare.serial)
-    sled.count(next, 1)
-    @explore(more, farther, at + 1, if is_repeated { i + 1 } else { 0 }, edit sled, edit best)
-    sled.count(next, -1)
-    _ = sled.serials.pop()
-    sled.unearthed[next.stack] = unearthed
+  // The pieces of one need are alike, so they take their copies in order.
+  turn = @turns[at]
+  is_repeated = @turns.get(at + 1)?.piece.need == turn.piece.need
+  for chosen in from..=turn.candidates.size {
+    further = @after_choosing(turn, chosen, progress, sled) else continue
+    next = if is_repeated { min(chosen + 1, turn.candidates.size) } else { 0 }
+    sled.while_choosing(
+      turn,
+      chosen,
+      (edit loaded) => @explore(further, at + 1, next, edit loaded, edit best),
+    )
   }
-
-  sled.path[position] = candidates.size
-  less = Tally { ..tally, missing: tally.missing + 1 }
-  @explore(less, reach, at + 1, if is_repeated { candidates.size } else { 0 }, edit sled, edit best)
-  sled.path[position] = 0
 }
 
-fn Sled.count(edit self, taken: Candidate, change: Int) {
-  crate = taken.crate else return
-  @from_crate[crate] += change
-  @from_box[taken.box] += change
+// There's none if that copy is spoken for, or would break the limit.
+fn OneTrip.after_choosing(
+  self,
+  turn: Turn,
+  chosen: Size,
+  progress: Progress,
+  sled: Sled,
+) -> Progress? {
+  next = turn.candidates.get(chosen) else return progress.going_without()
+  cost = sled.cost_of(next, progress)
+  if cost.minutes > @room_after(progress) or sled.serials.has(next.choice.serial()) { return none }
+  progress.taking(next.choice, cost)
+}
+
+fn OneTrip.room_after(self, progress: Progress) -> Int {
+  @outset.terms.limit_minutes - progress.tally.outside
 }
 
 // The least that one or more pieces would add to the trip. `slices` is for searching and their
@@ -197,16 +240,16 @@ data Prospect {
 }
 
 // Each figure is the least among the piece's copies that fit in `room` minutes, if any does.
-fn Sled.prospect(self, turn: Turn, reach: Reach, room: Int) -> Prospect? {
+fn Sled.prospect(self, turn: Turn, progress: Progress, room: Int) -> Prospect? {
   var slices = Int.max_value(), approach = Int.max_value(), warming = Int.max_value()
   var openings = 1, too_cold = 1
   for next in turn.candidates {
-    if @cost_of(next, reach) > room { continue }
-    box_share = if @is_packed(next) { next.box_share } else { 0 }
-    slices = min(slices, slices_a_minute * next.searching + box_share)
-    approach = min(approach, @approach(next, reach))
+    cost = @cost_of(next, progress)
+    if cost.minutes > room { continue }
+    slices = min(slices, cost.slices)
+    approach = min(approach, cost.approach)
+    openings = min(openings, cost.openings)
     warming = min(warming, next.choice.warming)
-    if not @is_shut(next) { openings = 0 }
     if not next.choice.is_too_cold { too_cold = 0 }
   }
 
@@ -237,17 +280,18 @@ fn best_case(prospects: [Prospect], most: Int, room: Int) -> (Int, Prospect) {
   }
 
   // Some have to go without. It could be any, so nothing counts but the slices of the quickest.
-  var quickest = prospects.map(it => it.slices).sorted()
+  var quickest = prospects.map(it => it.slices)
+  quickest.sort()
   quickest.truncate(most)
   while quickest.sum() > slices_a_minute * room { _ = quickest.pop() }
   (quickest.size, Prospect { slices: quickest.sum() })
 }
 
 // No plan that this one could become is ranked before this. With every piece settled, it's exact.
-fn OneTrip.bound(self, tally: Tally, reach: Reach, at: Size, sled: Sled) -> Tally {
-  (unsettled, lack) = (@turns[at..], @turns.get(at)?.lack else Lack {})
-  room = @outset.terms.limit_minutes - tally.outside
-  prospects = unsettled.filter_map(turn => sled.prospect(turn, reach, room))
+fn OneTrip.bound(self, progress: Progress, at: Size, sled: Sled) -> Tally {
+  (tally, unsettled, room) = (progress.tally, @turns[at..], @room_after(progress))
+  lack = unsettled.first()?.lack else Lack {}
+  prospects = unsettled.filter_map(turn => sled.prospect(turn, progress, room))
   (had, least) = best_case(prospects, unsettled.size - lack.missing, room)
   missing = unsettled.size - had
   minutes = least.approach + least.slices.ceil_div(slices_a_minute)
@@ -266,6 +310,6 @@ fn OneTrip.bound(self, tally: Tally, reach: Reach, at: Size, sled: Sled) -> Tall
     too_cold: tally.too_cold + max(least.too_cold, forced_too_cold),
     openings: tally.openings + least.openings,
     outside,
-    warm_at: max(tally.warm_at, @outset.clock + outside + max(reach.warming, least.warming)),
+    warm_at: max(tally.warm_at, @outset.clock + outside + max(progress.warming, least.warming)),
   }
 }
